@@ -1,0 +1,37 @@
+import random
+import ./deal { Deal, Hand }
+import ./pantry { Cupboard }
+import ./roles { Role, max_players, min_players, min_players_for_fox }
+import ./round { Round }
+
+// A deal in which each player tracks the next, and wanders to the pink cupboard.
+pub fn deal_of(roles: [Role]) -> Deal {
+  hands = List.filled_by(roles.size, seat => Hand {
+    role: roles[seat],
+    wanders_to: :pink,
+    tracks: (seat + 1) % roles.size,
+    smudge: 2,
+  })
+
+  cover = Role.all.last_where(role => not roles.has(role)) else panic("no role is spare")
+  Deal.of(hands, cover) else panic("the deal isn't fair")
+}
+
+pub fn round_of(plans: [(Role, Cupboard)]) -> Round {
+  var round = Round(deal_of(plans.map(plan => plan.0)))
+  for seat, plan in plans { round.choose(seat, :visit(plan.1)) }
+  round
+}
+
+// A round of any size, in which most of the players have picked a cupboard.
+pub fn random_round(seed: Int) -> Round {
+  var rng = random.new(seed)
+  count = min_players + rng.below(max_players - min_players + 1)
+  cast = Role.all.filter(role => role != :fox or count >= min_players_for_fox)
+  var round = Round(Deal.shuffled(cast, count, edit rng) else panic("the cast was refused"))
+  for seat in 0..count {
+    if rng.chance(0.9) { round.choose(seat, :visit(Cupboard.all[rng.below(6)])) }
+  }
+
+  round
+}
