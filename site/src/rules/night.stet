@@ -58,7 +58,11 @@ pub fn Night.new(take round: Round) -> Night {
 
 pub fn Night.pantry_at(self, hour: Hour) -> read Pantry { @pantries[hour] }
 
+pub fn Night.seats(self) -> List<Seat> { List.filled_by(@round.player_count(), seat => seat) }
+
 pub fn Night.role_of(self, seat: Seat) -> Role { @round.deal.hands[seat].role }
+
+pub fn Night.hour_of(self, seat: Seat) -> Hour { @role_of(seat).hour() }
 
 // The cupboard where this player did their deed, and left their footprints.
 pub fn Night.stood_at(self, seat: Seat) -> Cupboard {
