@@ -1,0 +1,133 @@
+// A game joins the public narrator to the secret round, and decides when a secret may be shown.
+import ./clues { Clue, Whisper, clues_for, whisper_to }
+import ./narrator { Cue, Narrator, chapter }
+import ./night { Night }
+import ./pantry { Cupboard }
+import ./roles { Role, Seat }
+import ./round { Choice, Round }
+import ./truth { is_true }
+
+// All that the public screens are given. The cast includes the roles that weren't dealt.
+pub data Table { names: List<Text>, cast: List<Role>, narrator: Narrator }
+
+// `round` is private, so the page can only learn about it from `secret` and `revealed`.
+pub type Game { pub readonly table: Table, round: Round }
+  claim @table.names.size == @round.player_count()
+  claim @table.narrator.player_count == @round.player_count()
+
+pub type Event = cue(Cue) | choice(Choice)
+
+// What the player with the device is shown.
+pub type Secret =
+  | briefing(role: Role, whisper: Whisper?, pick: Cupboard?)
+  | notebook(role: Role, whisper: Whisper?, clues: List<Clue>)
+  | ballot(vote: Seat?)
+
+pub fn Game.new(take table: Table, take round: Round) -> Game {
+  require table.names.size == round.player_count()
+  require table.narrator.player_count == round.player_count()
+
+  Game { table, round }
+}
+
+pub fn Game.apply(edit self, event: Event) {
+  // The public side hears the cues, and nothing else.
+  claim @table == with_cue(old @table, event)
+
+  // Once the night has been played, nothing changes it, so a clue that was true stays true.
+  claim @round.deal == old @round.deal
+  claim if old @table.narrator.stage != :turn(:roles) { @round.picks == old @round.picks }
+  claim if old @table.narrator.stage != :turn(:ballots) { @round.votes == old @round.votes }
+
+  // A player can only choose for themselves.
+  claim every seat in 0..@round.player_count() {
+    seat == old @reader()
+      or (@round.picks[seat] == old @round.picks[seat]
+        and @round.votes[seat] == old @round.votes[seat])
+  }
+
+  match event {
+    :cue(cue) => @table.narrator.hear(cue)
+    :choice(choice) => {
+      seat = @reader() else return
+      pass = if choice is :visit(_) { narrator.Pass.roles } else { :ballots }
+      if @table.narrator.stage == :turn(pass) { @round.choose(seat, choice) }
+    }
+  }
+}
+
+// The player whose private turn is on the screen.
+fn Game.reader(self) -> Seat? {
+  is_private = @table.narrator.stage is :turn(_) and not @table.narrator.is_paused
+  if is_private { @table.narrator.holder() } else { none }
+}
+
+pub fn Game.secret(self) -> Secret? {
+  spec now = @table.narrator
+  claim (result is not none) == (now.stage is :turn(_) and not now.is_paused)
+
+  // A player sees only their own role and their own clues.
+  claim if result is some(:briefing(role, _, _)) { role == @round.deal.hands[now.waiting[0]].role }
+  claim if result is some(:notebook(role, _, clues)) {
+    role == @round.deal.hands[now.waiting[0]].role
+      and every clue in clues { is_true(Night(@round), now.waiting[0], clue) }
+  }
+
+  seat = try @reader()
+  role = @round.deal.hands[seat].role
+  whisper = whisper_to(@round.deal, seat)
+  match @table.narrator.stage {
+    :turn(:roles) => :briefing(role, whisper, @round.picks[seat])
+    :turn(:ballots) => :ballot(@round.votes[seat])
+    else => :notebook(role, whisper, clues_for(Night(@round), seat))
+  }
+}
+
+// What really happened, which is kept back until the votes are in.
+pub fn Game.revealed(self) -> Night? {
+  claim result == if @table.narrator.stage == :revealed { some(Night(@round)) } else { none }
+
+  if @table.narrator.stage == :revealed { Night(@round) } else { none }
+}
+
+// Two games at the same table stay alike in public, however the roles were dealt and whatever was
+// chosen in private. Each second is a cue, so this covers the timing as well as the prompts.
+pub proof fn public_side_ignores_secrets(one: Game, another: Game, a: [Event], b: [Event]) {
+  require one.table == another.table and cues_in(a) == cues_in(b)
+  claim played(one, a).table == played(another, b).table
+
+  only_cues_reach_the_table(one, a)
+  only_cues_reach_the_table(another, b)
+}
+
+proof fn only_cues_reach_the_table(game: Game, events: [Event]) {
+  claim played(game, events).table == told(game.table, cues_in(events))
+
+  last = events.last() else return
+  earlier = events[..events.size - 1]
+  only_cues_reach_the_table(game, earlier)
+  prove cues_in(events) == cues_in(earlier) + cues_in([last])
+  prove played(game, events).table == with_cue(played(game, earlier).table, last)
+}
+
+spec fn cues_in(events: [Event]) -> [Event] { events.filter(event => event is :cue(_)) }
+
+spec fn played(game: Game, events: [Event]) -> Game {
+  last = events.last() else return game
+  with_event(played(game, events[..events.size - 1]), last)
+}
+
+spec fn told(table: Table, cues: [Event]) -> Table {
+  last = cues.last() else return table
+  with_cue(told(table, cues[..cues.size - 1]), last)
+}
+
+fn with_event(take game: Game, event: Event) -> Game {
+  game.apply(event)
+  game
+}
+
+fn with_cue(take table: Table, event: Event) -> Table {
+  if event is :cue(cue) { table.narrator.hear(cue) }
+  table
+}

@@ -1,0 +1,54 @@
+import ./helpers { deal_of }
+import ./narrator { Stage }
+import ./pantry { Snack }
+
+fn new_game() -> Game {
+  names: List<Text> = ["Ada", "Ben", "Cy"]
+  Game(
+    Table { names, cast: [:owl, :raccoon, :mouse, :rooster], narrator: Narrator(3, :brisk, 1) },
+    Round(deal_of([:owl, :raccoon, :mouse])),
+  )
+}
+
+fn Game.run_until(edit self, stage: Stage, seat: Seat?) {
+  while @table.narrator.stage != stage or @table.narrator.holder() != seat {
+    @apply(:cue(if @table.narrator.seconds_left > 0 { :tick } else { :proceed }))
+  }
+}
+
+test "a pick is filed under the player who has the device" {
+  var game = new_game()
+  game.run_until(:turn(:roles), 1)
+  game.apply(:choice(:visit(:green)))
+  expect game.secret() == Secret.briefing(:raccoon, :nobody_is(:rooster), :green)
+  game.run_until(:turn(:roles), 2)
+  expect game.secret() == Secret.briefing(:mouse, none, none)
+  game.run_until(:ballots_in, none)
+  expect game.revealed() is none
+  game.run_until(:revealed, none)
+  expect game.revealed()?.loot() == Snack.pear
+}
+
+test "a choice at the wrong time does nothing" {
+  var game = new_game()
+  (stage, choice) = each(
+    (Stage.handoff(:roles), Choice.visit(:red)),
+    (Stage.turn(:roles), Choice.accuse(0)),
+    (Stage.turn(:clues), Choice.visit(:red)),
+    (Stage.turn(:ballots), Choice.visit(:red)),
+  )
+  game.run_until(stage, 1)
+  game.apply(:choice(choice))
+  expect game.round == new_game().round
+}
+
+test "a pause covers the secret" {
+  var game = new_game()
+  game.run_until(:turn(:ballots), 0)
+  game.apply(:choice(:accuse(2)))
+  game.apply(:cue(:pause))
+  game.apply(:choice(:accuse(1)))
+  expect game.secret() is none
+  game.apply(:cue(:resume))
+  expect game.secret() == Secret.ballot(2)
+}

@@ -1,0 +1,182 @@
+// The public side of a game: whose turn it is, and how long is left. The narrator is never told who
+// holds which role or what anyone chose, so it has nothing to give away.
+import ./roles { Seat, dawn }
+
+pub table Pace | label: Str | turn_seconds: Size | ballot_seconds: Size {
+  brisk        | "Brisk"    | 15                 | 6
+  steady       | "Steady"   | 25                 | 10
+  gentle       | "Gentle"   | 45                 | 15
+}
+
+pub type TalkMinutes = Int where 1 <= it <= 10
+
+// The discussion's clock has no place for hours.
+const longest_talk_seconds = 59 * 60 + 59
+
+// A new prompt ignores its button for this long. Otherwise a tap that came just too late for one
+// player's turn could open the next player's secret.
+pub const hold_seconds = 2
+
+// The device goes round three times. A reminder is one more look, for one player.
+pub type Pass = roles | clues | reminder | ballots
+
+pub type Stage =
+  | opening
+  | handoff(Pass)
+  | turn(Pass)
+  | nightfall
+  | morning
+  | discussion
+  | ballots_in
+  | revealed
+
+// Everything that the narrator hears. Each of these happens in plain view of the whole table.
+pub type Cue = proceed | tick | pause | resume | come_back_later | remind(Seat) | add_minute
+
+pub type Narrator {
+  pub readonly player_count: Size,
+  pub readonly pace: Pace,
+  pub readonly stage: Stage = :opening,
+  // The players who haven't finished their turn in this pass. The first has the device.
+  pub readonly waiting: List<Seat> = [],
+  // What's left of a private turn, of the night, or of a prompt's hold.
+  pub readonly seconds_left: Size = 0,
+  pub readonly talk_seconds_left: Size,
+  pub readonly is_paused: Bool = false,
+}
+  claim @player_count > 0 and @waiting.all(seat => seat < @player_count)
+  claim (@stage is :handoff(_) | :turn(_)) == (@waiting.size > 0)
+
+pub fn Narrator.new(player_count: Size, pace: Pace, talk_minutes: TalkMinutes) -> Narrator {
+  require player_count > 0
+
+  Narrator { player_count, pace, talk_seconds_left: talk_minutes * 60 }
+}
+
+pub fn turn_seconds(pace: Pace, pass: Pass) -> Size {
+  if pass == :ballots { pace.ballot_seconds } else { pace.turn_seconds }
+}
+
+// The player who has the device, or who should be given it.
+pub fn Narrator.holder(self) -> Seat? { @waiting.first() }
+
+pub fn Narrator.has_clock(self) -> Bool { @seconds_left > 0 or @stage == :discussion }
+
+// How far the game has got. It never goes back, so a pick can't change after a clue is read.
+pub table chapter(stage: Stage) -> Int {
+  :opening                                        => 0
+  :handoff(:roles) or :turn(:roles) or :nightfall => 1
+  :handoff(:clues) or :turn(:clues)               => 2
+  :morning or :discussion or :handoff(:reminder) or :turn(:reminder) => 3
+  :handoff(:ballots) or :turn(:ballots) or :ballots_in => 4
+  :revealed                                       => 5
+}
+
+pub fn Narrator.hear(edit self, cue: Cue) {
+  claim @player_count == old @player_count and @pace == old @pace
+  claim chapter(@stage) >= chapter(old @stage)
+
+  // Every turn of a pass starts with the same time.
+  claim if @stage is :turn(pass) and @stage != old @stage {
+    @seconds_left == turn_seconds(@pace, pass)
+  }
+
+  // Only the clock ends a turn, so nobody can be quicker or slower than the others.
+  spec is_tick = cue == :tick and not old @is_paused
+  claim if old @stage is :turn(_) {
+    if is_tick and old @seconds_left <= 1 {
+      @stage is not :turn(_)
+    } else {
+      @stage == old @stage
+        and @waiting == old @waiting
+        and @seconds_left == old @seconds_left - (if is_tick { 1 } else { 0 })
+    }
+  }
+
+  // Nobody is left out: a pass starts with everyone waiting, and only their own turn ends that.
+  claim if @stage is :handoff(pass) and pass != :reminder and (old @waiting).is_empty() {
+    @waiting.size == @player_count and every seat in 0..@player_count { @waiting[seat] == seat }
+  }
+
+  claim if old @stage != :handoff(:reminder) {
+    every seat in old @waiting {
+      @waiting.has(seat) or (old @stage is :turn(_) and seat == old @holder())
+    }
+  }
+
+  match cue {
+    :pause => @is_paused = @stage is :turn(_) | :discussion
+    :resume => @is_paused = false
+    :tick => if not @is_paused { @count_down() }
+    :proceed => if @seconds_left == 0 { @proceed() }
+    :come_back_later => @put_off_turn()
+    :remind(seat) => if @stage == :discussion and seat < @player_count { @call(:reminder, [seat]) }
+    :add_minute => if @stage == :discussion {
+      @talk_seconds_left = min(@talk_seconds_left + 60, longest_talk_seconds)
+    }
+  }
+}
+
+fn Narrator.count_down(edit self) {
+  if @stage == :discussion {
+    if @talk_seconds_left > 0 { @talk_seconds_left -= 1 }
+    if @talk_seconds_left == 0 { @start_pass(:ballots) }
+    return
+  }
+
+  if @seconds_left > 0 { @seconds_left -= 1 }
+  if @seconds_left > 0 { return }
+  match @stage {
+    :turn(pass) => @end_turn(pass)
+    :nightfall => @start_pass(:clues)
+    else => {}
+  }
+}
+
+fn Narrator.proceed(edit self) {
+  match @stage {
+    :opening => @start_pass(:roles)
+    :handoff(pass) => @enter(:turn(pass), turn_seconds(@pace, pass), copy @waiting)
+    :morning => @enter(:discussion, 0)
+    :discussion => @start_pass(:ballots)
+    :ballots_in => @enter(:revealed, 0)
+    :turn(_) | :nightfall | :revealed => {}
+  }
+}
+
+// Sends the next player to the back of the line, or calls off a reminder.
+fn Narrator.put_off_turn(edit self) {
+  :handoff(pass) = @stage else return
+  if pass == :reminder { return @enter(:discussion, 0) }
+  @call(pass, @waiting[1..] + [@waiting[0]])
+}
+
+fn Narrator.end_turn(edit self, pass: Pass) {
+  if @waiting.size > 1 { return @call(pass, @waiting[1..]) }
+  match pass {
+    // The night takes a second for every hour, whether or not anyone wakes in it.
+    :roles => @enter(:nightfall, dawn)
+    :clues | :reminder => @enter(:morning, hold_seconds)
+    :ballots => @enter(:ballots_in, hold_seconds)
+  }
+}
+
+fn Narrator.start_pass(edit self, pass: Pass) {
+  @call(pass, List.filled_by(@player_count, seat => seat))
+}
+
+fn Narrator.call(edit self, pass: Pass, take waiting: List<Seat>) {
+  proved require waiting.size > 0 and waiting.all(seat => seat < @player_count)
+
+  @enter(:handoff(pass), hold_seconds, waiting)
+}
+
+fn Narrator.enter(edit self, stage: Stage, seconds: Size, take waiting: List<Seat> = []) {
+  proved require waiting.all(seat => seat < @player_count)
+  proved require (stage is :handoff(_) | :turn(_)) == (waiting.size > 0)
+
+  @stage = stage
+  @waiting = waiting
+  @seconds_left = seconds
+  @is_paused = false
+}

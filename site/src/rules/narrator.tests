@@ -1,0 +1,94 @@
+fn Narrator.wait(edit self, seconds: Int) {
+  for _ in 0..seconds { @hear(:tick) }
+}
+
+// Takes the next turn, and returns who had it and how many seconds it lasted.
+fn Narrator.take_turn(edit self) -> (Int, Int) {
+  @wait(hold_seconds)
+  seat = @holder() else panic("nobody has the device")
+  @hear(:proceed)
+  var seconds = 0
+  while @stage is :turn(_) {
+    @hear(:tick)
+    seconds += 1
+  }
+
+  (seat, seconds)
+}
+
+fn Narrator.take_turns(edit self) -> List<(Int, Int)> {
+  var turns = List<(Int, Int)>()
+  while @stage is :handoff(_) { turns.push(@take_turn()) }
+  turns
+}
+
+fn in_discussion() -> Narrator {
+  var narrator = Narrator(3, :brisk, 2)
+  while narrator.stage != :discussion {
+    narrator.hear(:tick)
+    narrator.hear(:proceed)
+  }
+
+  narrator
+}
+
+test "a game goes round three times, with equal turns" {
+  var narrator = Narrator(3, :steady, 1)
+  narrator.hear(:proceed)
+  expect narrator.take_turns() == [(0, 25), (1, 25), (2, 25)]
+  narrator.wait(9)
+  expect narrator.stage == :nightfall
+  narrator.wait(1)
+  expect narrator.take_turns() == [(0, 25), (1, 25), (2, 25)]
+  narrator.wait(hold_seconds)
+  narrator.hear(:proceed)
+  narrator.wait(59)
+  expect narrator.stage == :discussion
+  narrator.wait(1)
+  expect narrator.take_turns() == [(0, 10), (1, 10), (2, 10)]
+  narrator.wait(hold_seconds)
+  narrator.hear(:proceed)
+  expect narrator.stage == :revealed
+}
+
+test "a player who isn't there goes last" {
+  var narrator = Narrator(3, :brisk, 1)
+  narrator.hear(:proceed)
+  narrator.hear(:come_back_later)
+  expect narrator.take_turns() == [(1, 15), (2, 15), (0, 15)]
+}
+
+test "a tap just after a turn doesn't open the next one" {
+  var narrator = Narrator(3, :brisk, 1)
+  narrator.hear(:proceed)
+  _ = narrator.take_turn()
+  narrator.wait(1)
+  narrator.hear(:proceed)
+  expect narrator.stage == :handoff(:roles)
+}
+
+test "the discussion's clock stops for a pause and for a reminder" {
+  var narrator = in_discussion()
+  narrator.wait(10)
+  narrator.hear(:pause)
+  narrator.wait(30)
+  narrator.hear(:remind(2))
+  expect narrator.take_turns() == [(2, 15)]
+  narrator.wait(hold_seconds)
+  narrator.hear(:proceed)
+  narrator.hear(:add_minute)
+  narrator.wait(1)
+  expect narrator.stage == :discussion and narrator.talk_seconds_left == 169
+}
+
+test "a game can be finished after any cues at all" (cues: List<Cue>) {
+  var narrator = each(Narrator(3, :brisk, 1), in_discussion())
+  for cue in cues { narrator.hear(cue) }
+  narrator.hear(:resume)
+  for _ in 0..200 {
+    narrator.hear(:tick)
+    narrator.hear(:proceed)
+  }
+
+  expect narrator.stage == :revealed
+}
