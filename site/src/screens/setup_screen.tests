@@ -1,0 +1,76 @@
+import test_tabs { BrowserTab, css, open_tab, role }
+
+with test_tabs
+
+fn add(tab: BrowserTab, names: [Str]) {
+  for name in names {
+    tab.type("Player’s name", name)
+    tab.click("Add")
+  }
+}
+
+fn players(tab: BrowserTab) -> List<Text> { tab.texts(css(".players .name")) }
+
+fn status(tab: BrowserTab) -> Text { tab.texts(css("footer p")).join("") }
+
+fn cast(tab: BrowserTab) -> List<Text> {
+  Role.all.filter(it => tab.is_checked(it.title)).map(it => Text(it.title))
+}
+
+test "the suggested cast grows with the table" {
+  tab = open_tab("/")
+  expect status(tab) == "Add 3 more players."
+  add(tab, [" Ada ", "Ben"])
+  expect status(tab) == "Add 1 more player."
+  add(tab, ["Cy", "Di"])
+  expect players(tab) == ["Ada", "Ben", "Cy", "Di"]
+  expect cast(tab) == ["Tortoise", "Squirrel", "Owl", "Raccoon", "Mouse", "Hound"]
+  expect status(tab) == "4 players and 6 roles, with 2 spare."
+  tab.click("Remove Ben")
+  expect players(tab) == ["Ada", "Cy", "Di"]
+  expect status(tab) == "3 players and 5 roles, with 2 spare."
+}
+
+test "a name that won't do is refused, with the reason" {
+  tab = open_tab("/")
+  add(tab, ["Zoë", "  "])
+  expect tab.is_visible("Type a name first.")
+  add(tab, ["ZOË "])
+  expect tab.is_visible("Someone has that name already. Add an initial, perhaps.")
+  add(tab, ["Great-Aunt Maud"])
+  expect tab.is_visible("Try a nickname of up to 14 letters.")
+  add(tab, ["Great-Aunt Zoë", "C", "D", "E", "F", "G", "H", "I"])
+  expect tab.is_visible("There’s only room for 8 players.")
+  expect players(tab).size == 8
+}
+
+test "a cast that isn't fair is explained, and the suggested one can be put back" {
+  tab = open_tab("/")
+  add(tab, ["Ada", "Ben", "Cy"])
+  expect tab.is_disabled("Raccoon")
+  for title in ["Owl", "Mouse"] { tab.click(title) }
+  expect status(tab) == "Pick 1 more role, so that one is spare."
+  tab.click("Fox")
+  expect status(tab) == "The Fox needs at least 5 players."
+  tab.click("Use the suggested roles")
+  expect cast(tab) == ["Tortoise", "Squirrel", "Owl", "Raccoon", "Mouse"]
+}
+
+test "the host's choices are still there after a reload" {
+  tab = open_tab("/")
+  add(tab, ["Ada", "Ben", "Cy"])
+  for choice in ["Bear", "45 sec", "2 min"] { tab.click(choice) }
+  tab.reload()
+  expect players(tab) == ["Ada", "Ben", "Cy"]
+  expect cast(tab) == ["Tortoise", "Squirrel", "Owl", "Raccoon", "Bear", "Mouse"]
+  expect tab.texts(css("[aria-pressed=true]")) == ["45 sec", "2 min"]
+}
+
+test "the players can be put in another order" {
+  tab = open_tab("/")
+  add(tab, ["Ada", "Ben", "Cy"])
+  tab.press_in(css(".players li:first-child button:first-child"), "space")
+  tab.press("down")
+  tab.press("space")
+  expect players(tab) == ["Ben", "Ada", "Cy"]
+}
