@@ -54,6 +54,24 @@ button.big {
   text-transform: uppercase;
 }
 
+.stage {
+  display: flex;
+  flex: 1;
+  flex-direction: column;
+  align-items: center;
+  gap: 1.25rem;
+  width: 100%;
+  max-width: 62rem;
+  margin-inline: auto;
+  padding: 1rem 1rem 1.5rem;
+  text-align: center;
+}
+
+.emblem { font-size: 4.5rem; line-height: 1; animation: rise .5s ease-out; }
+.lead { max-width: 36rem; color: var(--muted-foreground); font-size: 1.15rem; text-wrap: balance; }
+
+@keyframes rise { from { opacity: 0; translate: 0 .75rem; } }
+
 .panel {
   display: flex;
   flex-direction: column;

@@ -1,7 +1,23 @@
+import ./rules/game { Table }
+import ./screens/announcement { Announcement }
+import ./screens/private_turn { PrivateTurn }
 import ./screens/setup_screen { SetupScreen }
+import ./session
 
 view Page() {
   <div class="app dark">
-    <SetupScreen on.start={}/>
+    if session.table is some(table) {
+      <GameScreen table={table} key={session.moment}/>
+    } else {
+      <SetupScreen/>
+    }
   </div>
+}
+
+view GameScreen(table: Table) {
+  if table.narrator.stage is :turn(pass) and session.secret is some(secret) {
+    <PrivateTurn table={table} pass={pass} secret={secret}/>
+  } else {
+    <Announcement table={table}/>
+  }
 }

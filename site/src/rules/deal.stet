@@ -1,4 +1,5 @@
 // Who holds which role. All of a game's luck is drawn here, before the device is first passed.
+import json { Json }
 import random
 import ./pantry { Cupboard }
 import ./roles { Role, Seat, cast_problem, max_players, min_players }
@@ -18,6 +19,8 @@ pub data Hand {
 // `cover` is a role that nobody holds, which the Raccoon can safely pretend to be.
 pub type Deal { pub readonly hands: List<Hand>, pub readonly cover: Role }
   claim is_fair(@hands, @cover)
+
+pub Deal is Json
 
 fn is_fair(hands: [Hand], cover: Role) -> Bool {
   seats = hands.size

@@ -1,4 +1,5 @@
 // A game joins the public narrator to the secret round, and decides when a secret may be shown.
+import json { Json }
 import ./clues { Clue, Whisper, clues_for, whisper_to }
 import ./narrator { Cue, Narrator, chapter }
 import ./night { Night }
@@ -14,6 +15,8 @@ pub data Table { names: List<Text>, cast: List<Role>, narrator: Narrator }
 pub type Game { pub readonly table: Table, round: Round }
   claim @table.names.size == @round.player_count()
   claim @table.narrator.player_count == @round.player_count()
+
+pub Game is Json { is_saved = true }
 
 pub type Event = cue(Cue) | choice(Choice)
 

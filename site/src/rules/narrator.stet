@@ -1,5 +1,6 @@
 // The public side of a game: whose turn it is, and how long is left. The narrator is never told who
 // holds which role or what anyone chose, so it has nothing to give away.
+import json { Json }
 import ./roles { Seat, dawn }
 
 pub table Pace | label: Str | turn_seconds: Size | ballot_seconds: Size {
@@ -46,6 +47,8 @@ pub type Narrator {
 }
   claim @player_count > 0 and @waiting.all(seat => seat < @player_count)
   claim (@stage is :handoff(_) | :turn(_)) == (@waiting.size > 0)
+
+pub Narrator is Json
 
 pub fn Narrator.new(player_count: Size, pace: Pace, talk_minutes: TalkMinutes) -> Narrator {
   require player_count > 0

@@ -2,6 +2,7 @@
 //
 // A choice is filed under the player's seat, and does nothing until the night is played out. So a
 // round has no record of who had the device first, and the outcome can't depend on that.
+import json { Json }
 import ./deal { Deal }
 import ./pantry { Cupboard }
 import ./roles { Seat }
@@ -18,6 +19,8 @@ pub type Round {
   claim every voter, vote in @votes {
     if vote is some(suspect) { suspect < @votes.size and suspect != voter }
   }
+
+pub Round is Json
 
 pub fn Round.new(take deal: Deal) -> Round {
   seats = deal.hands.size

@@ -7,11 +7,12 @@ import ../rules/narrator { Pace, TalkMinutes }
 import ../rules/pantry { Pantry }
 import ../rules/roles { Role, cast_problem, max_players, min_players, min_players_for_fox }
 import ../rules/setup { NameProblem, Setup, longest_name }
+import ../session
 import ../words/role_words { hour_name, power }
 
 const talk_choices: List<TalkMinutes> = [2, 4, 6, 10]
 
-pub view SetupScreen(on.start) {
+pub view SetupScreen() {
   var typed_name = ""
   var name_problem: NameProblem? = none
 
@@ -34,7 +35,7 @@ pub view SetupScreen(on.start) {
       return Window.focus("new-player")
     }
 
-    if @obstacle is none { on.start() }
+    if @obstacle is none { session.start(host.choices) }
   }
 
   <main class="setup">

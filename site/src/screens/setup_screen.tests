@@ -74,3 +74,33 @@ test "the players can be put in another order" {
   tab.press("space")
   expect players(tab) == ["Ben", "Ada", "Cy"]
 }
+
+test "a game starts with the host's choices, and with a player who was typed but not added" {
+  tab = open_tab("/")
+  add(tab, ["Ada", "Ben"])
+  tab.click("Deal the roles")
+  expect tab.is_focused("Player’s name")
+  tab.click("45 sec")
+  tab.type("Player’s name", "Cy")
+  tab.click("Deal the roles")
+  expect tab.texts(css(".cast-list strong")) == ["Tortoise", "Squirrel", "Owl", "Raccoon", "Mouse"]
+  expect tab.is_visible("Nobody has 2 of these 5 roles, and you won’t be told which.")
+  tab.click("Begin the night")
+  expect tab.texts(css(".queue li")) == ["Ada", "Ben", "Cy"]
+  expect tab.has_text(css(".lead"), "Ada has 45 seconds")
+}
+
+test "a game doesn't start with an unfair cast, or with a name that was refused" {
+  tab = open_tab("/")
+  add(tab, ["Ada", "Ben", "Cy"])
+  if each(true, false) { tab.click("Fox") } else { tab.type("Player’s name", "ada") }
+  tab.click("Deal the roles")
+  expect tab.is_visible("Who’s playing?")
+}
+
+test "a saved game that's damaged is dropped" {
+  tab = open_tab("/")
+  tab.store(:tab, "game", `{"table":{"names":["Ada"]}}`)
+  tab.reload()
+  expect tab.is_visible("Who’s playing?")
+}

@@ -1,4 +1,7 @@
 // How the roles and their hours are described.
+import ../rules/clues { Whisper }
+import ../rules/night { swap_partner }
+import ../rules/pantry { Cupboard }
 import ../rules/roles { Hour, Role, dawn }
 
 pub fn hour_name(hour: Hour) -> Text {
@@ -20,4 +23,25 @@ pub table power(role: Role) -> Str {
   :mouse    => "Peeks in a cupboard, and counts who stood there earlier."
   :hound    => "Peeks in a cupboard, and smells who stood there last."
   :rooster  => "Peeks in a cupboard, and at dawn finds footprints with no smudge."
+}
+
+// What a player is playing for. Everyone gets a line, so that nobody has less to read.
+pub fn goal(whisper: Whisper?, names: [Text]) -> Text {
+  match whisper {
+    some(:nobody_is(role)) =>
+      "Don’t get caught. Nobody is the {role.title} tonight, so you can say that you are."
+    some(:raccoon_is(seat)) => "{names[seat]} is the Raccoon. Fib all you like to save them."
+    none => "You’re innocent. Share what you find, and you win if the Raccoon is caught."
+  }
+}
+
+// What a role means to do at a cupboard. A lock may yet get in its way.
+pub fn plan(role: Role, cupboard: Cupboard) -> Text {
+  match role.deed {
+    :locks => "lock the {cupboard.name} cupboard"
+    :moves => "swap the {cupboard.name} and {swap_partner(role, cupboard).name} cupboards’ snacks"
+    :raids => "raid the {cupboard.name} cupboard"
+    :peeks if role == :owl => "peek along the {if cupboard.row == 0 { "top" } else { "bottom" }} shelf from the {cupboard.name} cupboard"
+    :peeks => "peek in the {cupboard.name} cupboard"
+  }
 }

@@ -1,0 +1,43 @@
+.announcement { justify-content: center; padding-bottom: 3rem; }
+.announcement > .big { min-width: min(16rem, 100%); }
+
+.opening {
+  display: grid;
+  grid-template-columns: repeat(auto-fit, minmax(min(20rem, 100%), 1fr));
+  align-items: center;
+  gap: 1.75rem 2.5rem;
+  width: 100%;
+}
+
+/* The opening has more to show, so it gives up its emblem and keeps its button in reach. */
+.announcement:has(.opening) .emblem { display: none; }
+.announcement:has(.opening) > .big { position: sticky; bottom: 1rem; z-index: 5; }
+
+.queue { display: flex; flex-wrap: wrap; justify-content: center; gap: .4rem; margin-top: 1rem; padding: 0; list-style: none; }
+.queue li { margin: 0; padding: .2rem .8rem; border: 1px solid var(--line); border-radius: 1rem; }
+.queue .done { border-color: transparent; color: var(--muted-foreground); }
+.queue [aria-current=true] { border-color: var(--honey); color: var(--honey); font-weight: 700; }
+
+.sky {
+  position: relative;
+  display: grid;
+  place-items: end center;
+  width: 17rem;
+  height: 8.5rem;
+  margin-top: 2rem;
+  border: 2px dashed var(--line);
+  border-bottom: 2px solid var(--line);
+  border-radius: 8.5rem 8.5rem 0 0;
+}
+
+.hour { padding-bottom: .75rem; font: 700 2rem var(--font-heading); }
+
+/* The moon swings round the middle of the horizon, a tenth of the way in each hour. */
+.moon {
+  position: absolute;
+  bottom: -1.25rem;
+  font-size: 2.5rem;
+  line-height: 1;
+  transform: rotate(calc(var(--hour) * 18deg - 72deg)) translateY(-8.5rem);
+  transition: transform 1s linear;
+}

@@ -1,0 +1,84 @@
+// The public screens that have a prompt and one thing to press. These are given only the Table.
+import ../parts/cabinet { Cabinet }
+import ../parts/cast_list { CastList }
+import ../rules/game { Table }
+import ../rules/narrator { Pass }
+import ../rules/pantry { Pantry }
+import ../rules/roles { dawn }
+import ../session
+import ../words/prompts { holder_name, prompt_for }
+import ../words/role_words { hour_name }
+
+pub view Announcement(table: Table) {
+  live prompt = prompt_for(table)
+  live is_held = table.narrator.seconds_left > 0 and not table.narrator.is_paused
+
+  <main class="stage announcement">
+    <span class="emblem" aria-hidden="true">{@prompt.emoji}</span>
+    <h1>{@prompt.title}</h1>
+    <p class="lead">{@prompt.text}</p>
+    match table.narrator.stage {
+      :opening => <Opening table={table}/>
+      :nightfall => <NightClock seconds_left={table.narrator.seconds_left}/>
+      else => {}
+    }
+    if not @prompt.button.is_empty() {
+      <button
+        class="primary big"
+        disabled={@is_held}
+        autofocus={not @is_held and table.narrator.stage != :opening}
+        on.click={session.cue(if table.narrator.is_paused { :resume } else { :proceed })}
+      >
+        {@prompt.button}
+      </button>
+    }
+    if table.narrator.stage is :handoff(pass) { <Queue table={table} pass={pass}/> }
+  </main>
+}
+
+view Opening(table: Table) {
+  live spares = table.cast.size - table.names.size
+
+  <div class="opening">
+    <Cabinet pantry={Pantry.at_dusk()}/>
+    <section class="panel">
+      <h2>"Who wakes when"</h2>
+      <CastList cast={table.cast}/>
+      <p class="muted">
+        "Nobody has {@spares} of these {table.cast.size} roles, and you won’t be told which."
+      </p>
+    </section>
+  </div>
+}
+
+view NightClock(seconds_left: Size) {
+  live hour = (dawn - seconds_left).clamp(0, dawn)
+
+  <div class="sky" style.--hour={@hour}>
+    <span class="moon" aria-hidden="true">"🌙"</span>
+    <p class="hour">{hour_name(@hour)}</p>
+  </div>
+}
+
+view Queue(table: Table, pass: Pass) {
+  live waiting = table.narrator.waiting
+
+  if pass == :reminder {
+    <button class="ghost" on.click={session.cue(:come_back_later)}>"Never mind"</button>
+    return
+  }
+
+  <ul class="queue" aria-label="Turns">
+    for seat, name in table.names key seat {
+      <li class.done={not @waiting.has(seat)} aria-current={table.narrator.holder() == seat}>
+        if not @waiting.has(seat) { "✓ " }
+        {name}
+      </li>
+    }
+  </ul>
+  if @waiting.size > 1 {
+    <button class="ghost" on.click={session.cue(:come_back_later)}>
+      "Come back to {holder_name(table)} later"
+    </button>
+  }
+}

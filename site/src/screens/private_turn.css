@@ -1,0 +1,36 @@
+.private { gap: 1rem; max-width: 34rem; padding-top: .5rem; outline: none; }
+
+header { display: grid; grid-template-columns: 1fr auto auto; align-items: center; gap: .2rem .5rem; width: 100%; text-align: start; }
+.seconds { font-weight: 700; font-variant-numeric: tabular-nums; }
+
+.fuse { grid-column: 1 / -1; height: .4rem; overflow: hidden; border-radius: 1rem; background: var(--muted); }
+
+.fuse::before {
+  content: "";
+  display: block;
+  width: calc(var(--left) * 100%);
+  height: 100%;
+  background: var(--honey);
+  transition: width 1s linear;
+}
+
+.role-card { display: grid; grid-template-columns: auto 1fr; align-items: center; gap: .15rem 1rem; width: 100%; text-align: start; }
+.role-card .face { grid-row: span 2; font-size: clamp(3.4rem, 14vw, 5rem); line-height: 1.1; }
+.role-card h1 { align-self: end; font-size: clamp(1.4rem, 6vw, 2.1rem); }
+.power { align-self: start; line-height: 1.3; }
+
+.goal {
+  grid-column: 1 / -1;
+  margin-top: .6rem;
+  padding: .55rem .9rem;
+  border-radius: var(--radius);
+  background: var(--muted);
+  line-height: 1.35;
+}
+
+.on-cupboard { z-index: 3; border-radius: 8cqw 8cqw 1.4cqw 1.4cqw; background: none; cursor: pointer; }
+.on-cupboard:hover { box-shadow: 0 0 0 .5cqw #fff8; }
+.on-cupboard[aria-pressed=true] { box-shadow: 0 0 0 1.1cqw #fff; }
+
+.plan { margin-top: .5rem; line-height: 1.35; }
+.plan small { display: block; color: var(--muted-foreground); }

@@ -1,0 +1,71 @@
+// What one player sees while the others look away. Every role gets the same colors and the same
+// single tap, so neither the glow of the screen nor a player's hands give anything away.
+import icons { Icon }
+import ../parts/cabinet { Cabinet }
+import ../rules/clues { Whisper }
+import ../rules/game { Secret, Table }
+import ../rules/narrator { Pass, turn_seconds }
+import ../rules/night { reach }
+import ../rules/pantry { Cupboard, Pantry }
+import ../rules/roles { Role }
+import ../session
+import ../words/prompts { holder_name }
+import ../words/role_words { goal, hour_name, plan, power }
+
+pub view PrivateTurn(table: Table, pass: Pass, secret: Secret) {
+  live seconds_left = table.narrator.seconds_left
+
+  <main class="stage private" tabindex="-1" autofocus>
+    <header>
+      <p class="eyebrow">"For {holder_name(table)} only"</p>
+      <p class="seconds" role="timer">"{@seconds_left} s"</p>
+      <button class="ghost icon" aria-label="Pause" on.click={session.cue(:pause)}>
+        <Icon name={icons.pause}/>
+      </button>
+      <div
+        class="fuse"
+        style.--left={F64(@seconds_left) / F64(turn_seconds(table.narrator.pace, pass))}
+      ></div>
+    </header>
+    match secret {
+      :briefing(role, whisper, pick) => {
+        <RoleCard role={role} whisper={whisper} names={table.names}/>
+        <CupboardPicker role={role} pick={pick}/>
+      }
+      else => {}
+    }
+  </main>
+}
+
+view RoleCard(role: Role, whisper: Whisper?, names: [Text]) {
+  <section class="role-card">
+    <span class="face" aria-hidden="true">{role.emoji}</span>
+    <h1>"You’re the {role.title}"</h1>
+    <p class="power">{power(role)}</p>
+    <p class="goal">{goal(whisper, names)}</p>
+  </section>
+}
+
+view CupboardPicker(role: Role, pick: Cupboard?) {
+  <Cabinet pantry={Pantry.at_dusk()} lit={pick.map(it => reach(role, it)) else []}>
+    for cupboard in Cupboard.all key cupboard {
+      <button
+        class="plain on-cupboard"
+        aria-label="{cupboard.label} cupboard"
+        aria-pressed={pick == cupboard}
+        style.--row={cupboard.row}
+        style.--column={cupboard.column}
+        on.click={session.choose(:visit(cupboard))}
+      ></button>
+    }
+  </Cabinet>
+  <p class="plan" role="status">
+    if pick is some(cupboard) {
+      <strong>"{hour_name(role.hour())}: you’ll try to {plan(role, cupboard)}."</strong>
+      <small>"Keep a straight face until the time runs out."</small>
+    } else {
+      <strong>"Tap a cupboard to sneak to."</strong>
+      <small>"If you don’t, you’ll wander to one at random."</small>
+    }
+  </p>
+}

@@ -1,0 +1,77 @@
+import test_tabs { css, wait }
+import ../playing { heading, open_game, open_turn }
+
+with test_tabs
+
+test "each player sees their own role, and only the crooks learn more" {
+  tab = open_game([:fox, :owl, :raccoon, :rooster, :bear])
+  tab.click("Begin the night")
+  var seen = List<Text>()
+  for name in ["Ada", "Ben", "Cy"] {
+    open_turn(tab, name)
+    seen.push("{heading(tab)}. {tab.texts(css(".goal"))[0]}")
+    wait(15s)
+  }
+
+  expect seen == [
+    "You’re the Fox. Cy is the Raccoon. Fib all you like to save them.",
+    "You’re the Owl. You’re innocent. Share what you find, and you win if the Raccoon is caught.",
+    "You’re the Raccoon. Don’t get caught. Nobody is the Hound tonight, so you can say that you are.",
+  ]
+}
+
+test "a pick can be changed, and doesn't end the turn early" {
+  tab = open_game([:squirrel, :raccoon, :owl])
+  tab.click("Begin the night")
+  open_turn(tab, "Ada")
+  tab.click("Red cupboard")
+  tab.click("Green cupboard")
+  expect tab.is_visible("9 pm: you’ll try to swap the green and blue cupboards’ snacks.")
+  expect tab.texts(css(".cupboard:not(.dim)")) == ["Green", "Blue"]
+  wait(14s)
+  expect tab.texts(css(".seconds")) == ["1 s"]
+  wait(1s)
+  expect heading(tab) == "Pass to Ben"
+
+  // A late tap can't open Ben's turn, and he doesn't see what Ada picked.
+  expect tab.is_disabled("I’m Ben")
+  open_turn(tab, "Ben")
+  expect tab.count(css("[aria-pressed=true]")) == 0
+}
+
+test "an interrupted turn is covered, and goes on from where it stopped" {
+  tab = open_game([:owl, :raccoon, :mouse])
+  tab.click("Begin the night")
+  open_turn(tab, "Ada")
+  tab.click("Blue cupboard")
+  wait(5s)
+  match each("pause", "reload", "hide") {
+    "pause" => tab.click("Pause")
+    "reload" => tab.reload()
+    else => {
+      tab.hide()
+      tab.show()
+    }
+  }
+
+  wait(1m)
+  expect heading(tab) == "Ada’s turn is paused" and not tab.screen().contains("Owl")
+  tab.click("I’m Ada. Carry on")
+  expect tab.is_visible("11 pm: you’ll try to peek along the bottom shelf from the blue cupboard.")
+  expect tab.texts(css(".seconds")) == ["10 s"]
+}
+
+test "a player who has stepped out gets their turn last" {
+  tab = open_game([:owl, :raccoon, :mouse])
+  tab.click("Begin the night")
+  tab.click("Come back to Ada later")
+  for name in ["Ben", "Cy"] {
+    open_turn(tab, name)
+    wait(15s)
+  }
+
+  expect tab.texts(css(".queue li")) == ["Ada", "✓ Ben", "✓ Cy"]
+  expect not tab.is_visible("Come back to Ada later")
+  open_turn(tab, "Ada")
+  expect heading(tab) == "You’re the Owl"
+}

@@ -1,0 +1,73 @@
+// The game that's being played, and its clock. The game itself is private to this file, so a screen
+// can only draw `table`, or a secret that the rules allow at that moment.
+import json
+import random
+import ./rules/game { Event, Game }
+import ./rules/narrator { Cue }
+import ./rules/round { Choice }
+import ./rules/setup { Setup }
+
+// Each tab has its own game, since two tabs would both run the clock and both show the secrets.
+const storage_key = "game"
+
+var current: Game? = restore()
+
+pub live table = @current?.table
+pub live secret = @current?.secret()
+pub live night = @current?.revealed()
+
+live is_ticking = @table is some(it) and it.narrator.has_clock() and not it.narrator.is_paused
+
+// This changes whenever a new prompt or turn begins.
+pub live moment = @table.map(it => (it.narrator.stage, it.narrator.holder()))
+
+pub fn start(choices: Setup) {
+  var rng = random.new(Random.bytes(8).load_le64(0))
+  @current = choices.deal(edit rng)
+  save()
+}
+
+pub fn leave() {
+  @current = none
+  save()
+}
+
+pub fn cue(heard: Cue) { apply(:cue(heard)) }
+
+pub fn choose(choice: Choice) { apply(:choice(choice)) }
+
+fn apply(event: Event) {
+  if edit @current is some(playing) {
+    playing.apply(event)
+    save()
+  }
+}
+
+// If the browser won't save it, the game still goes on until the page is reloaded.
+fn save() {
+  _ = Storage.set(:tab, storage_key, @current.map(it => json.encode(it)))
+}
+
+// Anyone might be looking after a reload, so a private turn comes back covered.
+fn restore() -> Game? {
+  var saved = try json.try_decode<Game>(try Storage.get(:tab, storage_key))
+  saved.apply(:cue(:pause))
+  saved
+}
+
+task count_seconds {
+  run while @is_ticking
+  restart on @moment
+
+  loop {
+    await sleep(1s)
+    cue(:tick)
+  }
+}
+
+task pause_when_hidden {
+  loop {
+    await Window.wait_for(["visibilitychange"])
+    if not Window.is_visible() { cue(:pause) }
+  }
+}
