@@ -37,3 +37,16 @@ pub fn play_night(tab: BrowserTab, picks: [Str]) {
 
   wait(10s)
 }
+
+// Gives everyone their clues, and returns what each of them read.
+pub fn read_clues(tab: BrowserTab, count: Size) -> List<List<Text>> {
+  var pages = List<List<Text>>()
+  for name in everyone[..count] {
+    open_turn(tab, name)
+    pages.push(tab.texts(css(".clues li")))
+    wait(15s)
+  }
+
+  wait(2s)
+  pages
+}

@@ -34,3 +34,10 @@ header { display: grid; grid-template-columns: 1fr auto auto; align-items: cente
 
 .plan { margin-top: .5rem; line-height: 1.35; }
 .plan small { display: block; color: var(--muted-foreground); }
+
+.notebook { width: 100%; padding: 1rem; font-size: clamp(.95rem, 3.6vw, 1.15rem); }
+
+.private > h1 { margin-block: 1.5rem .5rem; }
+.ballot { display: grid; grid-template-columns: repeat(auto-fit, minmax(min(10rem, 100%), 1fr)); gap: .75rem; width: 100%; }
+.ballot button { min-height: 4rem; padding-inline: .5rem; white-space: normal; overflow-wrap: anywhere; }
+.ballot [aria-pressed=true] { background: var(--honey); color: #1c1226; }

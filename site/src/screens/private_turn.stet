@@ -2,12 +2,13 @@
 // single tap, so neither the glow of the screen nor a player's hands give anything away.
 import icons { Icon }
 import ../parts/cabinet { Cabinet }
+import ../parts/clue_list { ClueList }
 import ../rules/clues { Whisper }
 import ../rules/game { Secret, Table }
 import ../rules/narrator { Pass, turn_seconds }
 import ../rules/night { reach }
 import ../rules/pantry { Cupboard, Pantry }
-import ../rules/roles { Role }
+import ../rules/roles { Role, Seat }
 import ../session
 import ../words/prompts { holder_name }
 import ../words/role_words { goal, hour_name, plan, power }
@@ -32,7 +33,14 @@ pub view PrivateTurn(table: Table, pass: Pass, secret: Secret) {
         <RoleCard role={role} whisper={whisper} names={table.names}/>
         <CupboardPicker role={role} pick={pick}/>
       }
-      else => {}
+      :notebook(role, whisper, clues) => {
+        <RoleCard role={role} whisper={whisper} names={table.names}/>
+        <section class="panel notebook">
+          <ClueList clues={clues} who="You" names={table.names}/>
+        </section>
+        <p class="muted">"Every word of this is true. What you tell the others is up to you."</p>
+      }
+      :ballot(vote) => <Ballot table={table} vote={vote}/>
     }
   </main>
 }
@@ -66,6 +74,27 @@ view CupboardPicker(role: Role, pick: Cupboard?) {
     } else {
       <strong>"Tap a cupboard to sneak to."</strong>
       <small>"If you don’t, you’ll wander to one at random."</small>
+    }
+  </p>
+}
+
+view Ballot(table: Table, vote: Seat?) {
+  <h1>"Who’s the Raccoon?"</h1>
+  <div class="ballot">
+    for seat, name in table.names key seat {
+      if seat == table.narrator.holder() { continue }
+      <button class="big" aria-pressed={vote == seat} on.click={session.choose(:accuse(seat))}>
+        {name}
+      </button>
+    }
+  </div>
+  <p class="plan" role="status">
+    if vote is some(suspect) {
+      <strong>"You’re voting for {table.names[suspect]}."</strong>
+      <small>"You can change your mind until the time runs out."</small>
+    } else {
+      <strong>"Tap a name."</strong>
+      <small>"If you don’t, you won’t have a vote."</small>
     }
   </p>
 }

@@ -1,5 +1,5 @@
 import test_tabs { css, wait }
-import ../playing { heading, open_game, open_turn }
+import ../playing { heading, open_game, open_turn, play_night, read_clues }
 
 with test_tabs
 
@@ -74,4 +74,47 @@ test "a player who has stepped out gets their turn last" {
   expect not tab.is_visible("Come back to Ada later")
   open_turn(tab, "Ada")
   expect heading(tab) == "You’re the Owl"
+}
+
+test "everyone reads their own clues, as worked out by hand" {
+  tab = open_game([:hound, :raccoon, :squirrel, :tortoise, :owl])
+  play_night(tab, ["Yellow", "Red", "Yellow", "Red", "Green"])
+  pages = read_clues(tab, 5)
+  expect pages[0] == [
+    "4 am You crept to the yellow cupboard.",
+    "You saw that the yellow cupboard was empty.",
+    "Ben was the last to have stood at the yellow cupboard.",
+    "Dawn The 🍐 pear was gone from the pantry.",
+    "Ben’s smudged footprints led to either the yellow or the blue cupboard.",
+  ]
+  expect pages[1][..3] == [
+    "Midnight You crept to the red cupboard.",
+    "You found the red cupboard locked.",
+    "You stole the 🍐 pear from the yellow cupboard.",
+  ]
+  expect pages[2][1]
+    == "You moved the 🧀 cheese to the green cupboard, and the 🍐 pear to the yellow one."
+  expect pages[3][1] == "You locked the 🍓 strawberry in the red cupboard."
+  expect pages[3][4] == "1 player came to the red cupboard after it was locked."
+  expect pages[4][1..4] == [
+    "You found the red cupboard locked.",
+    "You saw the 🍐 pear in the yellow cupboard.",
+    "You saw the 🧀 cheese in the green cupboard.",
+  ]
+}
+
+test "a ballot lists the other players, and doesn't show an earlier vote" {
+  tab = open_game([:owl, :raccoon, :mouse])
+  play_night(tab, ["Red", "Red", "Red"])
+  _ = read_clues(tab, 3)
+  tab.click("Start talking")
+  wait(2m)
+  open_turn(tab, "Ada")
+  tab.click("Ben")
+  tab.click("Cy")
+  expect tab.is_visible("You’re voting for Cy.")
+  wait(6s)
+  open_turn(tab, "Ben")
+  expect tab.texts(css(".ballot button")) == ["Ada", "Cy"]
+  expect tab.is_visible("Tap a name.")
 }
