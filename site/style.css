@@ -10,6 +10,8 @@
   --foreground: #fbf3e4;
   --card: #241d47;
   --popover: #241d47;
+  --sidebar: #241d47;
+  --primary-text: #f6c453;
   --secondary: #3a3170;
   --accent: #3a3170;
   --muted: #2c2556;

@@ -1,5 +1,6 @@
 import ./rules/game { Table }
 import ./screens/announcement { Announcement }
+import ./screens/discussion { Discussion }
 import ./screens/private_turn { PrivateTurn }
 import ./screens/setup_screen { SetupScreen }
 import ./session
@@ -17,6 +18,8 @@ view Page() {
 view GameScreen(table: Table) {
   if table.narrator.stage is :turn(pass) and session.secret is some(secret) {
     <PrivateTurn table={table} pass={pass} secret={secret}/>
+  } else if table.narrator.stage == :discussion {
+    <Discussion table={table}/>
   } else {
     <Announcement table={table}/>
   }

@@ -4,8 +4,10 @@ import json
 import random
 import ./rules/game { Event, Game }
 import ./rules/narrator { Cue }
+import ./rules/roles { Seat }
 import ./rules/round { Choice }
 import ./rules/setup { Setup }
+import ./rules/stories { Story }
 
 // Each tab has its own game, since two tabs would both run the clock and both show the secrets.
 const storage_key = "game"
@@ -35,6 +37,8 @@ pub fn leave() {
 pub fn cue(heard: Cue) { apply(:cue(heard)) }
 
 pub fn choose(choice: Choice) { apply(:choice(choice)) }
+
+pub fn note(seat: Seat, story: Story) { apply(:note(seat, story)) }
 
 fn apply(event: Event) {
   if edit @current is some(playing) {

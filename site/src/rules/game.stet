@@ -6,19 +6,29 @@ import ./night { Night }
 import ./pantry { Cupboard }
 import ./roles { Role, Seat }
 import ./round { Choice, Round }
+import ./stories { Story }
 import ./truth { is_true }
 
 // All that the public screens are given. The cast includes the roles that weren't dealt.
-pub data Table { names: List<Text>, cast: List<Role>, narrator: Narrator }
+pub data Table { names: List<Text>, cast: List<Role>, narrator: Narrator, stories: List<Story> }
+
+pub fn Table.new(take names: List<Text>, take cast: List<Role>, take narrator: Narrator) -> Table {
+  stories = List.filled(names.size, Story {})
+  Table { names, cast, narrator, stories }
+}
+
+fn Table.seats(self, count: Int) -> Bool {
+  @names.size == count and @narrator.player_count == count and @stories.size == count
+}
 
 // `round` is private, so the page can only learn about it from `secret` and `revealed`.
 pub type Game { pub readonly table: Table, round: Round }
-  claim @table.names.size == @round.player_count()
-  claim @table.narrator.player_count == @round.player_count()
+  claim @table.seats(@round.player_count())
 
 pub Game is Json { is_saved = true }
 
-pub type Event = cue(Cue) | choice(Choice)
+// A choice is made in private, and the other events happen in public.
+pub type Event = cue(Cue) | note(Seat, Story) | choice(Choice)
 
 // What the player with the device is shown.
 pub type Secret =
@@ -27,15 +37,14 @@ pub type Secret =
   | ballot(vote: Seat?)
 
 pub fn Game.new(take table: Table, take round: Round) -> Game {
-  require table.names.size == round.player_count()
-  require table.narrator.player_count == round.player_count()
+  require table.seats(round.player_count())
 
   Game { table, round }
 }
 
 pub fn Game.apply(edit self, event: Event) {
-  // The public side hears the cues, and nothing else.
-  claim @table == with_cue(old @table, event)
+  // A private choice never reaches the table.
+  claim @table == with_public_event(old @table, event)
 
   // Once the night has been played, nothing changes it, so a clue that was true stays true.
   claim @round.deal == old @round.deal
@@ -51,6 +60,7 @@ pub fn Game.apply(edit self, event: Event) {
 
   match event {
     :cue(cue) => @table.narrator.hear(cue)
+    :note(seat, story) => if seat < @table.stories.size { @table.stories[seat] = story }
     :choice(choice) => {
       seat = @reader() else return
       pass = if choice is :visit(_) { narrator.Pass.roles } else { :ballots }
@@ -96,33 +106,33 @@ pub fn Game.revealed(self) -> Night? {
 // Two games at the same table stay alike in public, however the roles were dealt and whatever was
 // chosen in private. Each second is a cue, so this covers the timing as well as the prompts.
 pub proof fn public_side_ignores_secrets(one: Game, another: Game, a: [Event], b: [Event]) {
-  require one.table == another.table and cues_in(a) == cues_in(b)
+  require one.table == another.table and public_part(a) == public_part(b)
   claim played(one, a).table == played(another, b).table
 
-  only_cues_reach_the_table(one, a)
-  only_cues_reach_the_table(another, b)
+  choices_never_reach_the_table(one, a)
+  choices_never_reach_the_table(another, b)
 }
 
-proof fn only_cues_reach_the_table(game: Game, events: [Event]) {
-  claim played(game, events).table == told(game.table, cues_in(events))
+proof fn choices_never_reach_the_table(game: Game, events: [Event]) {
+  claim played(game, events).table == told(game.table, public_part(events))
 
   last = events.last() else return
   earlier = events[..events.size - 1]
-  only_cues_reach_the_table(game, earlier)
-  prove cues_in(events) == cues_in(earlier) + cues_in([last])
-  prove played(game, events).table == with_cue(played(game, earlier).table, last)
+  choices_never_reach_the_table(game, earlier)
+  prove public_part(events) == public_part(earlier) + public_part([last])
+  prove played(game, events).table == with_public_event(played(game, earlier).table, last)
 }
 
-spec fn cues_in(events: [Event]) -> [Event] { events.filter(event => event is :cue(_)) }
+spec fn public_part(events: [Event]) -> [Event] { events.filter(event => event is not :choice(_)) }
 
 spec fn played(game: Game, events: [Event]) -> Game {
   last = events.last() else return game
   with_event(played(game, events[..events.size - 1]), last)
 }
 
-spec fn told(table: Table, cues: [Event]) -> Table {
-  last = cues.last() else return table
-  with_cue(told(table, cues[..cues.size - 1]), last)
+spec fn told(table: Table, events: [Event]) -> Table {
+  last = events.last() else return table
+  with_public_event(told(table, events[..events.size - 1]), last)
 }
 
 fn with_event(take game: Game, event: Event) -> Game {
@@ -130,7 +140,8 @@ fn with_event(take game: Game, event: Event) -> Game {
   game
 }
 
-fn with_cue(take table: Table, event: Event) -> Table {
+fn with_public_event(take table: Table, event: Event) -> Table {
   if event is :cue(cue) { table.narrator.hear(cue) }
+  if event is :note(seat, story) and seat < table.stories.size { table.stories[seat] = story }
   table
 }

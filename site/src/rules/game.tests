@@ -5,7 +5,7 @@ import ./pantry { Snack }
 fn new_game() -> Game {
   names: List<Text> = ["Ada", "Ben", "Cy"]
   Game(
-    Table { names, cast: [:owl, :raccoon, :mouse, :rooster], narrator: Narrator(3, :brisk, 1) },
+    Table(names, [:owl, :raccoon, :mouse, :rooster], Narrator(3, :brisk, 1)),
     Round(deal_of([:owl, :raccoon, :mouse])),
   )
 }

@@ -34,7 +34,7 @@ pub fn Setup.add_player(edit self, typed: Str) {
   if name.is_empty() { fail NameProblem.blank }
   if name.char_count() > longest_name { fail NameProblem.too_long }
   if @names.size >= max_players { fail NameProblem.table_is_full }
-  @names = Names.of(@names + [name]) else fail NameProblem.taken
+  @names = Names.of(copy @names + [name]) else fail NameProblem.taken
 }
 
 pub fn Setup.remove_player(edit self, name: Str) { @names = @names.filter(other => other != name) }
@@ -60,5 +60,5 @@ pub fn Setup.deal(self, edit rng: random.Rng) -> Game? {
 }
 
 fn Setup.table(self) -> Table {
-  Table { names: @names, cast: @cast(), narrator: Narrator(@names.size, @pace, @talk_minutes) }
+  Table(@names, @cast(), Narrator(@names.size, @pace, @talk_minutes))
 }

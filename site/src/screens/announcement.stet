@@ -70,8 +70,9 @@ view Queue(table: Table, pass: Pass) {
 
   <ul class="queue" aria-label="Turns">
     for seat, name in table.names key seat {
-      <li class.done={not @waiting.has(seat)} aria-current={table.narrator.holder() == seat}>
-        if not @waiting.has(seat) { "✓ " }
+      is_done = not @waiting.any(it => it == seat)
+      <li class.done={is_done} aria-current={table.narrator.holder() == seat}>
+        if is_done { "✓ " }
         {name}
       </li>
     }

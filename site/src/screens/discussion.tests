@@ -1,0 +1,69 @@
+import test_tabs { BrowserTab, css, wait }
+import ../playing { heading, open_game, open_turn, play_night, read_clues }
+
+with test_tabs
+
+fn open_discussion() -> BrowserTab {
+  tab = open_game([:owl, :raccoon, :mouse])
+  play_night(tab, ["Red", "Blue", "Green"])
+  _ = read_clues(tab, 3)
+  tab.click("Start talking")
+  tab
+}
+
+fn time_left(tab: BrowserTab) -> Text { tab.texts(css(".time"))[0] }
+
+test "the clock runs down, can be paused and extended, and then starts the vote" {
+  tab = open_discussion()
+  expect time_left(tab) == "2:00"
+  wait(55s)
+  tab.click("Pause")
+  wait(10m)
+  expect time_left(tab) == "1:05"
+  tab.click("+1 min")
+  tab.click("Resume")
+  wait(124s)
+  expect time_left(tab) == "0:01"
+  wait(1s)
+  expect heading(tab) == "Pass to Ada"
+}
+
+test "voting early asks first, and the question goes if the time runs out" {
+  tab = open_discussion()
+  tab.click("Vote now")
+  tab.click("Keep talking")
+  expect heading(tab) == "Who raided the pantry?"
+  tab.click("Vote now")
+  if each(true, false) { tab.click("Start the vote") } else { wait(2m) }
+  expect tab.has_text(css(".lead"), "Ada has 6 seconds to cast a secret vote.")
+  expect not tab.is_visible("Start the vote")
+}
+
+test "the board shows what people say, points out a clash, and survives a reload" {
+  tab = open_discussion()
+  for name in ["Ada", "Cy"] {
+    tab.type("{name}’s role", "🦉 Owl")
+    tab.type("{name}’s cupboard", "Green")
+  }
+
+  tab.type("Ben’s cupboard", "Pink")
+  tab.reload()
+  expect tab.texts(css(".story:has(.badge) strong")) == ["Ada", "Cy"]
+  expect tab.texts(css("[aria-label='At the green cupboard'] li")) == ["Ada", "Cy"]
+  expect tab.texts(css("[aria-label='At the pink cupboard'] li")) == ["Ben"]
+  tab.type("Cy’s role", "Which role?")
+  expect tab.count(css(".badge")) == 0
+}
+
+test "a player can reread their clues while the clock waits" {
+  tab = open_discussion()
+  wait(20s)
+  tab.click("Show Ada’s clues again")
+  tab.click("Never mind")
+  tab.click("Show Ben’s clues again")
+  open_turn(tab, "Ben")
+  expect tab.texts(css(".clues li"))[1] == "You stole the 🧁 cupcake from the blue cupboard."
+  wait(17s)
+  tab.click("Start talking")
+  expect time_left(tab) == "1:40"
+}
