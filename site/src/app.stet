@@ -2,6 +2,7 @@ import ./rules/game { Table }
 import ./screens/announcement { Announcement }
 import ./screens/discussion { Discussion }
 import ./screens/private_turn { PrivateTurn }
+import ./screens/reveal { Reveal }
 import ./screens/setup_screen { SetupScreen }
 import ./session
 
@@ -20,6 +21,8 @@ view GameScreen(table: Table) {
     <PrivateTurn table={table} pass={pass} secret={secret}/>
   } else if table.narrator.stage == :discussion {
     <Discussion table={table}/>
+  } else if session.night is some(night) {
+    <Reveal table={table} night={night}/>
   } else {
     <Announcement table={table}/>
   }

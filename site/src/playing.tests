@@ -50,3 +50,39 @@ pub fn read_clues(tab: BrowserTab, count: Size) -> List<List<Text>> {
   wait(2s)
   pages
 }
+
+// Lets the discussion run out, and casts these votes. An empty name is a player who doesn't vote.
+pub fn vote(tab: BrowserTab, suspects: [Str]) {
+  wait(2m)
+  for seat, suspect in suspects {
+    open_turn(tab, everyone[seat])
+    if not suspect.is_empty() { tab.click(suspect) }
+    wait(6s)
+  }
+
+  wait(2s)
+  tab.click("Count the votes")
+}
+
+pub fn play_to_reveal(tab: BrowserTab, picks: [Str], suspects: [Str]) {
+  play_night(tab, picks)
+  _ = read_clues(tab, picks.size)
+  tab.click("Start talking")
+  vote(tab, suspects)
+}
+
+// What the picture of the pantry shows, going by where each snack and lock is drawn. The top shelf
+// comes first, and each shelf is read from left to right.
+pub fn drawn_pantry(tab: BrowserTab) -> Text {
+  var cells = List<Text>()
+  for row in 0..2 {
+    for column in 0..3 {
+      place = "[style*='--row: {row}'][style*='--column: {column}']"
+      snack = tab.texts(css(".snack:not(.stolen){place}")).join("")
+      lock = "🔒".repeat(tab.count(css(".cupboard.locked{place}")))
+      cells.push("{if snack.is_empty() { "-" } else { snack }}{lock}")
+    }
+  }
+
+  cells.join(" ")
+}

@@ -1,0 +1,22 @@
+.reveal { justify-content: center; padding-bottom: 0; }
+
+nav { position: sticky; bottom: 0; z-index: 5; display: flex; justify-content: center; gap: .6rem; padding-block: .25rem 1rem; }
+nav .primary { min-width: 12rem; }
+
+.votes { width: min(100%, 32rem); list-style: none; }
+.votes li { display: grid; grid-template-columns: auto 1fr; align-items: baseline; gap: .2rem 1rem; margin: 0; }
+.votes strong { font-size: 1.1rem; }
+.votes span { color: var(--muted-foreground); font-size: .9rem; text-align: end; }
+
+.bar {
+  grid-column: 1 / -1;
+  min-width: .6rem;
+  height: .6rem;
+  border-radius: 1rem;
+  background: #7a6cc4;
+  animation: grow 1s ease-out;
+}
+
+.accused .bar { background: var(--honey); }
+
+@keyframes grow { from { width: 0; } }

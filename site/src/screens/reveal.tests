@@ -1,0 +1,54 @@
+import test_tabs { BrowserTab, css, wait }
+import ../playing { drawn_pantry, heading, open_game, play_to_reveal }
+
+with test_tabs
+
+// Ada is the Bear, Ben the Raccoon, Cy the Squirrel and Di the Tortoise.
+fn finished_game(suspects: [Str]) -> BrowserTab {
+  tab = open_game([:bear, :raccoon, :squirrel, :tortoise])
+  play_to_reveal(tab, ["Purple", "Red", "Yellow", "Red"], suspects)
+  tab
+}
+
+test "the votes are counted, with the most first" {
+  tab = finished_game(["Cy", "Cy", "Ben", ""])
+  expect heading(tab) == "The house accuses Cy"
+  expect tab.texts(css(".votes li"))
+    == ["Cy 2 votes, from Ada and Ben", "Ben 1 vote, from Cy", "Ada 0 votes", "Di 0 votes"]
+  expect tab.attribute(css(".accused .bar"), "style") == "width: 50%;"
+  expect tab.is_visible("Di didn’t vote.")
+}
+
+test "a tie or an empty ballot box accuses nobody" {
+  expect heading(finished_game(["Ben", "Ada", "Ben", "Ada"])) == "It’s a tie, so nobody is accused"
+  expect heading(finished_game(["", "", "", ""])) == "Nobody voted"
+}
+
+test "the night is retold in order, and the pantry changes to match" {
+  tab = finished_game(["Ben", "Ada", "Ben", "Ben"])
+  tab.click("What really happened?")
+  expect drawn_pantry(tab) == "🍓 🧀 🍐 🍩 🍭 🧁"
+  var told = List<Text>()
+  for step in 0..4 {
+    if step > 0 { tab.click("And then?") }
+    wait(1s)
+    told.push("{heading(tab)} | {drawn_pantry(tab)}")
+  }
+
+  expect told == [
+    "8 pm: Di was the Tortoise | 🍓🔒 🧀 🍐 🍩 🍭 🧁",
+    "9 pm: Cy was the Squirrel | 🍓🔒 🍐 🧀 🍩 🍭 🧁",
+    "Midnight: Ben was the Raccoon | 🍓🔒 - 🧀 🍩 🍭 🧁",
+    "2 am: Ada was the Bear | 🍓🔒 🍭 🧀 🍩 - 🧁",
+  ]
+
+  tab.click("Back")
+  expect drawn_pantry(tab) == "🍓🔒 🍐 🧀 🍩 🍭 🧁"
+  expect tab.texts(css(".timeline .face")) == ["🐢", "🐿️", "🦝", "?"]
+  expect tab.texts(css(".cupboard:not(.dim)")) == ["Yellow"]
+  expect tab.texts(css(".deeds p")) == [
+    "Ben crept to the red cupboard.",
+    "Ben found the red cupboard locked.",
+    "Ben stole the 🍐 pear from the yellow cupboard.",
+  ]
+}
