@@ -86,3 +86,20 @@ pub fn drawn_pantry(tab: BrowserTab) -> Text {
 
   cells.join(" ")
 }
+
+// Goes from the count of the votes to the last screen.
+pub fn skip_to_ending(tab: BrowserTab) {
+  tab.click("What really happened?")
+  while tab.is_visible("And then?") { tab.click("And then?") }
+  tab.click("So who won?")
+}
+
+// Starts a game as a host would, with 15-second turns and a two-minute discussion.
+pub fn host_game(tab: BrowserTab, names: [Text]) {
+  for name in names {
+    tab.type("Player’s name", name)
+    tab.click("Add")
+  }
+
+  for choice in ["15 sec", "2 min", "Deal the roles"] { tab.click(choice) }
+}

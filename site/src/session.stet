@@ -2,12 +2,14 @@
 // can only draw `table`, or a secret that the rules allow at that moment.
 import json
 import random
+import storage
 import ./rules/game { Event, Game }
 import ./rules/narrator { Cue }
 import ./rules/roles { Seat }
 import ./rules/round { Choice }
 import ./rules/setup { Setup }
 import ./rules/stories { Story }
+import ./rules/verdict { has_won }
 
 // Each tab has its own game, since two tabs would both run the clock and both show the secrets.
 const storage_key = "game"
@@ -17,6 +19,11 @@ var current: Game? = restore()
 pub live table = @current?.table
 pub live secret = @current?.secret()
 pub live night = @current?.revealed()
+
+live scores = storage.slot("wins", Map<Text, Int>(), area: :tab, shows_notice: false)
+
+// How many games each name has won in this tab.
+pub live wins = @scores.value
 
 live is_ticking = @table is some(it) and it.narrator.has_clock() and not it.narrator.is_paused
 
@@ -41,10 +48,20 @@ pub fn choose(choice: Choice) { apply(:choice(choice)) }
 pub fn note(seat: Seat, story: Story) { apply(:note(seat, story)) }
 
 fn apply(event: Event) {
+  was_over = @night is not none
   if edit @current is some(playing) {
     playing.apply(event)
     save()
   }
+
+  if not was_over { record_wins() }
+}
+
+fn record_wins() {
+  (some(finished), some(played)) = (@night, @table) else return
+  names =
+    finished.seats().filter(seat => has_won(finished.round, seat)).map(seat => played.names[seat])
+  @scores.change(it => for name in names { it.get_or_insert(name, 0) += 1 })
 }
 
 // If the browser won't save it, the game still goes on until the page is reloaded.

@@ -1,31 +1,52 @@
 // The end of a game, told a page at a time: the votes, each hour of the night, and the outcome.
+import ../host
 import ../rules/game { Table }
 import ../rules/night { Night }
 import ../rules/verdict { accused, voters_for, votes_for }
+import ../session
 import ../words/reveal_words { accusation, listed }
+import ./ending { Ending }
 import ./retelling { Retelling }
 
 pub view Reveal(table: Table, night: Night) {
-  // Page 0 has the votes, and each player's hour follows.
+  // Page 0 has the votes. Each player's hour follows, and then the ending.
   var page = 0
 
-  live last_hour_page = table.names.size
+  live last_hour = table.names.size
 
   <main class="stage reveal">
-    if @page == 0 {
-      <Votes night={night} names={table.names}/>
+    if @page > @last_hour {
+      <Ending table={table} night={night}>
+        <div class="again">
+          <button class="ghost" on.click={@page = 1}>"Watch the night again"</button>
+          <button class="ghost" on.click={session.leave()}>"Change players or roles"</button>
+          <button class="primary big" on.click={session.start(host.choices)}>"Play again"</button>
+        </div>
+      </Ending>
     } else {
-      <Retelling table={table} night={night} step={@page - 1}/>
-    }
-    <nav aria-label="The reveal">
-      if @page > 0 { <button class="big" on.click={@page -= 1}>"Back"</button> }
-      if @page < @last_hour_page {
-        <button class="primary big" autofocus on.click={@page += 1}>
-          if @page == 0 { "What really happened?" } else { "And then?" }
-        </button>
+      if @page == 0 {
+        <Votes night={night} names={table.names}/>
+      } else {
+        <Retelling table={table} night={night} step={@page - 1}/>
       }
-    </nav>
+      <nav aria-label="The reveal">
+        if @page > 0 { <button class="big" on.click={@page -= 1}>"Back"</button> }
+        <button class="primary big" autofocus on.click={@page += 1}>
+          {next_label(@page, @last_hour)}
+        </button>
+      </nav>
+    }
   </main>
+}
+
+fn next_label(page: Int, last_hour: Int) -> Str {
+  if page == 0 {
+    "What really happened?"
+  } else if page < last_hour {
+    "And then?"
+  } else {
+    "So who won?"
+  }
 }
 
 view Votes(night: Night, names: [Text]) {

@@ -35,7 +35,7 @@ pub fn winners(night: Night, names: [Text]) -> Text {
   "{listed(won)} {if won.size == 1 { "wins" } else { "win" }}."
 }
 
-pub fn listed(items: [Text]) -> Text {
+pub fn listed(items: [Text], last: Str = "and") -> Text {
   if items.size <= 1 { return items.join("") }
-  "{items[..items.size - 1].join(", ")} and {items[items.size - 1]}"
+  "{items[..items.size - 1].join(", ")} {last} {items[items.size - 1]}"
 }
