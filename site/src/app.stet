@@ -1,3 +1,4 @@
+import ./parts/top_bar { TopBar }
 import ./rules/game { Table }
 import ./screens/announcement { Announcement }
 import ./screens/discussion { Discussion }
@@ -7,7 +8,16 @@ import ./screens/setup_screen { SetupScreen }
 import ./session
 
 view Page() {
+  task start_each_screen_at_the_top {
+    restart on session.moment
+
+    await next_draw()
+    Window.scroll("html", 0, 0)
+  }
+
   <div class="app dark">
+    // A private turn is short, so it gets the whole screen and nothing that could eat its time.
+    if session.secret is none { <TopBar/> }
     if session.table is some(table) {
       <GameScreen table={table} key={session.moment}/>
     } else {

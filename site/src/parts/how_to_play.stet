@@ -1,0 +1,40 @@
+import widgets/dialog
+
+pub view HowToPlay(on.close) {
+  <dialog.Dialog aria-label="How to play" on.close={on.close()}>
+    <h2 tabindex="-1" autofocus>"How to play"</h2>
+    <ol>
+      <Step emoji="🕯️" title="Sneak">
+        "Pass the device round. Each of you learns a secret role and picks one cupboard. "
+        "Roles act by the clock, so it doesn’t matter who picks first."
+      </Step>
+      <Step emoji="🐾" title="Read your clues">
+        "Pass it round again. You learn what you found, which snack is missing, and where one "
+        "other player’s footprints lead. Clues never lie, but snacks move."
+      </Step>
+      <Step emoji="🔎" title="Talk">
+        "Work out where the missing snack was at midnight, and who stood there. "
+        "The Raccoon will pretend to have a role that nobody was dealt."
+      </Step>
+      <Step emoji="🗳️" title="Vote">
+        "If the Raccoon gets more votes than anyone else, the innocent players win. "
+        "Otherwise the Raccoon wins, and so does the Fox if there is one."
+      </Step>
+    </ol>
+    <p class="muted">
+      <small>
+        "A lock lasts until dawn. It stops any peek, any swap from either side, and the raid. "
+        "Footprints lead to the cupboard that a player picked, but the Raccoon’s always lead to "
+        "the one that it raided."
+      </small>
+    </p>
+    <footer><button class="primary" on.click={on.close()}>"Got it"</button></footer>
+  </dialog.Dialog>
+}
+
+view Step(emoji: Str, title: Str, children: view()) {
+  <li>
+    <span class="face" aria-hidden="true">{emoji}</span>
+    <p><strong>{title}</strong>children()</p>
+  </li>
+}

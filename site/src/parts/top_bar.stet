@@ -1,0 +1,40 @@
+import icons { Icon }
+import widgets/dialog
+import ../session
+import ./how_to_play { HowToPlay }
+
+pub view TopBar() {
+  var is_help_open = false
+
+  action ask_to_leave() {
+    skip if running
+
+    is_sure = await dialog.confirm(
+      "End this game?",
+      detail: "Nobody will find out who raided the pantry.",
+      accept: "End it",
+      decline: "Keep playing",
+      is_destructive: true,
+    )
+
+    if is_sure { session.leave() }
+  }
+
+  <header class="top-bar">
+    if session.table is not none {
+      <button
+        class="ghost leave"
+        on.click={if session.night is none { ask_to_leave() } else { session.leave() }}
+      >
+        <Icon name={icons.x}/>
+        "End game"
+      </button>
+    }
+    <button class="ghost" on.click={@is_help_open = true}>
+      <Icon name={icons.book_open}/>
+      "How to play"
+    </button>
+  </header>
+  if @is_help_open { <HowToPlay on.close={@is_help_open = false}/> }
+  <dialog.ConfirmDialog/>
+}
