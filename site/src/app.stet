@@ -6,6 +6,9 @@ import ./screens/private_turn { PrivateTurn }
 import ./screens/reveal { Reveal }
 import ./screens/setup_screen { SetupScreen }
 import ./session
+import ./voice { BrowserSpeaker, Narration, Speaker }
+
+with Speaker = BrowserSpeaker {}
 
 view Page() {
   task start_each_screen_at_the_top {
@@ -22,6 +25,7 @@ view Page() {
       <GameScreen table={table} key={session.moment}/>
     } else {
       <SetupScreen/>
+      <Narration line=""/>
     }
   </div>
 }

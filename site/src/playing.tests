@@ -6,6 +6,15 @@ import ./rules/helpers { deal_of }
 import ./rules/narrator { Narrator }
 import ./rules/roles { Role }
 import ./rules/round { Round }
+import ./voice { Speaker }
+
+// The simulated browser has no speech, so a test that used the real speaker would need Chromium.
+pub data QuietSpeaker {}
+
+pub QuietSpeaker is Speaker {
+  fn say(self, _line: Str) {}
+  fn ring(self) {}
+}
 
 pub const everyone: List<Text> = ["Ada", "Ben", "Cy", "Di", "Eve", "Flo", "Gus", "Hal"]
 

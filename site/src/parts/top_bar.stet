@@ -1,6 +1,7 @@
 import icons { Icon }
 import widgets/dialog
 import ../session
+import ../voice
 import ./how_to_play { HowToPlay }
 
 pub view TopBar() {
@@ -30,6 +31,10 @@ pub view TopBar() {
         "End game"
       </button>
     }
+    <button class="ghost" on.click={voice.toggle()}>
+      <Icon name={if voice.is_on { icons.volume_2 } else { icons.volume_x }}/>
+      if voice.is_on { "Sound on" } else { "Sound off" }
+    </button>
     <button class="ghost" on.click={@is_help_open = true}>
       <Icon name={icons.book_open}/>
       "How to play"

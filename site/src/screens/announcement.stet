@@ -6,6 +6,7 @@ import ../rules/narrator { Pass }
 import ../rules/pantry { Pantry }
 import ../rules/roles { dawn }
 import ../session
+import ../voice { Narration }
 import ../words/prompts { holder_name, prompt_for }
 import ../words/role_words { hour_name }
 
@@ -13,6 +14,7 @@ pub view Announcement(table: Table) {
   live prompt = prompt_for(table)
   live is_held = table.narrator.seconds_left > 0 and not table.narrator.is_paused
 
+  <Narration line={@prompt.spoken()} rings={not table.narrator.is_paused}/>
   <main class="stage announcement">
     <span class="emblem" aria-hidden="true">{@prompt.emoji}</span>
     <h1>{@prompt.title}</h1>

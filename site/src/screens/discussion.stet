@@ -9,11 +9,15 @@ import ../rules/pantry { Cupboard, Pantry }
 import ../rules/roles { Role, Seat }
 import ../rules/stories { Story, is_disputed }
 import ../session
+import ../voice { Narration }
 import ../words/prompts { prompt_for }
+
+const warning_seconds = 30
 
 pub view Discussion(table: Table) {
   live prompt = prompt_for(table)
 
+  <Narration line={@prompt.spoken()}/>
   <main class="stage discussion" tabindex="-1" autofocus>
     <h1>{@prompt.title}</h1>
     <p class="lead">{@prompt.text}</p>
@@ -51,8 +55,14 @@ view TalkClock(narrator: Narrator) {
 
   live seconds = narrator.talk_seconds_left
 
+  if @seconds == warning_seconds { <Narration line="{warning_seconds} seconds left." rings/> }
   <div class="talk-clock">
-    <p class="time" class.low={@seconds <= 30} class.paused={narrator.is_paused} role="timer">
+    <p
+      class="time"
+      class.low={@seconds <= warning_seconds}
+      class.paused={narrator.is_paused}
+      role="timer"
+    >
       "{@seconds / 60}:{(@seconds % 60).zero_pad(2)}"
     </p>
     if narrator.is_paused {

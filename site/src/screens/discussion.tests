@@ -1,7 +1,8 @@
 import test_tabs { BrowserTab, css, wait }
-import ../playing { heading, open_game, open_turn, play_night, read_clues }
+import ../playing { QuietSpeaker, heading, open_game, open_turn, play_night, read_clues }
+import ../voice { Speaker }
 
-with test_tabs
+with test_tabs, Speaker = QuietSpeaker {}
 
 fn open_discussion() -> BrowserTab {
   tab = open_game([:owl, :raccoon, :mouse])

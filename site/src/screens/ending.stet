@@ -8,11 +8,13 @@ import ../rules/roles { Seat, dawn }
 import ../rules/stories { Story, is_fib }
 import ../rules/verdict { has_won, is_caught }
 import ../session
+import ../voice { Narration }
 import ../words/reveal_words { listed, outcome, winners }
 
 pub view Ending(table: Table, night: Night, children: view()) {
   live spares = table.cast.filter(role => night.round.deal.holder_of(role) is none)
 
+  <Narration line="{outcome(night, table.names)} {winners(night, table.names)}" rings/>
   <div class="finale" class.caught={is_caught(night.round)} aria-hidden="true">
     <span>"🦝"</span>
     <span class="loot">{night.loot().emoji}</span>

@@ -1,10 +1,11 @@
 import test_tabs { css, open_tab }
 import ../playing {
-  drawn_pantry, everyone, heading, host_game, open_game, play_night, play_to_reveal, read_clues,
-  skip_to_ending, vote,
+  QuietSpeaker, drawn_pantry, everyone, heading, host_game, open_game, play_night, play_to_reveal,
+  read_clues, skip_to_ending, vote,
 }
+import ../voice { Speaker }
 
-with test_tabs
+with test_tabs, Speaker = QuietSpeaker {}
 
 test "the household wins when the Raccoon is caught, and the recap checks each story" {
   tab = open_game([:bear, :raccoon, :tortoise], cast: [:tortoise, :owl, :raccoon, :bear, :mouse])

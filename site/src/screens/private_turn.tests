@@ -1,7 +1,8 @@
 import test_tabs { css, wait }
-import ../playing { heading, open_game, open_turn, play_night, read_clues }
+import ../playing { QuietSpeaker, heading, open_game, open_turn, play_night, read_clues }
+import ../voice { Speaker }
 
-with test_tabs
+with test_tabs, Speaker = QuietSpeaker {}
 
 test "each player sees their own role, and only the crooks learn more" {
   tab = open_game([:fox, :owl, :raccoon, :rooster, :bear])

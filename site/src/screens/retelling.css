@@ -30,6 +30,8 @@ h1 { font-size: clamp(1.4rem, 5vw, 2.6rem); }
 
 .deeds { gap: .5rem; font-size: clamp(1rem, 2.4vw, 1.3rem); line-height: 1.35; animation: rise .5s; }
 
+.deeds em { color: var(--muted-foreground); font-family: var(--font-heading); font-size: .9em; }
+
 .actor {
   z-index: 3;
   display: grid;

@@ -3,9 +3,9 @@ import ../parts/cabinet { Cabinet }
 import ../parts/clue_list { Painted }
 import ../rules/game { Table }
 import ../rules/night { Night, reach }
-import ../words/clue_words { sentence }
+import ../voice { Narration }
 import ../words/reveal_words { deeds, unmasking }
-import ../words/role_words { hour_name }
+import ../words/role_words { entrance, hour_name }
 
 // `step` counts the players in the order that they woke.
 pub view Retelling(table: Table, night: Night, step: Int) {
@@ -15,6 +15,8 @@ pub view Retelling(table: Table, night: Night, step: Int) {
   live seat = night.wakers()[step]
   live role = night.role_of(@seat)
   live cupboard = night.stood_at(@seat)
+  live title = unmasking(night, @seat, table.names)
+  live lines = deeds(night, @seat, table.names)
   live has_acted = @acted_step == step
   live pantry = night.pantry_at(@role.hour() + (if @has_acted { 1 } else { 0 }))
 
@@ -26,8 +28,9 @@ pub view Retelling(table: Table, night: Night, step: Int) {
     @acted_step = step
   }
 
+  <Narration line="{@title}. {entrance(@role)} {@lines.join(" ")}"/>
   <Timeline night={night} step={step}/>
-  <h1 aria-live="polite">{unmasking(night, @seat, table.names)}</h1>
+  <h1 aria-live="polite">{@title}</h1>
   <div class="scene">
     <Cabinet pantry={@pantry} lit={reach(@role, @cupboard)}>
       <span
@@ -41,9 +44,8 @@ pub view Retelling(table: Table, night: Night, step: Int) {
       </span>
     </Cabinet>
     <div class="panel deeds" key={step}>
-      for at, clue in deeds(night, @seat) key at {
-        <p><Painted text={sentence(clue.fact, table.names[@seat], table.names)}/></p>
-      }
+      <em>{entrance(@role)}</em>
+      for at, line in @lines key at { <p><Painted text={line}/></p> }
     </div>
   </div>
 }

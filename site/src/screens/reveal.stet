@@ -4,6 +4,7 @@ import ../rules/game { Table }
 import ../rules/night { Night }
 import ../rules/verdict { accused, voters_for, votes_for }
 import ../session
+import ../voice { Narration }
 import ../words/reveal_words { accusation, listed }
 import ./ending { Ending }
 import ./retelling { Retelling }
@@ -53,7 +54,8 @@ view Votes(night: Night, names: [Text]) {
   live ranked = night.seats().sorted_by(seat => -votes_for(night.round, seat))
   live abstainers = night.seats().filter(seat => night.round.votes[seat] is none)
 
-  <span class="emblem" aria-hidden="true">"🫵"</span>
+  <Narration line={accusation(night, names)}/>
+  <span class="emblem" aria-hidden="true">"⚖️"</span>
   <h1>{accusation(night, names)}</h1>
   <ol class="panel votes">
     for seat in @ranked {

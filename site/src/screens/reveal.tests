@@ -1,7 +1,8 @@
 import test_tabs { BrowserTab, css, wait }
-import ../playing { drawn_pantry, heading, open_game, play_to_reveal }
+import ../playing { QuietSpeaker, drawn_pantry, heading, open_game, play_to_reveal }
+import ../voice { Speaker }
 
-with test_tabs
+with test_tabs, Speaker = QuietSpeaker {}
 
 // Ada is the Bear, Ben the Raccoon, Cy the Squirrel and Di the Tortoise.
 fn finished_game(suspects: [Str]) -> BrowserTab {

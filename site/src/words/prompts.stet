@@ -4,6 +4,10 @@ import ../rules/narrator { Pass, turn_seconds }
 
 pub data Prompt { emoji: Text, title: Text, text: Text, button: Text = "" }
 
+pub fn Prompt.spoken(self) -> Text {
+  if @title.ends_with("?") { "{@title} {@text}" } else { "{@title}. {@text}" }
+}
+
 pub fn holder_name(table: Table) -> Text {
   seat = table.narrator.holder() else return ""
   table.names[seat]

@@ -1,9 +1,9 @@
 // What the narrator says once the votes are in, and there's nothing left to hide.
-import ../rules/clues { Clue, clues_for }
+import ../rules/clues { clues_for }
 import ../rules/night { Night }
 import ../rules/roles { Seat }
 import ../rules/verdict { accused, has_won, is_caught }
-import ./clue_words { the }
+import ./clue_words { sentence, the }
 import ./role_words { hour_name }
 
 pub fn accusation(night: Night, names: [Text]) -> Text {
@@ -17,8 +17,10 @@ pub fn unmasking(night: Night, seat: Seat, names: [Text]) -> Text {
 }
 
 // A player's hour is retold in the words of their own clues, which are proved to be true.
-pub fn deeds(night: Night, seat: Seat) -> List<Clue> {
-  clues_for(night, seat).filter(clue => clue.hour == night.hour_of(seat))
+pub fn deeds(night: Night, seat: Seat, names: [Text]) -> List<Text> {
+  clues_for(night, seat)
+    .filter(clue => clue.hour == night.hour_of(seat))
+    .map(clue => sentence(clue.fact, names[seat], names))
 }
 
 pub fn outcome(night: Night, names: [Text]) -> Text {

@@ -25,6 +25,20 @@ pub table power(role: Role) -> Str {
   :rooster  => "Peeks in a cupboard, and at dawn finds footprints with no smudge."
 }
 
+// Sets the scene for a role's hour when the night is retold.
+pub table entrance(role: Role) -> Str {
+  :tortoise => "Having set off at teatime, someone arrived with a key."
+  :squirrel => "Someone couldn’t sleep until things were rearranged."
+  :fox      => "Someone slunk in to muddle the evidence."
+  :owl      => "Two round eyes blinked in the dark."
+  :raccoon  => "The clock struck twelve, and a tummy rumbled."
+  :badger   => "Someone heard a noise, and came down grumbling with a padlock."
+  :bear     => "Snoring came down the stairs, one step at a time."
+  :mouse    => "Somebody very small climbed a very tall stool."
+  :hound    => "A wet nose came snuffling along the floor."
+  :rooster  => "As usual, someone was up far too early."
+}
+
 // What a player is playing for. Everyone gets a line, so that nobody has less to read.
 pub fn goal(whisper: Whisper?, names: [Text]) -> Text {
   match whisper {
