@@ -7,6 +7,7 @@ import ./screens/reveal { Reveal }
 import ./screens/setup_screen { SetupScreen }
 import ./session
 import ./voice { BrowserSpeaker, Narration, Speaker }
+import ./wakefulness { StayAwake }
 
 with Speaker = BrowserSpeaker {}
 
@@ -21,6 +22,7 @@ view Page() {
   <div class="app dark">
     // A private turn is short, so it gets the whole screen and nothing that could eat its time.
     if session.secret is none { <TopBar/> }
+    <StayAwake is_wanted={session.table is not none}/>
     if session.table is some(table) {
       <GameScreen table={table} key={session.moment}/>
     } else {
