@@ -20,8 +20,8 @@ pub const everyone: List<Text> = ["Ada", "Ben", "Cy", "Di", "Eve", "Flo", "Gus",
 
 // Opens a game with 15-second turns and a two-minute discussion, in which Ada has the first of
 // these roles, Ben has the second, and so on.
-pub fn open_game(roles: [Role], cast: [Role] = Role.all) -> BrowserTab {
-  table = Table(everyone[..roles.size], cast, Narrator(roles.size, :brisk, 2))
+pub fn open_game(roles: [Role], cast: [Role] = Role.all, names: [Text] = everyone) -> BrowserTab {
+  table = Table(names[..roles.size], cast, Narrator(roles.size, :brisk, 2))
   tab = open_tab("/")
   tab.store(:tab, "game", json.encode(Game(table, Round(deal_of(roles)))))
   tab.reload()

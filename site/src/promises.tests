@@ -52,7 +52,11 @@ fn outcome_in_order(order: [Int]) -> (List<List<Text>>, Text) {
   tab = open_game([:bear, :raccoon, :squirrel, :tortoise])
   tab.click("Begin the night")
   for seat in order {
-    while not tab.is_visible("Pass to {everyone[seat]}") { tab.click(css(".announcement .ghost")) }
+    while not tab.is_visible("Pass to {everyone[seat]}") {
+      wait(2s)
+      tab.click(css(".announcement .ghost"))
+    }
+
     open_turn(tab, everyone[seat])
     tab.click("{picks[seat]} cupboard")
     wait(15s)

@@ -29,13 +29,14 @@
   align-items: end;
   overflow: hidden;
   border-radius: 8cqw 8cqw 1.4cqw 1.4cqw;
-  background: radial-gradient(circle at 50% 45%,
-    color-mix(in oklab, var(--paint) 55%, #20142a), color-mix(in oklab, var(--paint) 22%, #140c1e) 80%);
+  background: radial-gradient(circle at 50% 45%, transparent, #140c1e99 80%);
+  background-color: color-mix(in oklab, var(--paint) 62%, #20142a);
   box-shadow: inset 0 1.4cqw 2.4cqw #0008;
-  transition: filter .4s;
+  transition: background-color .4s;
 }
 
-.cupboard.dim { filter: brightness(.62) saturate(.7); }
+.cupboard.dim { background-color: color-mix(in oklab, var(--paint) 14%, #140c1e); }
+.cupboard.dim .label { opacity: .65; }
 
 .label {
   background: var(--paint);

@@ -1,4 +1,5 @@
 .announcement { justify-content: center; padding-bottom: 3rem; }
+.announcement button { max-width: 100%; white-space: normal; overflow-wrap: anywhere; }
 .announcement > .big { min-width: min(16rem, 100%); }
 
 .opening {
@@ -9,9 +10,8 @@
   width: 100%;
 }
 
-/* The opening has more to show, so it gives up its emblem and keeps its button in reach. */
+/* The opening has more to show, so it gives up its emblem. */
 .announcement:has(.opening) .emblem { display: none; }
-.announcement:has(.opening) > .big { position: sticky; bottom: 1rem; z-index: 5; }
 
 .queue { display: flex; flex-wrap: wrap; justify-content: center; gap: .4rem; margin-top: 1rem; padding: 0; list-style: none; }
 .queue li { margin: 0; padding: .2rem .8rem; border: 1px solid var(--line); border-radius: 1rem; }

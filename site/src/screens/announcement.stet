@@ -34,20 +34,20 @@ pub view Announcement(table: Table) {
         {@prompt.button}
       </button>
     }
-    if table.narrator.stage is :handoff(pass) { <Queue table={table} pass={pass}/> }
+    if table.narrator.stage is :handoff(pass) {
+      <Queue table={table} pass={pass} is_held={@is_held}/>
+    }
   </main>
 }
 
 view Opening(table: Table) {
-  live spares = table.cast.size - table.names.size
-
   <div class="opening">
     <Cabinet pantry={Pantry.at_dusk()}/>
     <section class="panel">
       <h2>"Who wakes when"</h2>
       <CastList cast={table.cast}/>
       <p class="muted">
-        "Nobody has {@spares} of these {table.cast.size} roles, and you won’t be told which."
+        "Only {table.names.size} of these {table.cast.size} roles are dealt, and you won’t be told which."
       </p>
     </section>
   </div>
@@ -62,7 +62,7 @@ view NightClock(seconds_left: Size) {
   </div>
 }
 
-view Queue(table: Table, pass: Pass) {
+view Queue(table: Table, pass: Pass, is_held: Bool) {
   live waiting = table.narrator.waiting
 
   if pass == :reminder {
@@ -80,7 +80,7 @@ view Queue(table: Table, pass: Pass) {
     }
   </ul>
   if @waiting.size > 1 {
-    <button class="ghost" on.click={session.cue(:come_back_later)}>
+    <button class="ghost" disabled={is_held} on.click={session.cue(:come_back_later)}>
       "Come back to {holder_name(table)} later"
     </button>
   }

@@ -118,7 +118,7 @@ view StoryRow(table: Table, seat: Seat) {
       value={@story.cupboard}
       on.change={session.note(seat, Story { ..@story, cupboard: value })}
     >
-      <option value="">"Went where?"</option>
+      <option value="">"Where?"</option>
       for cupboard in Cupboard.all key cupboard {
         <option value={cupboard.name}>{cupboard.label}</option>
       }

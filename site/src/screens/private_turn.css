@@ -38,6 +38,18 @@ header { display: grid; grid-template-columns: 1fr auto auto; align-items: cente
 .notebook { width: 100%; padding: 1rem; font-size: clamp(.95rem, 3.6vw, 1.15rem); }
 
 .private > h1 { margin-block: 1.5rem .5rem; }
-.ballot { display: grid; grid-template-columns: repeat(auto-fit, minmax(min(10rem, 100%), 1fr)); gap: .75rem; width: 100%; }
+.ballot { display: grid; grid-template-columns: repeat(auto-fit, minmax(min(9rem, 100%), 1fr)); gap: .75rem; width: 100%; }
 .ballot button { min-height: 4rem; padding-inline: .5rem; white-space: normal; overflow-wrap: anywhere; }
 .ballot [aria-pressed=true] { background: var(--honey); color: #1c1226; }
+
+/* A turn has to fit without scrolling, or the table could see who has the most to read. */
+@media (height < 44rem) {
+  .private { gap: .6rem; padding-bottom: .5rem; --cabinet-width: max(14rem, (100dvh - 20rem) * 1.4); }
+  .role-card .face { font-size: 3.2rem; }
+  .role-card h1 { font-size: 1.35rem; }
+  .power, .goal, .plan, .notebook { font-size: .9rem; }
+  .goal { margin-top: .3rem; padding-block: .4rem; }
+  .notebook { padding: .7rem .8rem; }
+  .private > h1 { margin-block: .25rem 0; }
+  .ballot button { min-height: 3.25rem; font-size: 1rem; }
+}

@@ -38,7 +38,6 @@ pub view PrivateTurn(table: Table, pass: Pass, secret: Secret) {
         <section class="panel notebook">
           <ClueList clues={clues} who="You" names={table.names}/>
         </section>
-        <p class="muted">"Every word of this is true. What you tell the others is up to you."</p>
       }
       :ballot(vote) => <Ballot table={table} vote={vote}/>
     }

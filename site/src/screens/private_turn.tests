@@ -35,7 +35,7 @@ test "a pick can be changed, and doesn't end the turn early" {
   expect heading(tab) == "Pass to Ben"
 
   // A late tap can't open Ben's turn, and he doesn't see what Ada picked.
-  expect tab.is_disabled("I’m Ben")
+  expect tab.is_disabled("I’m Ben") and tab.is_disabled("Come back to Ben later")
   open_turn(tab, "Ben")
   expect tab.count(css("[aria-pressed=true]")) == 0
 }
@@ -65,6 +65,7 @@ test "an interrupted turn is covered, and goes on from where it stopped" {
 test "a player who has stepped out gets their turn last" {
   tab = open_game([:owl, :raccoon, :mouse])
   tab.click("Begin the night")
+  wait(2s)
   tab.click("Come back to Ada later")
   for name in ["Ben", "Cy"] {
     open_turn(tab, name)

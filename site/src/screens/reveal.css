@@ -5,6 +5,8 @@ nav .primary { min-width: 12rem; }
 
 .again { display: flex; flex-wrap: wrap; align-items: center; justify-content: center; gap: .5rem; margin-bottom: .75rem; }
 
+.again .primary { min-width: min(100%, 15rem); }
+
 .votes { width: min(100%, 32rem); list-style: none; }
 .votes li { display: grid; grid-template-columns: auto 1fr; align-items: baseline; gap: .2rem 1rem; margin: 0; }
 .votes strong { font-size: 1.1rem; }

@@ -19,9 +19,9 @@ pub view Reveal(table: Table, night: Night) {
     if @page > @last_hour {
       <Ending table={table} night={night}>
         <div class="again">
-          <button class="ghost" on.click={@page = 1}>"Watch the night again"</button>
-          <button class="ghost" on.click={session.leave()}>"Change players or roles"</button>
           <button class="primary big" on.click={session.start(host.choices)}>"Play again"</button>
+          <button on.click={@page = 1}>"Watch the night again"</button>
+          <button on.click={session.leave()}>"Change players or roles"</button>
         </div>
       </Ending>
     } else {

@@ -77,9 +77,6 @@
 
 .setup > footer {
   grid-area: start;
-  position: sticky;
-  bottom: 0;
-  z-index: 5;
   display: flex;
   align-items: center;
   justify-content: space-between;
@@ -91,6 +88,8 @@
   background: #241d47;
 }
 
+/* Until there are enough players, the button would only cover the place where they're added. */
+.setup > footer.in-reach { position: sticky; bottom: 0; z-index: 5; }
 .setup > footer button { flex: none; }
 
 @media (width < 48rem) {

@@ -58,7 +58,7 @@ pub view SetupScreen() {
     </section>
     <CastPicker/>
     <Clocks/>
-    <footer>
+    <footer class.in-reach={host.choices.names.size >= min_players}>
       <p role="status" class.warning={@obstacle is not none}>
         {@obstacle else summary(host.choices)}
       </p>

@@ -84,7 +84,7 @@ test "a game starts with the host's choices, and with a player who was typed but
   tab.type("Player’s name", "Cy")
   tab.click("Deal the roles")
   expect tab.texts(css(".cast-list strong")) == ["Tortoise", "Squirrel", "Owl", "Raccoon", "Mouse"]
-  expect tab.is_visible("Nobody has 2 of these 5 roles, and you won’t be told which.")
+  expect tab.is_visible("Only 3 of these 5 roles are dealt, and you won’t be told which.")
   tab.click("Begin the night")
   expect tab.texts(css(".queue li")) == ["Ada", "Ben", "Cy"]
   expect tab.has_text(css(".lead"), "Ada has 45 seconds")
