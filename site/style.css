@@ -2,27 +2,28 @@
 
 @palette { color: #f6c453 }
 
-:root, .app {
-  color-scheme: dark;
+:root {
   --honey: #f6c453;
+  --night: #15112e;
   --line: #ffffff26;
-  --background: #15112e;
+  --radius: .8rem;
+  --font-size: 1rem;
+  --font-heading: "Iowan Old Style", "Palatino Linotype", Palatino, Georgia, "DejaVu Serif", serif;
+  background: var(--night);
+}
+
+/* The page is always dark, so these replace the palette's grays with the colors of a night sky. */
+.app {
+  --background: var(--night);
   --foreground: #fbf3e4;
   --card: #241d47;
   --popover: #241d47;
-  --sidebar: #241d47;
-  --primary-text: #f6c453;
   --secondary: #3a3170;
   --accent: #3a3170;
   --muted: #2c2556;
   --muted-foreground: #c0b8dd;
   --border: #453c78;
-  --radius: .8rem;
-  --font-size: 1rem;
-  --font-heading: "Iowan Old Style", "Palatino Linotype", Palatino, Georgia, "DejaVu Serif", serif;
-}
 
-.app {
   display: flex;
   flex-direction: column;
   min-height: 100dvh;

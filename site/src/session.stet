@@ -1,6 +1,6 @@
 // The game that's being played, and its clock. The game itself is private to this file, so a screen
 // can only draw `table`, or a secret that the rules allow at that moment.
-import json
+import json { Json }
 import random
 import storage
 import ./rules/game { Event, Game }
@@ -20,10 +20,13 @@ pub live table = @current?.table
 pub live secret = @current?.secret()
 pub live night = @current?.revealed()
 
-live scores = storage.slot("wins", Map<Text, Int>(), area: :tab, shows_notice: false)
+data Scores { wins: Map<Text, Int> = Map() }
+Scores is Json
+
+live scores = storage.slot("scores", Scores {}, area: :tab, shows_notice: false)
 
 // How many games each name has won in this tab.
-pub live wins = @scores.value
+pub live wins = @scores.value.wins
 
 live is_ticking = @table is some(it) and it.narrator.has_clock() and not it.narrator.is_paused
 
@@ -61,7 +64,7 @@ fn record_wins() {
   (some(finished), some(played)) = (@night, @table) else return
   names =
     finished.seats().filter(seat => has_won(finished.round, seat)).map(seat => played.names[seat])
-  @scores.change(it => for name in names { it.get_or_insert(name, 0) += 1 })
+  @scores.change(it => for name in names { it.wins.get_or_insert(name, 0) += 1 })
 }
 
 // If the browser won't save it, the game still goes on until the page is reloaded.

@@ -43,6 +43,8 @@ pub fn Game.new(take table: Table, take round: Round) -> Game {
 }
 
 pub fn Game.apply(edit self, event: Event) {
+  claim never panics
+
   // A private choice never reaches the table.
   claim @table == with_public_event(old @table, event)
 
@@ -51,7 +53,11 @@ pub fn Game.apply(edit self, event: Event) {
   claim if old @table.narrator.stage != :turn(:roles) { @round.picks == old @round.picks }
   claim if old @table.narrator.stage != :turn(:ballots) { @round.votes == old @round.votes }
 
-  // A player can only choose for themselves.
+  // A player's choice is kept, and they can only choose for themselves.
+  claim if old @reader() is some(seat) and old @table.narrator.stage == :turn(:roles) {
+    if event is :choice(:visit(cupboard)) { @round.destination(seat) == cupboard }
+  }
+
   claim every seat in 0..@round.player_count() {
     seat == old @reader()
       or (@round.picks[seat] == old @round.picks[seat]
@@ -76,14 +82,24 @@ fn Game.reader(self) -> Seat? {
 }
 
 pub fn Game.secret(self) -> Secret? {
+  claim never panics
   spec now = @table.narrator
   claim (result is not none) == (now.stage is :turn(_) and not now.is_paused)
 
-  // A player sees only their own role and their own clues.
-  claim if result is some(:briefing(role, _, _)) { role == @round.deal.hands[now.waiting[0]].role }
-  claim if result is some(:notebook(role, _, clues)) {
-    role == @round.deal.hands[now.waiting[0]].role
-      and every clue in clues { is_true(Night(@round), now.waiting[0], clue) }
+  // A player sees only their own role, clues and choices. No clue is given until every pick is in.
+  claim if result is some(shown) {
+    holder = now.waiting[0]
+    own_role = @round.deal.hands[holder].role
+    own_whisper = whisper_to(@round.deal, holder)
+    match shown {
+      :briefing(..) => now.stage == :turn(:roles)
+        and shown == :briefing(own_role, own_whisper, @round.picks[holder])
+      :notebook(told_role, told_whisper, clues) => now.stage is :turn(:clues | :reminder)
+        and (told_role, told_whisper) == (own_role, own_whisper)
+        and clues.size >= 4
+        and every clue in clues { is_true(Night(@round), holder, clue) }
+      :ballot(vote) => now.stage == :turn(:ballots) and vote == @round.votes[holder]
+    }
   }
 
   seat = try @reader()
@@ -98,6 +114,7 @@ pub fn Game.secret(self) -> Secret? {
 
 // What really happened, which is kept back until the votes are in.
 pub fn Game.revealed(self) -> Night? {
+  claim never panics
   claim result == if @table.narrator.stage == :revealed { some(Night(@round)) } else { none }
 
   if @table.narrator.stage == :revealed { Night(@round) } else { none }

@@ -66,6 +66,8 @@ pub fn Night.hour_of(self, seat: Seat) -> Hour { @role_of(seat).hour() }
 
 // The cupboard where this player did their deed, and left their footprints.
 pub fn Night.stood_at(self, seat: Seat) -> Cupboard {
+  claim if @role_of(seat) != :raccoon { result == @round.destination(seat) }
+
   role = @role_of(seat)
   stopping_place(@pantry_at(role.hour()), role, @round.destination(seat))
 }

@@ -45,5 +45,8 @@ fn leads_alone(round: Round, seat: Seat) -> Bool {
 pub fn is_caught(round: Round) -> Bool { accused(round) == round.deal.raider() }
 
 pub fn has_won(round: Round, seat: Seat) -> Bool {
+  // Whatever the votes, the Raccoon can't win by being accused, or lose without it.
+  claim if seat == round.deal.raider() { result == (accused(round) != seat) }
+
   round.deal.hands[seat].role.is_crook() != is_caught(round)
 }

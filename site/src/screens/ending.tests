@@ -44,7 +44,7 @@ test "the Fox wins with a Raccoon who gets away" {
 
 test "a win is counted once, and adds to the earlier ones" {
   tab = open_game([:owl, :raccoon, :mouse])
-  tab.store(:tab, "wins", `{"Ada":2,"Ben":1}`)
+  tab.store(:tab, "scores", `{"wins":{"Ada":2,"Ben":1}}`)
   play_to_reveal(tab, ["Red", "Red", "Red"], ["Ben", "Cy", "Ben"])
   tab.reload()
   tab.hide()
