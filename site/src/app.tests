@@ -1,5 +1,5 @@
 import test_tabs { css, open_tab }
-import ./playing { heading, open_game }
+import ./playing { everyone, heading, host_game, open_game, open_turn }
 
 with test_tabs
 
@@ -21,4 +21,18 @@ test "a game is only abandoned once someone is sure" {
   tab.click("End it")
   tab.reload()
   expect tab.is_visible("Who’s playing?")
+}
+
+test "the roles are shuffled afresh for each game" {
+  tab = open_tab("/")
+  host_game(tab, everyone[..3])
+  var first_roles = Set<Text>()
+  for _ in 0..6 {
+    tab.click("Begin the night")
+    open_turn(tab, "Ada")
+    first_roles.add(heading(tab))
+    for button in ["Pause", "End game", "End it", "Deal the roles"] { tab.click(button) }
+  }
+
+  expect first_roles.size > 1
 }

@@ -86,7 +86,7 @@ pub fn drawn_pantry(tab: BrowserTab) -> Text {
   var cells = List<Text>()
   for row in 0..2 {
     for column in 0..3 {
-      place = "[style*='--row: {row}'][style*='--column: {column}']"
+      place = placed_at(row, column)
       snack = tab.texts(css(".snack:not(.stolen){place}")).join("")
       lock = "🔒".repeat(tab.count(css(".cupboard.locked{place}")))
       cells.push("{if snack.is_empty() { "-" } else { snack }}{lock}")
@@ -111,4 +111,21 @@ pub fn host_game(tab: BrowserTab, names: [Text]) {
   }
 
   for choice in ["15 sec", "2 min", "Deal the roles"] { tab.click(choice) }
+}
+
+// The cupboard that this element is drawn over.
+pub fn cupboard_under(tab: BrowserTab, selector: Str) -> Text {
+  for row in 0..2 {
+    for column in 0..3 {
+      if tab.count(css("{selector}{placed_at(row, column)}")) == 1 {
+        return tab.texts(css(".cupboard{placed_at(row, column)}"))[0]
+      }
+    }
+  }
+
+  "none"
+}
+
+fn placed_at(row: Int, column: Int) -> Text {
+  "[style*='--row: {row}'][style*='--column: {column}']"
 }

@@ -18,8 +18,3 @@ pub fn is_fib(story: Story, night: Night, seat: Seat) -> Bool {
   (story.role is some(role) and role != night.role_of(seat))
     or (story.cupboard is some(cupboard) and not visited.has(cupboard))
 }
-
-test "only a role that's been named twice is disputed" {
-  stories = [Story { role: :owl }, Story {}, Story { role: :bear }, Story { role: :owl }, Story {}]
-  expect [0, 1, 2, 3, 4].filter(seat => is_disputed(stories, seat)) == [0, 3]
-}

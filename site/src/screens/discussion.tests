@@ -1,5 +1,7 @@
 import test_tabs { BrowserTab, css, wait }
-import ../playing { QuietSpeaker, heading, open_game, open_turn, play_night, read_clues }
+import ../playing {
+  QuietSpeaker, cupboard_under, heading, open_game, open_turn, play_night, read_clues,
+}
 import ../voice { Speaker }
 
 with test_tabs, Speaker = QuietSpeaker {}
@@ -52,6 +54,7 @@ test "the board shows what people say, points out a clash, and survives a reload
   expect tab.texts(css(".story:has(.badge) strong")) == ["Ada", "Cy"]
   expect tab.texts(css("[aria-label='At the green cupboard'] li")) == ["Ada", "Cy"]
   expect tab.texts(css("[aria-label='At the pink cupboard'] li")) == ["Ben"]
+  expect cupboard_under(tab, "[aria-label='At the pink cupboard']") == "Pink"
   tab.type("Cy’s role", "Which role?")
   expect tab.count(css(".badge")) == 0
 }

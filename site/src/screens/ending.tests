@@ -19,6 +19,7 @@ test "the household wins when the Raccoon is caught, and the recap checks each s
   vote(tab, ["Ben", "Ada", "Ben"])
   skip_to_ending(tab)
   expect heading(tab) == "Ben was caught with the 🧀 cheese!"
+  expect tab.count(css(".finale.caught")) == 1
   expect tab.texts(css(".winners")) == ["Ada and Cy win."]
   expect tab.texts(css(".player h2")) == ["Cy, the Tortoise", "Ben, the Raccoon", "Ada, the Bear"]
   expect tab.texts(css(".said")) == [
@@ -37,6 +38,7 @@ test "the Fox wins with a Raccoon who gets away" {
   play_to_reveal(tab, ["Red", "Red", "Red", "Red", "Red"], ["Ben", "Ada", "Ada", "Ada", "Cy"])
   skip_to_ending(tab)
   expect heading(tab) == "Cy got away with the 🍩 doughnut!"
+  expect tab.count(css(".finale.caught")) == 0
   expect tab.texts(css(".winners")) == ["Ada and Cy win."]
   tab.click("Watch the night again")
   expect heading(tab) == "10 pm: Ada was the Fox"

@@ -1,5 +1,7 @@
 import test_tabs { css, wait }
-import ../playing { QuietSpeaker, heading, open_game, open_turn, play_night, read_clues }
+import ../playing {
+  QuietSpeaker, cupboard_under, heading, open_game, open_turn, play_night, read_clues,
+}
 import ../voice { Speaker }
 
 with test_tabs, Speaker = QuietSpeaker {}
@@ -29,6 +31,7 @@ test "a pick can be changed, and doesn't end the turn early" {
   tab.click("Green cupboard")
   expect tab.is_visible("9 pm: you’ll try to swap the green and blue cupboards’ snacks.")
   expect tab.texts(css(".cupboard:not(.dim)")) == ["Green", "Blue"]
+  expect cupboard_under(tab, "[aria-pressed=true]") == "Green"
   wait(14s)
   expect tab.texts(css(".seconds")) == ["1 s"]
   wait(1s)
@@ -119,4 +122,21 @@ test "a ballot lists the other players, and doesn't show an earlier vote" {
   open_turn(tab, "Ben")
   expect tab.texts(css(".ballot button")) == ["Ada", "Cy"]
   expect tab.is_visible("Tap a name.")
+}
+
+test "the night strikes every hour, even those in which nobody wakes" {
+  tab = open_game([:owl, :raccoon, :mouse])
+  tab.click("Begin the night")
+  for name in ["Ada", "Ben", "Cy"] {
+    open_turn(tab, name)
+    wait(15s)
+  }
+
+  var hours = List<Text>()
+  while heading(tab) == "The night passes" {
+    hours += tab.texts(css(".sky .hour"))
+    wait(1s)
+  }
+
+  expect hours.join(", ") == "8 pm, 9 pm, 10 pm, 11 pm, Midnight, 1 am, 2 am, 3 am, 4 am, 5 am"
 }

@@ -1,5 +1,5 @@
 import test_tabs { BrowserTab, css, wait }
-import ../playing { QuietSpeaker, drawn_pantry, heading, open_game, play_to_reveal }
+import ../playing { QuietSpeaker, cupboard_under, drawn_pantry, heading, open_game, play_to_reveal }
 import ../voice { Speaker }
 
 with test_tabs, Speaker = QuietSpeaker {}
@@ -43,7 +43,13 @@ test "the night is retold in order, and the pantry changes to match" {
     "2 am: Ada was the Bear | 🍓🔒 🍭 🧀 🍩 - 🧁",
   ]
 
+  expect cupboard_under(tab, ".actor") == "Purple"
+  expect tab.attribute(css(".picture"), "aria-label")
+    == "Red: strawberry, locked. Yellow: lollipop. Green: cheese. Blue: cupcake. Purple: empty. "
+      + "Pink: doughnut"
+
   tab.click("Back")
+  expect cupboard_under(tab, ".actor") == "Yellow"
   expect drawn_pantry(tab) == "🍓🔒 🍐 🧀 🍩 🍭 🧁"
   expect tab.texts(css(".timeline .face")) == ["🐢", "🐿️", "🦝", "?"]
   expect tab.texts(css(".cupboard:not(.dim)")) == ["Yellow"]
