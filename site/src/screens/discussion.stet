@@ -65,11 +65,10 @@ view TalkClock(narrator: Narrator) {
     >
       "{@seconds / 60}:{(@seconds % 60).zero_pad(2)}"
     </p>
-    if narrator.is_paused {
-      <button on.click={session.cue(:resume)}><Icon name={icons.play}/>"Resume"</button>
-    } else {
-      <button on.click={session.cue(:pause)}><Icon name={icons.pause}/>"Pause"</button>
-    }
+    <button on.click={session.cue(if narrator.is_paused { :resume } else { :pause })}>
+      <Icon name={if narrator.is_paused { icons.play } else { icons.pause }}/>
+      if narrator.is_paused { "Resume" } else { "Pause" }
+    </button>
     <button on.click={session.cue(:add_minute)}>"+1 min"</button>
     <button class="primary" on.click={@is_asking = true}>"Vote now"</button>
   </div>

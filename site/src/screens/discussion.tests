@@ -21,6 +21,7 @@ test "the clock runs down, can be paused and extended, and then starts the vote"
   expect time_left(tab) == "2:00"
   wait(55s)
   tab.click("Pause")
+  expect tab.is_focused("Resume")
   wait(10m)
   expect time_left(tab) == "1:05"
   tab.click("+1 min")
