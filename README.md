@@ -1,6 +1,6 @@
 # Who Raided the Pantry?
 
-A family mystery for 3 to 8 players and one phone, tablet or laptop. Everyone sneaks down to the pantry in the night, and one of you steals a snack. The page is the narrator, so nobody has to sit out. It has no server, and sends nothing anywhere.
+A family mystery for 3 to 8 players and one phone, tablet or laptop. Everyone sneaks down to the pantry in the night, and one of you steals a snack. The page is the narrator, so nobody has to sit out. It needs no server, and reads its prompts aloud in the browser's own voice.
 
     stet run --watch    # serves it at http://127.0.0.1:8080
     stet test           # needs Node 22.15 or later, and Chromium

@@ -50,4 +50,9 @@ h1 { font-size: clamp(1.4rem, 5vw, 2.6rem); }
 }
 
 /* On a phone the words are under the pantry, and it shouldn't jump about as their length changes. */
-@media (width < 44rem) { .scene { min-height: 26rem; } }
+@media (width < 44rem) {
+  h1 { font-size: 1.2rem; }
+  .timeline li { height: 3.3rem; }
+  .scene { gap: 1rem; min-height: 24rem; margin-bottom: 0; --cabinet-width: max(15rem, (100dvh - 29rem) * 1.4); }
+  .deeds { gap: .3rem; padding: .75rem .9rem; font-size: .95rem; }
+}

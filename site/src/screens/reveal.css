@@ -1,6 +1,6 @@
-.reveal { justify-content: center; padding-bottom: 0; }
+.reveal { justify-content: center; gap: clamp(.6rem, 2.5vw, 1.25rem); padding-bottom: 0; }
 
-nav { position: sticky; bottom: 0; z-index: 5; display: flex; justify-content: center; gap: .6rem; padding-block: .25rem 1rem; }
+nav { position: sticky; bottom: 0; z-index: 5; display: flex; justify-content: center; gap: .6rem; width: 100%; padding-block: .75rem 1rem; }
 nav .primary { min-width: 12rem; }
 
 .again { display: flex; flex-wrap: wrap; align-items: center; justify-content: center; gap: .5rem; margin-bottom: .75rem; }
@@ -24,3 +24,5 @@ nav .primary { min-width: 12rem; }
 .accused .bar { background: var(--honey); }
 
 @keyframes grow { from { width: 0; } }
+
+@media (width < 44rem) { nav { background: linear-gradient(transparent, var(--night) .75rem); } }
