@@ -1,3 +1,4 @@
+import ./clock { GameClock }
 import ./parts/top_bar { TopBar }
 import ./rules/game { Table }
 import ./screens/announcement { Announcement }
@@ -21,7 +22,8 @@ view Page() {
 
   <div class="app dark">
     // A private turn is short, so it gets the whole screen and nothing that could eat its time.
-    if session.secret is none { <TopBar/> }
+    if not session.is_private { <TopBar/> }
+    <GameClock/>
     <StayAwake is_wanted={session.table is not none}/>
     if session.table is some(table) {
       <GameScreen table={table} key={session.moment}/>
@@ -33,8 +35,8 @@ view Page() {
 }
 
 view GameScreen(table: Table) {
-  if table.narrator.stage is :turn(pass) and session.secret is some(secret) {
-    <PrivateTurn table={table} pass={pass} secret={secret}/>
+  if table.narrator.stage is :turn(pass) and session.is_private {
+    <PrivateTurn table={table} pass={pass}/>
   } else if table.narrator.stage == :discussion {
     <Discussion table={table}/>
   } else if session.night is some(night) {

@@ -1,5 +1,5 @@
-// The game that's being played, and its clock. The game itself is private to this file, so a screen
-// can only draw `table`, or a secret that the rules allow at that moment.
+// The game that's being played. The game itself is private to this file, so a screen can only draw
+// `table`, or a secret that the rules allow at that moment.
 import json { Json }
 import random
 import storage
@@ -28,7 +28,8 @@ live scores = storage.slot("scores", Scores {}, area: :tab, shows_notice: false)
 // How many games each name has won in this tab.
 pub live wins = @scores.value.wins
 
-live is_ticking = @table is some(it) and it.narrator.has_clock() and not it.narrator.is_paused
+// The table can see that someone is having a turn, so any module may know it.
+pub live is_private = @secret is not none
 
 // This changes whenever a new prompt or turn begins.
 pub live moment = @table.map(it => (it.narrator.stage, it.narrator.holder()))
@@ -45,6 +46,8 @@ pub fn leave() {
 }
 
 pub fn cue(heard: Cue) { apply(:cue(heard)) }
+
+pub fn pause() { cue(:pause) }
 
 pub fn choose(choice: Choice) { apply(:choice(choice)) }
 
@@ -77,21 +80,4 @@ fn restore() -> Game? {
   var saved = try json.try_decode<Game>(try Storage.get(:tab, storage_key))
   saved.apply(:cue(:pause))
   saved
-}
-
-task count_seconds {
-  run while @is_ticking
-  restart on @moment
-
-  loop {
-    await sleep(1s)
-    cue(:tick)
-  }
-}
-
-task pause_when_hidden {
-  loop {
-    await Window.wait_for(["visibilitychange"])
-    if not Window.is_visible() { cue(:pause) }
-  }
 }

@@ -4,7 +4,7 @@ import icons { Icon }
 import ../parts/cabinet { Cabinet }
 import ../parts/clue_list { ClueList }
 import ../rules/clues { Whisper }
-import ../rules/game { Secret, Table }
+import ../rules/game { Table }
 import ../rules/narrator { Pass, turn_seconds }
 import ../rules/night { reach }
 import ../rules/pantry { Cupboard, Pantry }
@@ -13,14 +13,18 @@ import ../session
 import ../words/prompts { holder_name }
 import ../words/role_words { goal, hour_name, plan, power }
 
-pub view PrivateTurn(table: Table, pass: Pass, secret: Secret) {
+// This is the only screen that has the secret. Its `uses` list lets it save a choice, and rules out
+// any sound or buzz, whether from here or from anything that it draws.
+pub view PrivateTurn(table: Table, pass: Pass) uses Storage {
   live seconds_left = table.narrator.seconds_left
+
+  secret = session.secret else return
 
   <main class="stage private" tabindex="-1" autofocus>
     <header>
       <p class="eyebrow">"For {holder_name(table)} only"</p>
       <p class="seconds" role="timer">"{@seconds_left} s"</p>
-      <button class="ghost icon" aria-label="Pause" on.click={session.cue(:pause)}>
+      <button class="ghost icon" aria-label="Pause" on.click={session.pause()}>
         <Icon name={icons.pause}/>
       </button>
       <div
