@@ -3,7 +3,7 @@ import ./deal { Deal }
 import ./night { Night, reach, swap_partner }
 import ./pantry { Cupboard, Pantry, Snack, shelf_of }
 import ./roles { Hour, Role, Seat, dawn }
-import ./truth { is_true }
+import ./truth { had_stood_at, is_true }
 
 pub type Fact =
   | went_to(Cupboard)
@@ -120,6 +120,11 @@ fn was_there_first(night: Night, other: Seat, seat: Seat, cupboard: Cupboard) ->
 fn earlier_visitors(night: Night, seat: Seat, cupboard: Cupboard) -> Clue {
   claim is_true(night, seat, result)
 
+  prove every other in 0..night.round.player_count() {
+    was_there_first(night, other, seat, cupboard)
+      == had_stood_at(night, other, cupboard, night.hour_of(seat))
+  }
+
   count = night.seats().count(other => was_there_first(night, other, seat, cupboard))
   own_clue(night, seat, :earlier_visitors(cupboard, count))
 }
@@ -143,6 +148,7 @@ fn later_visitors(night: Night, seat: Seat) -> Clue {
 }
 
 fn what_is_missing(night: Night, seat: Seat) -> Clue {
+  proved require seat < night.round.player_count()
   claim is_true(night, seat, result)
 
   Clue { hour: dawn, fact: :missing(night.loot()) }

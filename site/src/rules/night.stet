@@ -68,6 +68,12 @@ pub fn Night.hour_of(self, seat: Seat) -> Hour { @role_of(seat).hour() }
 pub fn Night.stood_at(self, seat: Seat) -> Cupboard {
   claim if @role_of(seat) != :raccoon { result == @round.destination(seat) }
 
+  // The Raccoon's footprints lead to where the missing snack was at midnight, which is what the
+  // players are told to work out.
+  claim if @role_of(seat) == :raccoon {
+    @pantry_at(Role.raccoon.hour()).snack_in(result) == @loot()
+  }
+
   role = @role_of(seat)
   stopping_place(@pantry_at(role.hour()), role, @round.destination(seat))
 }

@@ -82,8 +82,16 @@ pub fn Pantry.lock(edit self, cupboard: Cupboard) { @locks[Int(cupboard)] = true
 
 // Nothing moves if either cupboard is locked.
 pub fn Pantry.swap(edit self, a: Cupboard, b: Cupboard) {
+  claim every cupboard: Cupboard { @snack_in(cupboard) == after_swap(old self, a, b, cupboard) }
+
   if @is_locked(a) or @is_locked(b) { return }
   @contents.swap(Int(a), Int(b))
+}
+
+// What's in `cupboard` once someone has tried to swap the snacks in `a` and `b`.
+pub spec fn after_swap(before: Pantry, a: Cupboard, b: Cupboard, cupboard: Cupboard) -> Snack? {
+  if before.is_locked(a) or before.is_locked(b) { return before.snack_in(cupboard) }
+  before.snack_in(if cupboard == a { b } else if cupboard == b { a } else { cupboard })
 }
 
 // Nothing is taken if the cupboard is locked or empty.

@@ -40,5 +40,11 @@ pub fn Round.choose(edit self, seat: Seat, choice: Choice) {
 
 // The cupboard that this player sets out for, whether or not they picked one in time.
 pub fn Round.destination(self, seat: Seat) -> Cupboard {
+  claim if @picks[seat] is some(pick) {
+    result == pick
+  } else {
+    result == @deal.hands[seat].wanders_to
+  }
+
   @picks[seat] else @deal.hands[seat].wanders_to
 }

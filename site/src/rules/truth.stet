@@ -1,5 +1,7 @@
 // What each clue means. This is the standard that clues.stet is proved to meet, so it looks only at
-// the record of the night, and shares no code with the clues.
+// the deal, the picks and the pantry at each hour. Looking up a pantry, and a snack or a lock in
+// it, is all the code that it shares with the clues. cards.stet says what's in those pantries.
+import ./cards { midnight, role_at, set_out_for, woke_at }
 import ./clues { Clue }
 import ./night { Night }
 import ./pantry { Cupboard }
@@ -12,9 +14,10 @@ pub spec fn is_true(night: Night, reader: Seat, clue: Clue) -> Bool {
   is_awake = woke_at(night, reader) == clue.hour
 
   match clue.fact {
-    :went_to(cupboard) => is_awake and night.round.destination(reader) == cupboard
-    :saw(cupboard, snack) => not before.is_locked(cupboard) and before.snack_in(cupboard) == snack
-    :found_locked(cupboard) => before.is_locked(cupboard)
+    :went_to(cupboard) => is_awake and set_out_for(night, reader) == cupboard
+    :saw(cupboard, snack) =>
+      is_awake and not before.is_locked(cupboard) and before.snack_in(cupboard) == snack
+    :found_locked(cupboard) => is_awake and before.is_locked(cupboard)
     :locked_away(cupboard, snack) => is_awake
       and not before.is_locked(cupboard)
       and after.is_locked(cupboard)
@@ -23,21 +26,23 @@ pub spec fn is_true(night: Night, reader: Seat, clue: Clue) -> Bool {
       and a != b
       and (before.snack_in(a), before.snack_in(b)) == (from_a, from_b)
       and (after.snack_in(a), after.snack_in(b)) == (from_b, from_a)
-    :stole(cupboard, snack) =>
-      is_awake and before.snack_in(cupboard) == snack and after.stolen.has(snack)
+    :stole(cupboard, snack) => is_awake
+      and role_at(night, reader) == :raccoon
+      and before.snack_in(cupboard) == snack
+      and after.stolen.has(snack)
     :earlier_visitors(cupboard, count) =>
-      count == night.seats().count(seat => had_stood_at(night, seat, cupboard, clue.hour))
+      count == seats(night).count(seat => had_stood_at(night, seat, cupboard, clue.hour))
     :last_visitor(cupboard, none) =>
-      night.seats().all(seat => not had_stood_at(night, seat, cupboard, clue.hour))
+      seats(night).all(seat => not had_stood_at(night, seat, cupboard, clue.hour))
     :last_visitor(cupboard, some(last)) => had_stood_at(night, last, cupboard, clue.hour)
-      and every seat in night.seats() {
+      and every seat in seats(night) {
         if had_stood_at(night, seat, cupboard, clue.hour) {
           woke_at(night, seat) <= woke_at(night, last)
         }
       }
-    :later_visitors(cupboard, count) => count == night.seats().count(seat => {
+    :later_visitors(cupboard, count) => count == seats(night).count(seat => {
       woke_at(night, reader) < woke_at(night, seat) < clue.hour
-        and night.round.destination(seat) == cupboard
+        and set_out_for(night, seat) == cupboard
     })
     :missing(snack) => before.stolen == [snack] and before.cupboard_of(snack) is none
     :clear_trail(seat, cupboard) => had_stood_at(night, seat, cupboard, clue.hour)
@@ -46,10 +51,18 @@ pub spec fn is_true(night: Night, reader: Seat, clue: Clue) -> Bool {
   }
 }
 
-spec fn woke_at(night: Night, seat: Seat) -> Int { night.role_of(seat).hour() }
+spec fn seats(night: Night) -> [Int] { range_list(0, night.round.deal.hands.size) }
 
-spec fn had_stood_at(night: Night, seat: Seat, cupboard: Cupboard, hour: Int) -> Bool {
-  seat < night.round.player_count()
+pub spec fn had_stood_at(night: Night, seat: Int, cupboard: Cupboard, hour: Int) -> Bool {
+  0 <= seat < night.round.deal.hands.size
     and woke_at(night, seat) < hour
-    and night.stood_at(seat) == cupboard
+    and has_footprints_at(night, seat, cupboard)
+}
+
+// The Raccoon's footprints lead to the cupboard that was emptied at midnight, and everyone else's
+// to the one that they set out for.
+spec fn has_footprints_at(night: Night, seat: Int, cupboard: Cupboard) -> Bool {
+  if role_at(night, seat) != :raccoon { return set_out_for(night, seat) == cupboard }
+  night.pantry_at(midnight).snack_in(cupboard) is not none
+    and night.pantry_at(midnight + 1).snack_in(cupboard) is none
 }
