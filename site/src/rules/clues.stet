@@ -1,5 +1,5 @@
 // What each player learns in private. truth.stet says what it means for a clue to be true.
-import ./deal { Deal }
+import ./deal { Deal, Steps }
 import ./night { Night, reach, swap_partner }
 import ./pantry { Cupboard, Pantry, Snack, shelf_of }
 import ./roles { Hour, Role, Seat, dawn }
@@ -157,14 +157,32 @@ fn what_is_missing(night: Night, seat: Seat) -> Clue {
 fn trail(night: Night, seat: Seat) -> Clue {
   claim is_true(night, seat, result)
 
+  // The smudge that was dealt is the one that's used.
+  claim if result.fact is :smudged_trail(tracked, first, second) {
+    (first, second) == smudged(night.stood_at(tracked), night.round.deal.hands[seat].smudge)
+  }
+
   hand = night.round.deal.hands[seat]
   real = night.stood_at(hand.tracks)
   if hand.role == :rooster {
     return Clue { hour: dawn, fact: :clear_trail(hand.tracks, real) }
   }
 
-  // The two are named in a fixed order, so the wording doesn't say which is real.
-  decoy = Cupboard.all[(Int(real) + hand.smudge) % Cupboard.all.size]
-  (first, second) = if Int(real) < Int(decoy) { (real, decoy) } else { (decoy, real) }
+  (first, second) = smudged(real, hand.smudge)
   Clue { hour: dawn, fact: :smudged_trail(hand.tracks, first, second) }
+}
+
+// The two are named in a fixed order, so the wording doesn't say which is real.
+fn smudged(real: Cupboard, smudge: Steps) -> (Cupboard, Cupboard) {
+  decoy = Cupboard.all[(Int(real) + smudge) % Cupboard.all.size]
+  if Int(real) < Int(decoy) { (real, decoy) } else { (decoy, real) }
+}
+
+const all_smudges: List<Steps> = [1, 2, 3, 4, 5]
+
+// Whichever of two cupboards is the real one, exactly one of the five smudges names that pair. So
+// if the smudges are dealt evenly, the pair is no hint as to which it is.
+pub proof fn either_cupboard_could_be_real(first: Cupboard, second: Cupboard, real: Cupboard) {
+  require Int(first) < Int(second) and (real == first or real == second)
+  claim all_smudges.count(smudge => smudged(real, smudge) == (first, second)) == 1
 }
