@@ -4,6 +4,7 @@ import ./round { Round }
 
 pub fn voters_for(round: Round, suspect: Seat) -> List<Seat> {
   claim every voter, vote in round.votes { result.has(voter) == (vote == suspect) }
+  claim result.size == round.votes.count_of(some(suspect))
 
   var voters = List<Seat>()
   for voter, vote in round.votes {
@@ -21,6 +22,7 @@ pub fn votes_for(round: Round, suspect: Seat) -> Int {
 
 // The player with more votes than anyone else. After a tie, nobody is accused.
 pub fn accused(round: Round) -> Seat? {
+  claim if result is some(seat) { seat < round.player_count() }
   claim every seat in 0..round.player_count() {
     (result == seat) == every other in 0..round.player_count() {
       other == seat or votes_for(round, other) < votes_for(round, seat)
@@ -42,11 +44,36 @@ fn leads_alone(round: Round, seat: Seat) -> Bool {
   true
 }
 
-pub fn is_caught(round: Round) -> Bool { accused(round) == round.deal.raider() }
+// Whether the Raccoon has more votes than each other player, going by the ballots alone.
+spec fn has_raccoon_most_votes(round: Round) -> Bool {
+  raccoon = round.deal.raider()
+  every other in 0..round.votes.size {
+    other == raccoon or round.votes.count_of(some(other)) < round.votes.count_of(some(raccoon))
+  }
+}
+
+pub fn is_caught(round: Round) -> Bool {
+  claim result == has_raccoon_most_votes(round)
+
+  accused(round) == round.deal.raider()
+}
 
 pub fn has_won(round: Round, seat: Seat) -> Bool {
   // Whatever the votes, the Raccoon can't win by being accused, or lose without it.
   claim if seat == round.deal.raider() { result == (accused(round) != seat) }
 
+  // The Fox wins with the Raccoon, even if it takes the blame, and everyone else wins without them.
+  claim match round.deal.hands[seat].role {
+    :raccoon | :fox => result == not has_raccoon_most_votes(round)
+    else => result == has_raccoon_most_votes(round)
+  }
+
   round.deal.hands[seat].role.is_crook() != is_caught(round)
+}
+
+// Whatever the votes, the Fox shares the Raccoon's fate, and no innocent player ever does.
+pub proof fn one_side_wins(round: Round, raccoon: Seat, other: Seat) {
+  require raccoon < round.deal.hands.size and round.deal.hands[raccoon].role == :raccoon
+  require other < round.deal.hands.size and other != raccoon
+  claim (has_won(round, other) == has_won(round, raccoon)) == (round.deal.hands[other].role == :fox)
 }
