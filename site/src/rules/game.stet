@@ -4,6 +4,7 @@ import ./clues { Clue, Whisper, clues_for, whisper_to }
 import ./narrator { Cue, Narrator, chapter }
 import ./night { Night }
 import ./pantry { Cupboard }
+import ./passing_order { Move, with_move }
 import ./roles { Role, Seat }
 import ./round { Choice, Round }
 import ./secrecy { with_public_event }
@@ -59,10 +60,23 @@ pub fn Game.apply(edit self, event: Event) {
     if event is :choice(:visit(cupboard)) { @round.destination(seat) == cupboard }
   }
 
+  claim if old @reader() is some(seat) and old @table.narrator.stage == :turn(:ballots) {
+    if event is :choice(:accuse(suspect)) and suspect < @round.player_count() and suspect != seat {
+      @round.votes[seat] == suspect
+    }
+  }
+
   claim every seat in 0..@round.player_count() {
     seat == old @reader()
       or (@round.picks[seat] == old @round.picks[seat]
         and @round.votes[seat] == old @round.votes[seat])
+  }
+
+  // Nothing but a player's own move changes the round, and a move counts the same whoever has gone
+  // before. That's what lets passing_order.stet speak for a whole game.
+  claim @round == match move_made(old @table.narrator, event) {
+    some(move) => with_move(old @round, move)
+    none => old @round
   }
 
   match event {
@@ -73,6 +87,21 @@ pub fn Game.apply(edit self, event: Event) {
       pass = if choice is :visit(_) { narrator.Pass.roles } else { :ballots }
       if @table.narrator.stage == :turn(pass) { @round.choose(seat, choice) }
     }
+  }
+}
+
+spec fn move_made(now: Narrator, event: Event) -> Move? {
+  if now.is_paused { return none }
+  match (now.stage, event) {
+    (:turn(:roles), :choice(:visit(cupboard))) => Move {
+      seat: now.waiting[0],
+      choice: :visit(cupboard),
+    }
+    (:turn(:ballots), :choice(:accuse(suspect))) => Move {
+      seat: now.waiting[0],
+      choice: :accuse(suspect),
+    }
+    else => none
   }
 }
 

@@ -107,6 +107,36 @@ pub fn Narrator.hear(edit self, cue: Cue) {
     }
   }
 
+  // Nobody goes twice, either: a turn takes its player out of the line.
+  claim if old @stage is :turn(_) and @stage != old @stage { @waiting == (old @waiting)[1..] }
+
+  // A turn opens only when the player who was called presses the button, and not during its hold.
+  claim if @stage is :turn(pass) and @stage != old @stage {
+    cue == :proceed
+      and old @stage == :handoff(pass)
+      and old @seconds_left == 0
+      and @waiting == old @waiting
+  }
+
+  // So a tap that comes up to two seconds late can't open the next player's secret.
+  claim if @stage is :handoff(_) and not (@stage == old @stage and @waiting == old @waiting) {
+    @seconds_left >= 2
+  }
+
+  claim if @stage is :handoff(_) and old @stage is :handoff(_) {
+    @seconds_left >= min(2, old @seconds_left - (if cue == :tick { 1 } else { 0 }))
+  }
+
+  // A pause always covers a turn, and nothing but resuming uncovers it.
+  claim if old @stage is :turn(_) {
+    @is_paused == (cue == :pause or (old @is_paused and cue != :resume))
+  }
+
+  // No pass is skipped, so the truth comes out only after everyone's ballot.
+  claim chapter(@stage) <= chapter(old @stage) + 1
+  claim if @stage == :revealed { old @stage is :ballots_in | :revealed }
+  claim if @stage == :ballots_in { old @stage is :turn(:ballots) | :ballots_in }
+
   match cue {
     :pause => @is_paused = @stage is :turn(_) | :discussion
     :resume => @is_paused = false

@@ -29,7 +29,7 @@ spec fn played(start: Round, moves: [Move]) -> Round {
   with_move(played(start, moves[..moves.size - 1]), last)
 }
 
-fn with_move(take round: Round, move: Move) -> Round {
+pub fn with_move(take round: Round, move: Move) -> Round {
   round.choose(move.seat, move.choice)
   round
 }

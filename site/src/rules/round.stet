@@ -23,6 +23,9 @@ pub type Round {
 pub Round is Json
 
 pub fn Round.new(take deal: Deal) -> Round {
+  claim result.deal == deal
+  claim result.picks.all(pick => pick is none) and result.votes.all(vote => vote is none)
+
   seats = deal.hands.size
   Round { deal, picks: List.filled(seats, none), votes: List.filled(seats, none) }
 }
