@@ -1,5 +1,6 @@
 // What each player learns in private. truth.stet says what it means for a clue to be true.
 import ./deal { Deal, Steps }
+import ./entitlement { owed_for_deed, topic_of, topics_owed }
 import ./night { Night, reach, swap_partner }
 import ./pantry { Cupboard, Pantry, Snack, shelf_of }
 import ./roles { Hour, Role, Seat, dawn }
@@ -41,6 +42,8 @@ pub fn clues_for(night: Night, seat: Seat) -> List<Clue> {
   require seat < night.round.player_count()
   claim every clue in result { is_true(night, seat, clue) }
 
+  claim result.map(topic_of) == topics_owed(night, seat)
+
   // Nobody is left with nothing to read.
   claim result.size >= 4
 
@@ -65,7 +68,7 @@ fn own_clue(night: Night, seat: Seat, fact: Fact) -> Clue {
 
 fn locking(night: Night, seat: Seat) -> Clue {
   require night.role_of(seat).deed == :locks
-  claim is_true(night, seat, result)
+  claim is_true(night, seat, result) and [topic_of(result)] == owed_for_deed(night, seat)
 
   pantry = night.pantry_at(night.hour_of(seat))
   cupboard = night.round.destination(seat)
@@ -75,7 +78,7 @@ fn locking(night: Night, seat: Seat) -> Clue {
 
 fn swapping(night: Night, seat: Seat) -> Clue {
   require night.role_of(seat).deed == :moves
-  claim is_true(night, seat, result)
+  claim is_true(night, seat, result) and [topic_of(result)] == owed_for_deed(night, seat)
 
   pantry = night.pantry_at(night.hour_of(seat))
   a = night.round.destination(seat)
@@ -88,6 +91,7 @@ fn swapping(night: Night, seat: Seat) -> Clue {
 fn raiding(night: Night, seat: Seat) -> List<Clue> {
   require night.role_of(seat) == :raccoon
   claim result.size >= 1 and every clue in result { is_true(night, seat, clue) }
+  claim result.map(topic_of) == owed_for_deed(night, seat)
 
   cupboard = night.round.destination(seat)
   theft = own_clue(night, seat, :stole(night.stood_at(seat), night.loot()))
@@ -96,7 +100,9 @@ fn raiding(night: Night, seat: Seat) -> List<Clue> {
 }
 
 fn peeking(night: Night, seat: Seat) -> List<Clue> {
+  require night.role_of(seat).deed == :peeks
   claim result.size >= 1 and every clue in result { is_true(night, seat, clue) }
+  claim result.map(topic_of) == owed_for_deed(night, seat)
 
   role = night.role_of(seat)
   cupboard = night.round.destination(seat)

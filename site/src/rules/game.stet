@@ -127,6 +127,7 @@ pub fn Game.secret(self) -> Secret? {
       :notebook(told_role, told_whisper, clues) => now.stage is :turn(:clues | :reminder)
         and (told_role, told_whisper) == (own_role, own_whisper)
         and clues.size >= 4
+        and clues == clues_for(Night(@round), holder)
         and every clue in clues { is_true(Night(@round), holder, clue) }
       :ballot(vote) => now.stage == :turn(:ballots) and vote == @round.votes[holder]
     }

@@ -30,20 +30,22 @@ pub spec fn is_true(night: Night, reader: Seat, clue: Clue) -> Bool {
       and role_at(night, reader) == :raccoon
       and before.snack_in(cupboard) == snack
       and after.stolen.has(snack)
-    :earlier_visitors(cupboard, count) =>
-      count == seats(night).count(seat => had_stood_at(night, seat, cupboard, clue.hour))
+    :earlier_visitors(cupboard, count) => is_awake
+      and count == seats(night).count(seat => had_stood_at(night, seat, cupboard, clue.hour))
     :last_visitor(cupboard, none) =>
-      seats(night).all(seat => not had_stood_at(night, seat, cupboard, clue.hour))
-    :last_visitor(cupboard, some(last)) => had_stood_at(night, last, cupboard, clue.hour)
+      is_awake and seats(night).all(seat => not had_stood_at(night, seat, cupboard, clue.hour))
+    :last_visitor(cupboard, some(last)) => is_awake
+      and had_stood_at(night, last, cupboard, clue.hour)
       and every seat in seats(night) {
         if had_stood_at(night, seat, cupboard, clue.hour) {
           woke_at(night, seat) <= woke_at(night, last)
         }
       }
-    :later_visitors(cupboard, count) => count == seats(night).count(seat => {
-      woke_at(night, reader) < woke_at(night, seat) < clue.hour
-        and set_out_for(night, seat) == cupboard
-    })
+    :later_visitors(cupboard, count) => clue.hour == dawn
+      and count == seats(night).count(seat => {
+        woke_at(night, reader) < woke_at(night, seat) < clue.hour
+          and set_out_for(night, seat) == cupboard
+      })
     :missing(snack) => before.stolen == [snack] and before.cupboard_of(snack) is none
     :clear_trail(seat, cupboard) => had_stood_at(night, seat, cupboard, clue.hour)
     :smudged_trail(seat, a, b) => Int(a) < Int(b)
