@@ -45,32 +45,69 @@ fn has_no_role_twice(hands: [Hand]) -> Bool {
 }
 
 pub fn Deal.of(take hands: List<Hand>, cover: Role) -> Deal? {
+  claim (result is not none) == is_fair(hands, cover)
+  claim if result is some(deal) { deal.hands == hands and deal.cover == cover }
+
   if is_fair(hands, cover) { Deal { hands, cover } } else { none }
 }
 
 // The crooks in the cast are always dealt. Returns none if the cast doesn't suit this many players.
 pub fn Deal.shuffled(cast: [Role], player_count: Size, edit rng: random.Rng) -> Deal? {
+  claim (result is not none)
+    == (3 <= player_count <= 8 and cast_problem(cast, player_count) is none)
+
+  // A role from outside the cast, whether dealt or given as cover, would be spotted at once.
+  claim if result is some(deal) {
+    deal.hands.size == player_count
+      and cast.has(deal.cover)
+      and deal.hands.all(hand => cast.has(hand.role))
+  }
+
+  claim if result is some(deal) { deal.cover is not :raccoon | :fox }
+  claim if result is some(deal) { deal.hands.any(hand => hand.role == :fox) == cast.has(:fox) }
+  claim if result is not none and cast.has(:fox) { player_count >= 5 }
+
   if player_count < min_players or cast_problem(cast, player_count) is not none { return none }
 
   var deck = Role.all.filter(role => cast.has(role))
   rng.shuffle(edit deck)
   deck.sort_by(role => not role.is_crook())
+  prove every a in 0..deck.size {
+    every b in 0..a { deck[a] != deck[b] }
+  }
+
+  prove if cast.has(:fox) { deck[0] == :fox or deck[1] == :fox }
+  prove deck[0] == :raccoon or deck[1] == :raccoon
   cover = deck[player_count]
   deck.truncate(player_count)
   rng.shuffle(edit deck)
 
+  prove deck.has(:raccoon) and deck.has(:fox) == cast.has(:fox)
+  prove every role in deck { role != cover and cast.has(role) }
+  prove every a in 0..deck.size {
+    every b in 0..a { deck[a] != deck[b] }
+  }
+
   tracked = tracking_ring(player_count, edit rng)
   var hands = List<Hand>()
   for seat, role in deck {
+    invariant hands.size == seat
+    invariant every at, hand in hands { hand.role == deck[at] and hand.tracks < player_count }
+
     wanders_to = Cupboard.all[rng.below(Cupboard.all.size)]
     hands.push(Hand { role, wanders_to, tracks: tracked[seat], smudge: 1 + rng.below(5) })
   }
 
+  prove hands.any(hand => hand.role == :raccoon)
+  prove hands.all(hand => hand.role != cover and hand.tracks < player_count and cast.has(hand.role))
+  prove has_no_role_twice(hands)
   Deal.of(hands, cover)
 }
 
 // Puts the seats in a random ring, so that everyone is tracked by exactly one other player.
 fn tracking_ring(player_count: Size, edit rng: random.Rng) -> List<Seat> {
+  claim result.size == player_count and result.all(seat => seat < player_count)
+
   var ring: List<Seat> = List.filled_by(player_count, seat => seat)
   rng.shuffle(edit ring)
   var tracked: List<Seat> = List.filled(player_count, 0)

@@ -1,3 +1,4 @@
+import json
 import ./helpers { deal_of }
 import ./narrator { Stage }
 import ./pantry { Snack }
@@ -51,4 +52,27 @@ test "a pause covers the secret" {
   expect game.secret() is none
   game.apply(:cue(:resume))
   expect game.secret() == Secret.ballot(2)
+}
+
+// The proofs take every Game to keep its types' claims, so reading one back has to check them.
+test "a saved game that breaks a rule isn't read back" {
+  var game = new_game()
+  game.run_until(:turn(:ballots), 0)
+  game.apply(:choice(:accuse(2)))
+  saved = json.encode(game)
+  expect json.try_decode<Game>(saved) == game
+
+  (sound, broken) = each(
+    (`"role":"mouse"`, `"role":"raccoon"`),
+    (`"role":"raccoon"`, `"role":"bear"`),
+    (`"cover":"rooster"`, `"cover":"owl"`),
+    (`"tracks":1`, `"tracks":3`),
+    (`"smudge":2`, `"smudge":6`),
+    (`"votes":[2`, `"votes":[0`),
+    (`"picks":[null,`, `"picks":[`),
+    (`"waiting":[0`, `"waiting":[3`),
+    (`"Ada",`, ""),
+  )
+  expect saved.contains(sound)
+  expect json.try_decode<Game>(saved.replace(sound, broken)) is none
 }

@@ -38,6 +38,11 @@ pub type CastProblem = no_raccoon | fox_needs_more_players | needs_more_roles(In
 
 // A cast has more roles than players, so that the Raccoon always has a spare one to hide behind.
 pub fn cast_problem(cast: [Role], player_count: Int) -> CastProblem? {
+  claim (result is none)
+    == (cast.has(:raccoon)
+      and (player_count >= 5 or not cast.has(:fox))
+      and Role.all.count(role => cast.has(role)) > player_count)
+
   role_count = Role.all.count(role => cast.has(role))
   if not cast.has(:raccoon) { return :no_raccoon }
   if cast.has(:fox) and player_count < min_players_for_fox { return :fox_needs_more_players }

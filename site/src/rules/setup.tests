@@ -12,3 +12,24 @@ test "a game gets the host's names, cast and clocks" {
   expect dealt.table.cast == [Role.owl, :raccoon, :bear, :hound]
   expect dealt.table.narrator.pace == :gentle and dealt.table.narrator.talk_seconds_left == 360
 }
+
+test "the roles that are dealt, and the Raccoon's cover, are ones that the table is shown" (
+  seed: u32,
+) {
+  var rng = random.new(seed)
+  choices = Setup {
+    names: ["Ada", "Ben", "Cy"],
+    chosen_cast: [:hound, :badger, :bear],
+    pace: :brisk,
+  }
+
+  var dealt = choices.deal(edit rng) else panic("the game wasn't dealt")
+  while dealt.revealed() is none {
+    dealt.apply(:cue(if dealt.table.narrator.seconds_left > 0 { :tick } else { :proceed }))
+  }
+
+  night = dealt.revealed() else panic("the game isn't over")
+  deal = night.round.deal
+  expect Role.all.filter(role => role == deal.cover or deal.holder_of(role) is not none)
+    == dealt.table.cast
+}
