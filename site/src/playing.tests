@@ -1,6 +1,7 @@
 // Steps that the page's tests share.
 import json
 import test_tabs { BrowserTab, css, open_tab, wait }
+import ./rules/deal { Deal }
 import ./rules/game { Game, Table }
 import ./rules/helpers { deal_of }
 import ./rules/narrator { Narrator }
@@ -21,9 +22,13 @@ pub const everyone: List<Text> = ["Ada", "Ben", "Cy", "Di", "Eve", "Flo", "Gus",
 // Opens a game with 15-second turns and a two-minute discussion, in which Ada has the first of
 // these roles, Ben has the second, and so on.
 pub fn open_game(roles: [Role], cast: [Role] = Role.all, names: [Text] = everyone) -> BrowserTab {
-  table = Table(names[..roles.size], cast, Narrator(roles.size, :brisk, 2))
+  open_deal(deal_of(roles), cast: cast, names: names)
+}
+
+pub fn open_deal(deal: Deal, cast: [Role] = Role.all, names: [Text] = everyone) -> BrowserTab {
+  table = Table(names[..deal.hands.size], cast, Narrator(deal.hands.size, :brisk, 2))
   tab = open_tab("/")
-  tab.store(:tab, "game", json.encode(Game(table, Round(deal_of(roles)))))
+  tab.store(:tab, "game", json.encode(Game(table, Round(deal))))
   tab.reload()
   tab
 }
