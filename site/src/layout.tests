@@ -51,3 +51,22 @@ test "with eight long names, no private turn scrolls on a phone, and no screen i
     expect is_narrow_enough(tab)
   }
 }
+
+// In the game above, the Tortoise's lock cuts most of the clues short. Here nothing is in the way.
+test "a swap or a full peek doesn't scroll on a phone either, which would give its role away" {
+  set_time_limit(3m)
+  names = List.filled_by(7, seat => "Grandma Mabel{seat}")
+  tab = open_game([:fox, :owl, :raccoon, :bear, :hound, :mouse, :rooster], names: names)
+  tab.resize(phone_width, phone_height)
+  tab.click("Begin the night")
+  for pass in ["roles", "clues"] {
+    for name in names {
+      open_turn(tab, name)
+      if pass == "roles" { tab.click("Yellow cupboard") }
+      expect tab.bounding_box(css(".app")).height <= F64(phone_height)
+      wait(15s)
+    }
+
+    wait(10s)
+  }
+}
