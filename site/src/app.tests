@@ -26,8 +26,9 @@ test "a game is only abandoned once someone is sure" {
 test "the roles are shuffled afresh for each game" {
   tab = open_tab("/")
   host_game(tab, everyone[..3])
-  var first_roles = Set<Text>()
+  var first_roles = Set<Text>(), deals = Set<Text>()
   for _ in 0..6 {
+    deals.add(tab.stored(:tab, "game") else panic("the game wasn't saved"))
     tab.click("Begin the night")
     open_turn(tab, "Ada")
     first_roles.add(heading(tab))
@@ -35,4 +36,5 @@ test "the roles are shuffled afresh for each game" {
   }
 
   expect first_roles.size > 1
+  expect deals.size == 6
 }

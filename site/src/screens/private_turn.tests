@@ -1,4 +1,4 @@
-import test_tabs { css, wait }
+import test_tabs { css, open_tab, wait }
 import ../playing {
   QuietSpeaker, cupboard_under, heading, open_game, open_turn, play_night, read_clues,
 }
@@ -63,6 +63,32 @@ test "an interrupted turn is covered, and goes on from where it stopped" {
   tab.click("I’m Ada. Carry on")
   expect tab.is_visible("11 pm: you’ll try to peek along the bottom shelf from the blue cupboard.")
   expect tab.texts(css(".seconds")) == ["10 s"]
+}
+
+// An ordinary reload hides the page first, which pauses the turn before it's saved. A crash
+// doesn't.
+test "a turn that was saved while it was open comes back covered" {
+  tab = open_game([:owl, :raccoon, :mouse])
+  pass = each("roles", "clues", "reminder", "ballots")
+  if pass == "roles" {
+    tab.click("Begin the night")
+  } else {
+    play_night(tab, ["Red", "Red", "Red"])
+  }
+
+  if pass is "reminder" | "ballots" {
+    _ = read_clues(tab, 3)
+    tab.click("Start talking")
+    if pass == "reminder" { tab.click("Show Ada’s clues again") } else { wait(2m) }
+  }
+
+  open_turn(tab, "Ada")
+  restored = open_tab("/")
+  restored.store(:tab, "game", tab.stored(:tab, "game"))
+  restored.reload()
+  expect heading(restored) == "Ada’s turn is paused"
+  restored.click("I’m Ada. Carry on")
+  expect heading(restored) == heading(tab)
 }
 
 test "a player who has stepped out gets their turn last" {
