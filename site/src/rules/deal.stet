@@ -70,8 +70,13 @@ pub fn Deal.shuffled(cast: [Role], player_count: Size, edit rng: random.Rng) -> 
   if player_count < min_players or cast_problem(cast, player_count) is not none { return none }
 
   var deck = Role.all.filter(role => cast.has(role))
+  prove deck.all_distinct(role => role)
   rng.shuffle(edit deck)
+  prove deck.all_distinct(role => role)
   deck.sort_by(role => not role.is_crook())
+
+  // The deck has no role twice, so the crooks are its top two cards and can't be cut off.
+  prove deck.all_distinct(role => role)
   prove every a in 0..deck.size {
     every b in 0..a { deck[a] != deck[b] }
   }
@@ -82,6 +87,7 @@ pub fn Deal.shuffled(cast: [Role], player_count: Size, edit rng: random.Rng) -> 
   deck.truncate(player_count)
   rng.shuffle(edit deck)
 
+  // The second shuffle only changes who gets which.
   prove deck.has(:raccoon) and deck.has(:fox) == cast.has(:fox)
   prove every role in deck { role != cover and cast.has(role) }
   prove every a in 0..deck.size {
@@ -98,6 +104,7 @@ pub fn Deal.shuffled(cast: [Role], player_count: Size, edit rng: random.Rng) -> 
     hands.push(Hand { role, wanders_to, tracks: tracked[seat], smudge: 1 + rng.below(5) })
   }
 
+  // So the deal is fair, and is never refused.
   prove hands.any(hand => hand.role == :raccoon)
   prove hands.all(hand => hand.role != cover and hand.tracks < player_count and cast.has(hand.role))
   prove has_no_role_twice(hands)

@@ -107,10 +107,11 @@ pub fn Narrator.hear(edit self, cue: Cue) {
     }
   }
 
-  // Nobody goes twice, either: a turn takes its player out of the line.
+  // Nobody goes twice, either: a turn takes its player out of the line, and nobody rejoins it.
   claim if old @stage is :turn(_) and @stage != old @stage { @waiting == (old @waiting)[1..] }
+  claim if not (old @waiting).is_empty() { @waiting.size <= (old @waiting).size }
 
-  // A turn opens only when the player who was called presses the button, and not during its hold.
+  // A turn opens only for the player who was called, at a press of the button after its hold.
   claim if @stage is :turn(pass) and @stage != old @stage {
     cue == :proceed
       and old @stage == :handoff(pass)
