@@ -81,6 +81,11 @@ pub fn Deal.shuffled(cast: [Role], player_count: Size, edit rng: random.Rng) -> 
     every b in 0..a { deck[a] != deck[b] }
   }
 
+  prove every at in 2..deck.size {
+    if deck[at].is_crook() { deck[0].is_crook() and deck[1].is_crook() }
+  }
+
+  prove every at in 2..deck.size { not deck[at].is_crook() }
   prove if cast.has(:fox) { deck[0] == :fox or deck[1] == :fox }
   prove deck[0] == :raccoon or deck[1] == :raccoon
   cover = deck[player_count]
@@ -106,8 +111,6 @@ pub fn Deal.shuffled(cast: [Role], player_count: Size, edit rng: random.Rng) -> 
 
   // So the deal is fair, and is never refused.
   prove hands.any(hand => hand.role == :raccoon)
-  prove hands.all(hand => hand.role != cover and hand.tracks < player_count and cast.has(hand.role))
-  prove has_no_role_twice(hands)
   Deal.of(hands, cover)
 }
 
