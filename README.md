@@ -38,34 +38,46 @@ It's written in Stet, whose pages are experimental. It has been tried only in Ch
 
 ## The rules that it keeps
 
-The proofs are about the code in site/src/rules. What the screens draw and say from it is only tested.
+The proofs are about the code in site/src/rules. What the page passes to the rules, and what it draws and says from their answers, is only tested.
 
 **Public prompts and their timing never depend on who holds which role.**
-- Proved: two games with the same setup and the same public events have the same stage, queue and clocks, however the roles were dealt and whatever was chosen in private (secrecy.stet). Every turn of a pass starts with the same time, and only the clock ends it (narrator.stet). The game gives out a secret only during an unpaused private turn, and only the holder's own, and gives out the whole night only at the reveal (game.stet).
-- Tested: what the table sees and hears is the same, second by second, in three games with different deals. That's why even the missing snack is named in private, and never announced.
+- Proved: two games with the same setup and the same public events have the same stage, queue and clocks, however the roles were dealt and whatever was chosen in private (secrecy.stet). A pass gives everyone one turn, each starts with the same time, and only the clock ends it. A pause always covers a turn, and the next can't be opened for two ticks of the clock (narrator.stet). The game gives out a secret only during an unpaused private turn, and only the holder's own, and gives out the whole night only at the reveal, after the last ballot (game.stet).
+- Checked by the compiler: only the private turn's screen may read the secret from session.stet, so the clock and the public screens can't. That screen can't speak, ring or buzz, and can do nothing to the game but pause it or make a choice (package.stet, and the `uses` list on `PrivateTurn`). This doesn't limit session.stet itself, or when that screen pauses, or how it looks.
+- Tested: what the table sees and hears is the same, second by second, in two six-player deals that have all ten roles between them, and in one from the page's own shuffle. Each is played calmly, and again with every turn put off, paused, reloaded and left, and everyone rereads their clues. Every turn has to be silent, and last its time to the millisecond (onlookers.tests). That's why even the missing snack is named in private, and never announced. No role's turn scrolls on a small phone, in two games with long names.
 
 **Every private clue is true of the moment it describes.**
-- Proved: every player gets at least four clues, and each is true of its hour, by the meanings in truth.stet. What the Raccoon and the Fox are told with their roles is true too. No pick can change once the first pass is over.
-- Tested: that each role does what its card says and gets the clues that it promises, and the sentences that clues are put into.
+- Proved: each clue is true of its hour, by the meanings in truth.stet. Each player gets the clues that their card promises, at least four, and no others (entitlement.stet). A reread shows the same ones. The Raccoon's footprints lead to the cupboard that was emptied at midnight, and everyone else's to the one that they set out for. What the Raccoon and the Fox are told with their roles is true too. No pick can change once the first pass is over.
+- Proved: in each hour, the pantry changes just as that role's card says, and not at all if nobody holds it. A locked snack stays put (cards.stet).
+- Those proofs have their own hours, neighbors and footprints. They share with the code only the list of cupboards, the hour of dawn, and looking up a pantry and a snack or a lock in it.
+- Tested: the sentences that clues and cards are put into, and that each player's screen shows their own, in a game at each size of table (whole_games.tests).
 
 **Each snack is in exactly one place.**
 - Proved: in every pantry, each snack is in one cupboard or has been stolen, and never both (pantry.stet). Nothing is missing until midnight, and after it exactly one snack is (night.stet).
-- Tested: that the picture puts each snack and lock in the right cupboard.
+- Tested: where the snacks start, and that the picture puts each snack and lock in the right cupboard.
 
 **The order of passing the device never changes the outcome.**
-- Proved: if each player makes the same choices, any order of turns gives the same record of picks and votes (passing_order.stet). The night, the clues and the verdict are worked out from that record alone. Going late in the first pass shows nobody else's pick.
-- Tested: the clues and the last screen are the same when a game is passed in three different orders.
+- Proved: if each player makes the same choices, any order of turns gives the same record of picks and votes (passing_order.stet). A pick or a vote that's made in a player's own turn is kept, and nothing else changes that record (game.stet). The night, the clues and the verdict are worked out from it alone. Going late in the first pass shows nobody else's pick.
+- Tested: the clues and the last screen are the same when the first pass goes in three different orders, and are what the rules work out when all three passes are shuffled.
 
-It's also proved that a player is accused exactly when they have more votes than anyone else, and that the Raccoon wins exactly when it isn't accused. That a deal has one Raccoon, no role twice and a spare role is checked on every deal. The evenness of the shuffle, who else wins, saving, and fitting a small phone are tested.
+**The right side wins.**
+- Proved: a player is accused exactly when they have more votes than anyone else. The innocent players win exactly when that's the Raccoon, and otherwise the Raccoon and the Fox do (verdict.stet).
+- Tested: the count of votes, the winners and the tally of wins on the screen.
+
+**The deal is fair, and its luck gives nothing away.**
+- Proved: a cast that suits the table is always dealt, and no other is. A deal has one Raccoon, no role twice, only roles from the cast, and the Fox if it was picked. The Raccoon's cover is a spare, innocent role from the cast (deal.stet). A player who doesn't tap goes to the cupboard that was drawn for them. Smudged footprints use the smudge that was drawn, and for either cupboard of a pair, just one of the five smudges names that pair (clues.stet).
+- Tested: that the draws are even, over 6,000 five-player deals. That covers the seats, the cover, where players wander, the false cupboard, and whose footprints each player finds (luck.tests). It would miss a slight bias. It's also tested that everyone is tracked by one other player, and that each game gets a new deal.
+
+A saved game is checked at run time, as it's read back, against the rules that the proofs rely on. One that breaks them is dropped. Saving, and covering a turn that's restored, are tested.
 
 ## What isn't covered
 
 - The secrets are in the tab's storage, so someone who opens the browser's developer tools, or presses another player's button, can cheat.
+- The tests compare the public screens' text and controls, and the classes and styles on a private turn's frame. They don't compare pixels.
 - The tests check which lines are sent to the browser's voice, but nobody has listened to it or to the bell. Keeping the screen awake isn't tested.
 - No family has played it yet, so how often the Raccoon gets away isn't known.
 
 ## The code
 
-In site/src, rules/ has the game, with no page in it, and words/ has the narrator's sentences. session.stet holds the game and runs its clock, host.stet holds the setup, and screens/ and parts/ draw them. promises.tests plays whole games to try the rules on prompts and on passing order.
+In site/src, rules/ has the game, with no page in it, and words/ has the narrator's sentences. session.stet holds the game, clock.stet runs its clock, host.stet holds the setup, and screens/ and parts/ draw them. promises.tests, onlookers.tests and whole_games.tests play whole games through the page.
 
 It uses Stet's look, icons, dialogs and sortable list. It leaves out extra/data_table, since the votes are bars and the recap is a card for each player, with nothing to sort or filter. It leaves out toasts too, since each message belongs beside the field or button that it's about.
