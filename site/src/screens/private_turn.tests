@@ -65,6 +65,19 @@ test "an interrupted turn is covered, and goes on from where it stopped" {
   expect tab.texts(css(".seconds")) == ["10 s"]
 }
 
+test "pausing just before each second is up doesn't make a turn last for ever" {
+  tab = open_game([:owl, :raccoon, :mouse])
+  tab.click("Begin the night")
+  open_turn(tab, "Ada")
+  for _ in 0..10 {
+    wait(900ms)
+    tab.click("Pause")
+    tab.click("I’m Ada. Carry on")
+  }
+
+  expect tab.texts(css(".seconds")) == ["6 s"]
+}
+
 // An ordinary reload hides the page first, which pauses the turn before it's saved. A crash
 // doesn't.
 test "a turn that was saved while it was open comes back covered" {
