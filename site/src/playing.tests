@@ -65,6 +65,14 @@ pub fn read_clues(tab: BrowserTab, count: Size) -> List<List<Text>> {
   pages
 }
 
+pub fn open_discussion() -> BrowserTab {
+  tab = open_game([:owl, :raccoon, :mouse])
+  play_night(tab, ["Red", "Blue", "Green"])
+  _ = read_clues(tab, 3)
+  tab.click("Start talking")
+  tab
+}
+
 // Lets the discussion run out, and casts these votes. An empty name is a player who doesn't vote.
 pub fn vote(tab: BrowserTab, suspects: [Str]) {
   wait(2m)

@@ -1,18 +1,8 @@
 import test_tabs { BrowserTab, css, wait }
-import ../playing {
-  QuietSpeaker, cupboard_under, heading, open_game, open_turn, play_night, read_clues,
-}
+import ../playing { QuietSpeaker, cupboard_under, heading, open_discussion, open_turn }
 import ../voice { Speaker }
 
 with test_tabs, Speaker = QuietSpeaker {}
-
-fn open_discussion() -> BrowserTab {
-  tab = open_game([:owl, :raccoon, :mouse])
-  play_night(tab, ["Red", "Blue", "Green"])
-  _ = read_clues(tab, 3)
-  tab.click("Start talking")
-  tab
-}
 
 fn time_left(tab: BrowserTab) -> Text { tab.texts(css(".time"))[0] }
 
