@@ -62,3 +62,10 @@ test "a player can reread their clues while the clock waits" {
   tab.click("Start talking")
   expect time_left(tab) == "1:40"
 }
+
+test "a paused discussion is still paused after a reread is called off" {
+  tab = open_discussion()
+  for button in ["Pause", "Show Ada’s clues again", "Never mind"] { tab.click(button) }
+  wait(3m)
+  expect heading(tab) == "Who raided the pantry?" and time_left(tab) == "2:00"
+}
