@@ -214,3 +214,29 @@ fn Narrator.enter(edit self, stage: Stage, seconds: Size, take waiting: List<Sea
   @seconds_left = seconds
   @is_paused = false
 }
+
+// A reread that's called off leaves the discussion as it was, paused or not, even if time has
+// passed or the page was reloaded meanwhile.
+pub proof fn never_mind_changes_nothing(talking: Narrator, seat: Seat, meanwhile: [Cue]) {
+  require talking.stage == :discussion and seat < talking.player_count
+  require meanwhile.all(cue => cue is not :proceed | :come_back_later)
+
+  spec asking = with_cues(with_cue(talking, :remind(seat)), meanwhile)
+  spec back = with_cue(asking, :come_back_later)
+  claim asking.stage == :handoff(:reminder) and back.stage == :discussion
+  claim back.is_paused == talking.is_paused and back.talk_seconds_left == talking.talk_seconds_left
+
+  if meanwhile.size > 0 {
+    never_mind_changes_nothing(talking, seat, meanwhile[..meanwhile.size - 1])
+  }
+}
+
+spec fn with_cues(narrator: Narrator, cues: [Cue]) -> Narrator {
+  last = cues.last() else return narrator
+  with_cue(with_cues(narrator, cues[..cues.size - 1]), last)
+}
+
+fn with_cue(take narrator: Narrator, cue: Cue) -> Narrator {
+  narrator.hear(cue)
+  narrator
+}
