@@ -44,6 +44,8 @@ pub type Narrator {
   pub readonly seconds_left: Size = 0,
   pub readonly talk_seconds_left: Size,
   pub readonly is_paused: Bool = false,
+  // Whether the discussion was paused when the latest reminder was asked for.
+  was_talk_paused: Bool = false,
 }
   claim @player_count > 0 and @waiting.all(seat => seat < @player_count)
   claim (@stage is :handoff(_) | :turn(_)) == (@waiting.size > 0)
@@ -144,7 +146,10 @@ pub fn Narrator.hear(edit self, cue: Cue) {
     :tick => if not @is_paused { @count_down() }
     :proceed => if @seconds_left == 0 { @proceed() }
     :come_back_later => @put_off_turn()
-    :remind(seat) => if @stage == :discussion and seat < @player_count { @call(:reminder, [seat]) }
+    :remind(seat) => if @stage == :discussion and seat < @player_count {
+      @was_talk_paused = @is_paused
+      @call(:reminder, [seat])
+    }
     :add_minute => if @stage == :discussion {
       @talk_seconds_left = min(@talk_seconds_left + 60, longest_talk_seconds)
     }
@@ -181,8 +186,9 @@ fn Narrator.proceed(edit self) {
 // Sends the next player to the back of the line, or calls off a reminder.
 fn Narrator.put_off_turn(edit self) {
   :handoff(pass) = @stage else return
-  if pass == :reminder { return @enter(:discussion, 0) }
-  @call(pass, @waiting[1..] + [@waiting[0]])
+  if pass != :reminder { return @call(pass, @waiting[1..] + [@waiting[0]]) }
+  @enter(:discussion, 0)
+  @is_paused = @was_talk_paused
 }
 
 fn Narrator.end_turn(edit self, pass: Pass) {
