@@ -59,3 +59,13 @@ test "the night is retold in order, and the pantry changes to match" {
     "Ben stole the 🍐 pear from the yellow cupboard.",
   ]
 }
+
+test "a stray tap on End game doesn't lose the night before it's been retold" {
+  tab = finished_game(["Ben", "Ada", "Ben", "Ben"])
+  tab.click("End game")
+  expect tab.is_visible("End this game?")
+  tab.click("Keep playing")
+  expect heading(tab) == "The house accuses Ben"
+  for button in ["End game", "End it"] { tab.click(button) }
+  expect tab.is_visible("Who’s playing?")
+}
