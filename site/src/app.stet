@@ -1,3 +1,4 @@
+import widgets/dialog
 import ./clock { GameClock }
 import ./parts/top_bar { TopBar }
 import ./rules/game { Table }
@@ -11,6 +12,9 @@ import ./voice { BrowserSpeaker, Narration, Speaker }
 import ./wakefulness { StayAwake }
 
 with Speaker = BrowserSpeaker {}
+
+// No one tap loses a game before its last screen.
+claim before session.abandon() { dialog.confirm returned true }
 
 view Page() {
   task start_each_screen_at_the_top {

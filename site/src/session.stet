@@ -45,6 +45,9 @@ pub fn leave() {
   save()
 }
 
+// This is for a game that may not have been told to its end. app.stet claims that it's asked about.
+pub fn abandon() { leave() }
+
 pub fn cue(heard: Cue) { apply(:cue(heard)) }
 
 pub fn pause() { cue(:pause) }

@@ -18,14 +18,14 @@ pub view TopBar() {
       is_destructive: true,
     )
 
-    if is_sure { session.leave() }
+    if is_sure { session.abandon() }
   }
 
   <header class="top-bar">
     if session.table is not none {
       <button
         class="ghost leave"
-        on.click={if session.night is none { ask_to_leave() } else { session.leave() }}
+        on.click={if session.night is none { ask_to_leave() } else { session.abandon() }}
       >
         <Icon name={icons.x}/>
         "End game"
