@@ -12,7 +12,7 @@ pub view TopBar() {
 
     is_sure = await dialog.confirm(
       "End this game?",
-      detail: "Nobody will find out who raided the pantry.",
+      detail: if session.night is none { "Nobody will find out who raided the pantry." } else { "You won’t be able to come back to what happened in the night." },
       accept: "End it",
       decline: "Keep playing",
       is_destructive: true,
@@ -23,10 +23,7 @@ pub view TopBar() {
 
   <header class="top-bar">
     if session.table is not none {
-      <button
-        class="ghost leave"
-        on.click={if session.night is none { ask_to_leave() } else { session.abandon() }}
-      >
+      <button class="ghost leave" on.click={ask_to_leave()}>
         <Icon name={icons.x}/>
         "End game"
       </button>
