@@ -73,9 +73,11 @@ fn record_wins() {
   @scores.change(it => for name in names { it.wins.get_or_insert(name, 0) += 1 })
 }
 
-// If the browser won't save it, the game still goes on until the page is reloaded.
+// If the browser won't save it, the game still goes on until the page is reloaded. The older save
+// has to go, or it would bring back a time before the players knew what they do now.
 fn save() {
-  _ = Storage.set(:tab, storage_key, @current.map(it => json.encode(it)))
+  is_saved = Storage.set(:tab, storage_key, @current.map(it => json.encode(it)))
+  if not is_saved { _ = Storage.set(:tab, storage_key, none) }
 }
 
 // Anyone might be looking after a reload, so a private turn comes back covered.
