@@ -44,6 +44,18 @@ test "a name that won't do is refused, with the reason" {
   expect players(tab).size == 8
 }
 
+test "a name is judged by how it looks on the screen" {
+  tab = open_tab("/")
+  add(tab, ["Mary Ann", "Mary  Ann"])
+  expect players(tab) == ["Mary Ann"]
+  add(tab, ["\u{200b}"])
+  expect tab.is_visible("Type a name first.")
+
+  // Pasted text can bring this along, and it turns the rest of a sentence back to front.
+  add(tab, ["\u{202e}Ben"])
+  expect players(tab) == ["Mary Ann", "Ben"]
+}
+
 test "a cast that isn't fair is explained, and the suggested one can be put back" {
   tab = open_tab("/")
   add(tab, ["Ada", "Ben", "Cy"])
