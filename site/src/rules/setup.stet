@@ -12,7 +12,8 @@ pub const longest_name = 14
 
 pub type NameProblem = blank | too_long | taken | table_is_full
 
-// The narrator calls players by name, so no two may be alike.
+// The narrator calls players by name, so no two may be alike. `add_player` is stricter than this,
+// which is also what a saved setup has to pass to be read back.
 pub type Names = List<Text> where are_distinct(it)
 
 fn are_distinct(names: [Text]) -> Bool {
@@ -30,11 +31,28 @@ pub data Setup {
 Setup is Json
 
 pub fn Setup.add_player(edit self, typed: Str) {
-  name = Text(unicode.trim(typed))
-  if name.is_empty() { fail NameProblem.blank }
+  name = words_without(typed, is_direction_mark)
+  if look_of(name).is_empty() { fail NameProblem.blank }
   if name.char_count() > longest_name { fail NameProblem.too_long }
   if @names.size >= max_players { fail NameProblem.table_is_full }
+  if @names.any(other => look_of(other) == look_of(name)) { fail NameProblem.taken }
   @names = Names.of(copy @names + [name]) else fail NameProblem.taken
+}
+
+// What a name comes to on the screen or read aloud. A name keeps its own unseen characters, since
+// emoji and some scripts are joined by them.
+fn look_of(name: Str) -> Text {
+  unicode.name_key(words_without(name, unicode.is_default_ignorable))
+}
+
+// The words of `text`, one space apart.
+fn words_without(text: Str, is_dropped: fn(Char) -> Bool) -> Text {
+  unicode.words(unicode.split_where(text, is_dropped).join("")).join(" ")
+}
+
+// One of these in a name could turn the rest of a clue back to front.
+fn is_direction_mark(char: Char) -> Bool {
+  char is '\u{61c}' | '\u{200e}' | '\u{200f}' | '\u{202a}'..='\u{202e}' | '\u{2066}'..='\u{2069}'
 }
 
 pub fn Setup.remove_player(edit self, name: Str) { @names = @names.filter(other => other != name) }
