@@ -1,5 +1,5 @@
 import test_tabs { BrowserTab, css, open_tab, wait }
-import ./playing { QuietSpeaker, open_game, open_turn }
+import ./playing { QuietSpeaker, open_game, open_turn, play_night }
 import ./voice { Speaker }
 
 with test_tabs, Speaker = QuietSpeaker {}
@@ -68,5 +68,16 @@ test "a swap or a full peek doesn't scroll on a phone either, which would give i
     }
 
     wait(10s)
+  }
+}
+
+test "on a phone that's held sideways, the Raccoon doesn't have to scroll where the Rooster doesn't" {
+  tab = open_game([:rooster, :raccoon, :tortoise])
+  tab.resize(667, 331)
+  play_night(tab, ["Red", "Red", "Red"])
+  for name in ["Ada", "Ben"] {
+    open_turn(tab, name)
+    expect tab.bounding_box(css(".app")).height <= 331.0
+    wait(15s)
   }
 }
