@@ -1,5 +1,14 @@
+import json
 import test_tabs { BrowserTab, css, open_tab, wait }
 import ./playing { QuietSpeaker, open_game, open_turn, play_night }
+import ./rules/clues { clues_for }
+import ./rules/game { Game, Table }
+import ./rules/helpers { deal_of, random_round }
+import ./rules/narrator { Narrator, Pass }
+import ./rules/night { Night }
+import ./rules/roles { Role, Seat }
+import ./rules/round { Round }
+import ./words/clue_words { sentence }
 import ./voice { Speaker }
 
 with test_tabs, Speaker = QuietSpeaker {}
@@ -80,4 +89,55 @@ test "on a phone that's held sideways, the Raccoon doesn't have to scroll where 
     expect tab.bounding_box(css(".app")).height <= 331.0
     wait(15s)
   }
+}
+
+// The smallest screens that are catered for, and the smallest that get each layout.
+const screens: List<(Int, Int)> = [
+  (320, 480), (320, 608), (320, 768), (360, 552), (360, 704), (640, 280), (640, 448), (1280, 704),
+]
+
+const widest_names: List<Text> = List.filled_by(8, seat => "WWWWWWWWWWWWW{seat}")
+
+fn expect_turn_to_fit(round: Round, pass: Pass, seat: Seat) {
+  count = round.player_count()
+  var playing = Game(Table(widest_names[..count], Role.all, Narrator(count, :brisk, 1)), round)
+  while playing.table.narrator.stage != :turn(pass) or playing.table.narrator.holder() != seat {
+    playing.apply(:cue(if playing.table.narrator.seconds_left > 0 { :tick } else { :proceed }))
+  }
+
+  tab = open_tab("/")
+  tab.store(:tab, "game", json.encode(playing))
+  tab.reload()
+  tab.click("I’m {widest_names[seat]}. Carry on")
+  for screen in screens {
+    tab.resize(screen.0, screen.1)
+    page = tab.bounding_box(css(".app"))
+    expect (page.width, page.height) == (F64(screen.0), F64(screen.1))
+    expect is_narrow_enough(tab)
+  }
+
+  tab.close()
+}
+
+// Of many drawn nights, the one in which this role has the most to read, and its seat.
+fn wordiest_night(role: Role) -> (Night, Seat) {
+  nights = List.filled_by(300, seed => Night(random_round(seed)))
+  held = nights.filter_map(night => (night, try night.round.deal.holder_of(role)))
+  held.max_by(
+    ((night, seat)) => clues_for(night, seat)
+      .sum(clue => sentence(clue.fact, "You", widest_names).size)
+  ) else panic("the role was never dealt")
+}
+
+test "no role has to scroll on any screen, with the widest names and its longest clues" {
+  set_time_limit(5m)
+  (night, seat) = wordiest_night(Role.all[each(0..Role.all.size)])
+  for pass in [Pass.roles, :clues] { expect_turn_to_fit(night.round, pass, seat) }
+}
+
+test "nor does a full ballot, where scrolling would hint at the vote" {
+  set_time_limit(2m)
+  var round = Round(deal_of(Role.all[..8]))
+  round.choose(0, :accuse(7))
+  expect_turn_to_fit(round, :ballots, 0)
 }
