@@ -38,12 +38,12 @@ header { display: grid; grid-template-columns: 1fr auto auto; align-items: cente
 .notebook { width: 100%; padding: 1rem; font-size: clamp(.95rem, 3.6vw, 1.15rem); }
 
 .private > h1 { margin-block: 1.5rem .5rem; }
-.ballot { display: grid; grid-template-columns: repeat(auto-fit, minmax(min(9rem, 100%), 1fr)); gap: .75rem; width: 100%; }
+.ballot { display: grid; grid-template-columns: repeat(auto-fit, minmax(min(8.5rem, 100%), 1fr)); gap: .75rem; width: 100%; }
 .ballot button { min-height: 4rem; padding-inline: .5rem; white-space: normal; overflow-wrap: anywhere; }
 .ballot [aria-pressed=true] { background: var(--honey); color: #1c1226; }
 
 /* A turn has to fit without scrolling, or the table could see who has the most to read. */
-@media (height < 44rem) {
+@media (height < 44rem), (height < 48rem) and (width < 22.5rem) {
   .private { gap: .6rem; padding-bottom: .5rem; --cabinet-width: max(14rem, (100dvh - 20rem) * 1.4); }
   .role-card .face { font-size: 3.2rem; }
   .role-card h1 { font-size: 1.35rem; }
@@ -52,4 +52,34 @@ header { display: grid; grid-template-columns: 1fr auto auto; align-items: cente
   .notebook { padding: .7rem .8rem; }
   .private > h1 { margin-block: .25rem 0; }
   .ballot button { min-height: 3.25rem; font-size: 1rem; }
+}
+
+@media (height < 34.5rem), (height < 38rem) and (width < 22.5rem) {
+  .private { gap: .4rem; padding: .25rem .5rem; }
+  .eyebrow { font-size: .7rem; letter-spacing: 0; }
+  .power, .goal, .plan, .plan small, .notebook { font-size: .82rem; }
+  .notebook { padding: .5rem .7rem; --hour-width: 3.8rem; }
+  .notebook :global(.clues) { gap: .2rem; }
+  .private > h1 { font-size: 1.35rem; }
+  .ballot { gap: .4rem; }
+  .ballot button { min-height: 2.75rem; padding-block: 0; font-size: .9rem; line-height: 1.1; }
+}
+
+/* On a phone that's held sideways, the role goes on the left, and what to read or tap on the right. */
+@media (height < 28rem) and (orientation: landscape) {
+  .private {
+    display: grid;
+    grid-template: "top task" auto "role task" auto "plan task" 1fr / minmax(0, 5fr) minmax(0, 6fr);
+    align-items: start;
+    gap: .2rem .75rem;
+    max-width: 52rem;
+    --cabinet-width: calc((100dvh - 2rem) * 1.5);
+  }
+
+  header { grid-area: top; }
+  .role-card, .private > h1 { grid-area: role; }
+  .role-card .face { font-size: 2.4rem; }
+  .role-card h1 { font-size: 1.15rem; }
+  .plan { grid-area: plan; margin-top: 0; }
+  .notebook, .ballot, .private :global(.cabinet) { grid-area: task; align-self: center; }
 }
