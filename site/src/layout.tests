@@ -4,8 +4,9 @@ import ./playing { QuietSpeaker, open_game, open_turn, play_night }
 import ./rules/clues { clues_for }
 import ./rules/game { Game, Table }
 import ./rules/helpers { deal_of, random_round }
-import ./rules/narrator { Narrator, Pass }
+import ./rules/narrator { Narrator, Pass, Stage }
 import ./rules/night { Night }
+import ./rules/pantry { Cupboard }
 import ./rules/roles { Role, Seat }
 import ./rules/round { Round }
 import ./words/clue_words { sentence }
@@ -98,16 +99,22 @@ const screens: List<(Int, Int)> = [
 
 const widest_names: List<Text> = List.filled_by(8, seat => "WWWWWWWWWWWWW{seat}")
 
-fn expect_turn_to_fit(round: Round, pass: Pass, seat: Seat) {
+// Opens a game that has been played as far as this stage, and so is paused there.
+fn open_at(round: Round, names: [Text], stage: Stage, holder: Seat?) -> BrowserTab {
   count = round.player_count()
-  var playing = Game(Table(widest_names[..count], Role.all, Narrator(count, :brisk, 1)), round)
-  while playing.table.narrator.stage != :turn(pass) or playing.table.narrator.holder() != seat {
-    playing.apply(:cue(if playing.table.narrator.seconds_left > 0 { :tick } else { :proceed }))
+  var saved = Game(Table(names[..count], Role.all, Narrator(count, :brisk, 1)), round)
+  while saved.table.narrator.stage != stage or saved.table.narrator.holder() != holder {
+    saved.apply(:cue(if saved.table.narrator.seconds_left > 0 { :tick } else { :proceed }))
   }
 
   tab = open_tab("/")
-  tab.store(:tab, "game", json.encode(playing))
+  tab.store(:tab, "game", json.encode(saved))
   tab.reload()
+  tab
+}
+
+fn expect_turn_to_fit(round: Round, pass: Pass, seat: Seat) {
+  tab = open_at(round, widest_names, :turn(pass), seat)
   tab.click("I’m {widest_names[seat]}. Carry on")
   for screen in screens {
     tab.resize(screen.0, screen.1)
@@ -140,4 +147,29 @@ test "nor does a full ballot, where scrolling would hint at the vote" {
   var round = Round(deal_of(Role.all[..8]))
   round.choose(0, :accuse(7))
   expect_turn_to_fit(round, :ballots, 0)
+}
+
+const long_names: List<Text> = [
+  "Grandma", "Grandpa", "Charlotte", "Alexander", "Uncle Bob", "Auntie Meg", "Josephine",
+  "Benjamin",
+]
+
+fn open_full_discussion() -> BrowserTab {
+  open_at(Round(deal_of(Role.all[..8])), long_names, :discussion, none)
+}
+
+fn expect_tags_on(tab: BrowserTab, cupboard: Cupboard) {
+  shelf = tab.bounding_box(css(".cupboard.paint-{cupboard.name}"))
+  for tag in tab.bounding_boxes(css("[aria-label='At the {cupboard.name} cupboard'] li")) {
+    expect shelf.y <= tag.y and tag.y + tag.height <= shelf.y + shelf.height
+    expect shelf.x <= tag.x and tag.x + tag.width <= shelf.x + shelf.width
+  }
+}
+
+test "five players who say purple aren't drawn at the yellow cupboard" {
+  tab = open_full_discussion()
+  tab.set_reduced_motion(true)
+  tab.resize(phone_width, phone_height)
+  for name in long_names[..5] { tab.type("{name}’s cupboard", "Purple") }
+  expect_tags_on(tab, :purple)
 }
