@@ -173,3 +173,17 @@ test "five players who say purple aren't drawn at the yellow cupboard" {
   for name in long_names[..5] { tab.type("{name}’s cupboard", "Purple") }
   expect_tags_on(tab, :purple)
 }
+
+test "however many players name a cupboard, their tags stay on it, on any screen" {
+  set_time_limit(2m)
+  tab = open_full_discussion()
+  tab.set_reduced_motion(true)
+  cupboard = each(Cupboard.red, Cupboard.purple)
+  for name in long_names {
+    tab.type("{name}’s cupboard", cupboard.label)
+    for screen in screens {
+      tab.resize(screen.0, screen.1)
+      expect_tags_on(tab, cupboard)
+    }
+  }
+}
