@@ -44,7 +44,12 @@
   color: #1c1226;
   font-size: max(.7rem, 3.2cqw);
   font-weight: 700;
+  line-height: 1.3;
   text-overflow: ellipsis;
   white-space: nowrap;
   animation: rise .3s;
 }
+
+/* A crowd goes two to a row, and then over the label, rather than onto the cupboard above. */
+.tags:has(li:nth-child(4)) li { max-width: calc(50% - 1px); padding-inline: .2em; }
+.tags:has(li:nth-child(7)) { padding-bottom: 0; }
