@@ -12,7 +12,11 @@ pub view TopBar() {
 
     is_sure = await dialog.confirm(
       "End this game?",
-      detail: if session.night is none { "Nobody will find out who raided the pantry." } else { "You won’t be able to come back to what happened in the night." },
+      detail: if session.night is none {
+        "Nobody will find out who raided the pantry."
+      } else {
+        "You won’t be able to come back to what happened in the night."
+      },
       accept: "End it",
       decline: "Keep playing",
       is_destructive: true,
