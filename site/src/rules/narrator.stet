@@ -49,11 +49,14 @@ pub type Narrator {
 }
   claim @player_count > 0 and @waiting.all(seat => seat < @player_count)
   claim (@stage is :handoff(_) | :turn(_)) == (@waiting.size > 0)
+  claim if @stage is :handoff(:reminder) | :turn(:reminder) { @waiting.size == 1 }
 
 pub Narrator is Json
 
 pub fn Narrator.new(player_count: Size, pace: Pace, talk_minutes: TalkMinutes) -> Narrator {
   require player_count > 0
+  claim result.stage == :opening and result.player_count == player_count and result.pace == pace
+  claim result.talk_seconds_left == talk_minutes * 60
 
   Narrator { player_count, pace, talk_seconds_left: talk_minutes * 60 }
 }
@@ -75,6 +78,23 @@ pub table chapter(stage: Stage) -> Int {
   :morning or :discussion or :handoff(:reminder) or :turn(:reminder) => 3
   :handoff(:ballots) or :turn(:ballots) or :ballots_in => 4
   :revealed                                       => 5
+}
+
+// Which stage may come straight after which.
+spec fn may_follow(from: Stage, to: Stage) -> Bool {
+  match to {
+    :opening => false
+    :handoff(:roles) => from is :opening | :turn(:roles)
+    :nightfall => from == :turn(:roles)
+    :handoff(:clues) => from is :nightfall | :turn(:clues)
+    :morning => from is :turn(:clues | :reminder)
+    :discussion => from is :morning | :handoff(:reminder)
+    :handoff(:reminder) => from == :discussion
+    :handoff(:ballots) => from is :discussion | :turn(:ballots)
+    :ballots_in => from == :turn(:ballots)
+    :revealed => from == :ballots_in
+    :turn(pass) => from == :handoff(pass)
+  }
 }
 
 pub fn Narrator.hear(edit self, cue: Cue) {
@@ -135,7 +155,32 @@ pub fn Narrator.hear(edit self, cue: Cue) {
     @is_paused == (cue == :pause or (old @is_paused and cue != :resume))
   }
 
-  // No pass is skipped, so the truth comes out only after everyone's ballot.
+  // The discussion's time goes a second for each tick, and only while the table is talking.
+  spec was_talking = old @stage == :discussion
+  claim @talk_seconds_left == match cue {
+    :tick if was_talking and is_tick => max(old @talk_seconds_left - 1, 0)
+    :add_minute if was_talking => min(old @talk_seconds_left + 60, 3599)
+    else => old @talk_seconds_left
+  }
+
+  // The vote starts when that time is up or the table asks for it, and at no other time.
+  claim if was_talking {
+    (@stage == :handoff(:ballots))
+      == ((is_tick and @talk_seconds_left == 0) or (cue == :proceed and old @seconds_left == 0))
+  }
+
+  claim if was_talking and @stage == :discussion {
+    @is_paused == (cue == :pause or (old @is_paused and cue != :resume))
+  }
+
+  // A reread is for the player who asked, and nobody else.
+  claim if was_talking and @stage == :handoff(:reminder) {
+    cue is :remind(seat) and @waiting == [seat]
+  }
+
+  // No pass is skipped, repeated or mixed with another. So no clue is read until every pick is in,
+  // and the truth comes out only after everyone's ballot.
+  claim @stage == old @stage or may_follow(old @stage, @stage)
   claim chapter(@stage) <= chapter(old @stage) + 1
   claim if @stage == :revealed { old @stage is :ballots_in | :revealed }
   claim if @stage == :ballots_in { old @stage is :turn(:ballots) | :ballots_in }
@@ -192,6 +237,8 @@ fn Narrator.put_off_turn(edit self) {
 }
 
 fn Narrator.end_turn(edit self, pass: Pass) {
+  proved require @stage == :turn(pass)
+
   if @waiting.size > 1 { return @call(pass, @waiting[1..]) }
   match pass {
     // The night takes a second for every hour, whether or not anyone wakes in it.
@@ -202,11 +249,14 @@ fn Narrator.end_turn(edit self, pass: Pass) {
 }
 
 fn Narrator.start_pass(edit self, pass: Pass) {
+  proved require pass != :reminder
+
   @call(pass, List.filled_by(@player_count, seat => seat))
 }
 
 fn Narrator.call(edit self, pass: Pass, take waiting: List<Seat>) {
   proved require waiting.size > 0 and waiting.all(seat => seat < @player_count)
+  proved require if pass == :reminder { waiting.size == 1 }
 
   @enter(:handoff(pass), hold_seconds, waiting)
 }
@@ -214,6 +264,7 @@ fn Narrator.call(edit self, pass: Pass, take waiting: List<Seat>) {
 fn Narrator.enter(edit self, stage: Stage, seconds: Size, take waiting: List<Seat> = []) {
   proved require waiting.all(seat => seat < @player_count)
   proved require (stage is :handoff(_) | :turn(_)) == (waiting.size > 0)
+  proved require if stage is :handoff(:reminder) | :turn(:reminder) { waiting.size == 1 }
 
   @stage = stage
   @waiting = waiting
