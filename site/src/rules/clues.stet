@@ -30,6 +30,8 @@ pub fn whisper_to(deal: Deal, seat: Seat) -> Whisper? {
   claim (result is none) == not deal.hands[seat].role.is_crook()
   claim if result is some(:nobody_is(role)) { deal.hands.all(hand => hand.role != role) }
   claim if result is some(:raccoon_is(raider)) { deal.hands[raider].role == :raccoon }
+  claim if deal.hands[seat].role == :raccoon { result == Whisper.nobody_is(deal.cover) }
+  claim (result is some(:raccoon_is(_))) == (deal.hands[seat].role == :fox)
 
   match deal.hands[seat].role {
     :raccoon => :nobody_is(deal.cover)

@@ -44,6 +44,9 @@ pub fn Game.new(take table: Table, take round: Round) -> Game {
   Game { table, round }
 }
 
+// This lets another file's claims speak of the round. No code can call it.
+pub spec fn Game.hidden_round(self) -> Round { @round }
+
 pub fn Game.apply(edit self, event: Event) {
   claim never panics
 

@@ -5,7 +5,7 @@ import unicode
 import ./deal { Deal }
 import ./game { Game, Table }
 import ./narrator { Narrator, Pace, TalkMinutes }
-import ./roles { Role, max_players, suggested_cast }
+import ./roles { Role, cast_problem, max_players, suggested_cast }
 import ./round { Round }
 
 pub const longest_name = 14
@@ -72,6 +72,20 @@ pub fn Setup.toggle_role(edit self, toggled: Role) {
 pub fn Setup.deal(self, edit rng: random.Rng) -> Game? {
   // What the table is shown comes from the host's choices alone, and not from the shuffle.
   claim if result is some(game) { game.table == @table() }
+
+  claim (result is not none)
+    == (3 <= @names.size <= 8 and cast_problem(@cast(), @names.size) is none)
+
+  // The roles are dealt from the cast that the table is shown, and nobody has picked or voted yet.
+  claim if result is some(game) {
+    round = game.hidden_round()
+    game.table.cast.has(round.deal.cover)
+      and round.deal.hands.all(hand => game.table.cast.has(hand.role))
+      and round.deal.hands.any(hand => hand.role == :fox) == game.table.cast.has(:fox)
+      and round.picks.all(pick => pick is none)
+      and round.votes.all(vote => vote is none)
+      and game.table.narrator.stage == :opening
+  }
 
   deal = try Deal.shuffled(@cast(), @names.size, edit rng)
   Game(@table(), Round(deal))
