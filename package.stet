@@ -8,6 +8,9 @@ limits site
   only site/src/screens/private_turn may use site/src/session.secret
   only site/src/session may use site/src/rules/game.Game.secret, site/src/rules/game.Game.revealed
 
+  // The saved game has every secret in it, so no screen may read or write the storage itself.
+  only site/src/host, site/src/session, site/src/voice may use Storage
+
   // The private turn can pause the game or make a choice, and nothing else.
   only site/src/screens/private_turn may use site/src/session.choose
   only site/src/clock, site/src/screens/announcement, site/src/screens/discussion may use site/src/session.cue, site/src/session.note
@@ -16,6 +19,7 @@ limits site
 
   // Every sound comes from a Narration, which is what the tests listen to.
   only site/src/voice may use site/src/voice.Speaker, Media
+  only site/src/parts/top_bar may use site/src/voice.toggle
   nobody may use Sensors, Notifications, Dom.load
 
 ui site/
