@@ -13,11 +13,12 @@ const deal_count = 6000
 
 // Counts what `notice` finds in each night. There have to be just so many `kinds` of finding, and
 // each has to come up within four standard deviations of its share. The seeds are fixed.
-fn expect_even(kinds: Int, notice: fn(Night) -> List<Text>) {
+fn expect_even(kinds: Int, notice: fn(Night) -> List<Text>, players: Size = seats) {
+  cast = Role.all.filter(role => role != :fox or players >= 5)
   var times = Map<Text, Int>()
   for seed in 0..deal_count {
     var rng = random.new(seed)
-    deal = Deal.shuffled(Role.all, seats, edit rng) else panic("the cast was refused")
+    deal = Deal.shuffled(cast, players, edit rng) else panic("the cast was refused")
     for finding in notice(Night(Round(deal))) { times.get_or_insert(finding, 0) += 1 }
   }
 
@@ -121,4 +122,23 @@ test "the Raccoon is as likely to be told any innocent role to hide behind" {
     deal = night.round.deal
     if whisper_to(deal, deal.raider()) is some(:nobody_is(role)) { [role.name] } else { [] }
   })
+}
+
+test "at every size of table, the Raccoon's seat, tracker, wandering and smudge are even" {
+  set_time_limit(2m)
+  players: Size = each(3, 4, 5, 6, 7, 8)
+  expect_even(
+    players * (players - 1),
+    night => ["{night.round.deal.raider()} {raccoon_tracker(night)}"],
+    players: players,
+  )
+  expect_even(6 * 5, night => {
+    steps = steps_to_false(night, raccoon_tracker(night)) else return []
+    ["{wandered_to(night, night.round.deal.raider())} {steps}"]
+  }, players: players)
+}
+
+fn raccoon_tracker(night: Night) -> Size {
+  night.seats().first_where(seat => trail_found(night, seat).0 == night.round.deal.raider())
+    else panic("everyone is tracked")
 }
