@@ -9,6 +9,17 @@ A family mystery for 3 to 8 players and one phone, tablet or laptop. Everyone sn
 
 It's written in Stet, whose pages are experimental. It has been tried only in Chromium.
 
+## Questions for the owner
+
+The spec doesn't settle these, so each is left as it was built.
+
+1. **Is looking away enough?** Anyone can press another player's "I'm Ada", or read the roles in the browser's developer tools. A PIN for each player would stop the first, and slow every turn. Nothing without a server stops the second.
+2. **Should a private turn hide more from someone who's watching?** Its average brightness differs by up to 15% between roles, from the words and the one to three lit cupboards. On a laptop, the pointer stays where the player picked or voted. Lighting just one cupboard, and hiding the pointer until it moves, would lessen both.
+3. **Should a Badger who finds the Tortoise's lock still count who comes later?** It gets no count, though its card makes no exception. A lock costs the Mouse and the Hound their visitors too. The cards could say so, or the clues could be given.
+4. **Should a turn ignore taps for its first moment?** On a phone, a double tap on "I'm Ada" can land on a name or a cupboard. The choice is shown and can be changed, but a vote can't be taken back altogether.
+5. **Should "Play again" keep this table's players?** It uses the remembered setup, which another tab may have changed.
+6. **Should names such as "Nobody", "You" or "red" be refused?** They're allowed, and make some clues read two ways.
+
 ## How to play
 
 1. **Set up.** The host adds the players, and can change the suggested roles and clocks.
@@ -34,19 +45,22 @@ It's written in Stet, whose pages are experimental. It has been tried only in Ch
 - A lock lasts until dawn, and stops peeks, swaps and the raid.
 - The Raccoon is caught only with more votes than anyone else, so a tie lets it go.
 - Every turn of a pass lasts the same time, and can't be ended early. A player who doesn't tap wanders to a random cupboard, or casts no vote. The next prompt's buttons wait two seconds, so that a late tap can't open someone else's secret.
-- Reloading or leaving the page covers a private turn, and pauses it or the discussion. The game and the count of wins last as long as the tab, and the browser remembers the setup.
+- Reloading or leaving the page covers a private turn, and pauses it or the discussion. A pause wins no time, though a reload starts its second again. Calling off a reread leaves the discussion paused if it was.
+- The game and the count of wins last as long as the tab, and the browser remembers the setup. If the browser stops saving, the game lasts until a reload. "End game" always asks first.
+- Two names can't differ only in case, extra spaces or unseen characters.
 
 ## The rules that it keeps
 
-The proofs are about the code in site/src/rules. What the page passes to the rules, and what it draws and says from their answers, is only tested.
+The proofs are about the code in site/src/rules, but for one, that "End game" only ends a game once that's confirmed (app.stet). What the page passes to the rules, and what it draws and says from their answers, is only tested.
 
 **Public prompts and their timing never depend on who holds which role.**
 - Proved: two games with the same setup and the same public events have the same stage, queue and clocks, however the roles were dealt and whatever was chosen in private (secrecy.stet). A pass gives everyone one turn, each starts with the same time, and only the clock ends it. A pause always covers a turn, and the next can't be opened for two ticks of the clock (narrator.stet). The game gives out a secret only during an unpaused private turn, and only the holder's own, and gives out the whole night only at the reveal, after the last ballot (game.stet).
-- Checked by the compiler: only the private turn's screen may read the secret from session.stet, so the clock and the public screens can't. That screen can't speak, ring or buzz, and can do nothing to the game but pause it or make a choice (package.stet, and the `uses` list on `PrivateTurn`). This doesn't limit session.stet itself, or when that screen pauses, or how it looks.
-- Tested: what the table sees and hears is the same, second by second, in two six-player deals that have all ten roles between them, and in one from the page's own shuffle. Each is played calmly, and again with every turn put off, paused, reloaded and left, and everyone rereads their clues. Every turn has to be silent, and last its time to the millisecond (onlookers.tests). That's why even the missing snack is named in private, and never announced. No role's turn scrolls on a small phone, in two games with long names.
+- Checked by the compiler: only the private turn's screen may read the secret from session.stet, so the clock and the public screens can't. None of them can read the saved game either. That screen can't speak, ring, buzz or switch the sound, and can do nothing to the game but pause it or make a choice (package.stet, and the `uses` list on `PrivateTurn`). This doesn't limit session.stet itself, or when that screen pauses, or how it looks.
+- Tested: what the table sees and hears is the same, second by second, in two six-player deals that have all ten roles between them, and in one from the page's own shuffle. Each is played calmly, and again with every turn put off, paused, reloaded and left, and everyone rereads their clues. Every turn has to be silent, and last its time to the millisecond (onlookers.tests). That's why even the missing snack is named in private, and never announced.
+- Tested: a turn and the discussion last their time whenever someone taps or pauses (clock.tests). No role's turn scrolls on screens of eight sizes, down to 320 by 480 upright and 640 by 280 sideways, with the widest names and long clues (layout.tests).
 
 **Every private clue is true of the moment it describes.**
-- Proved: each clue is true of its hour, by the meanings in truth.stet. Each player gets the clues that their card promises, at least four, and no others (entitlement.stet). A reread shows the same ones. The Raccoon's footprints lead to the cupboard that was emptied at midnight, and everyone else's to the one that they set out for. What the Raccoon and the Fox are told with their roles is true too. No pick can change once the first pass is over.
+- Proved: each clue is true of its hour, by the meanings in truth.stet. Each player gets the clues that their card promises, at least four, and no others (entitlement.stet). A reread shows the same ones. The Raccoon's footprints lead to the cupboard that was emptied at midnight, and everyone else's to the one that they set out for. The Raccoon is told its cover and the Fox is told who the Raccoon is, and both are true. No pick can change once the first pass is over.
 - Proved: in each hour, the pantry changes just as that role's card says, and not at all if nobody holds it. A locked snack stays put (cards.stet).
 - Those proofs have their own hours, neighbors and footprints. They share with the code only the list of cupboards, the hour of dawn, and looking up a pantry and a snack or a lock in it.
 - Tested: the sentences that clues and cards are put into, and that each player's screen shows their own, in a game at each size of table (whole_games.tests).
@@ -59,21 +73,26 @@ The proofs are about the code in site/src/rules. What the page passes to the rul
 - Proved: if each player makes the same choices, any order of turns gives the same record of picks and votes (passing_order.stet). A pick or a vote that's made in a player's own turn is kept, and nothing else changes that record (game.stet). The night, the clues and the verdict are worked out from it alone. Going late in the first pass shows nobody else's pick.
 - Tested: the clues and the last screen are the same when the first pass goes in three different orders, and are what the rules work out when all three passes are shuffled.
 
+**The game goes in order, and the discussion is timed.**
+- Proved: a game starts at its opening, and no pass is skipped, repeated or mixed with another. The discussion loses a second for each tick while it's running, and none in a pause or a reread. The vote starts only when that time is up or the table asks (narrator.stet).
+- Tested: that a game can always be finished.
+
 **The right side wins.**
 - Proved: a player is accused exactly when they have more votes than anyone else. The innocent players win exactly when that's the Raccoon, and otherwise the Raccoon and the Fox do (verdict.stet).
 - Tested: the count of votes, the winners and the tally of wins on the screen.
 
 **The deal is fair, and its luck gives nothing away.**
-- Proved: a cast that suits the table is always dealt, and no other is. A deal has one Raccoon, no role twice, only roles from the cast, and the Fox if it was picked. The Raccoon's cover is a spare, innocent role from the cast (deal.stet). A player who doesn't tap goes to the cupboard that was drawn for them. Smudged footprints use the smudge that was drawn, and for either cupboard of a pair, just one of the five smudges names that pair (clues.stet).
-- Tested: that the draws are even, over 6,000 five-player deals. That covers the seats, the cover, where players wander, the false cupboard, and whose footprints each player finds (luck.tests). It would miss a slight bias. It's also tested that everyone is tracked by one other player, and that each game gets a new deal.
+- Proved: a cast that suits the table is always dealt, and no other is. A deal has one Raccoon, no role twice, only roles from the cast, and the Fox if it was picked. The Raccoon's cover is a spare, innocent role from the cast (deal.stet). That cast is the one that the table is shown (setup.stet). A player who doesn't tap goes to the cupboard that was drawn for them. Smudged footprints use the smudge that was drawn, and for either cupboard of a pair, just one of the five smudges names that pair (clues.stet).
+- Tested: that the draws are even, over 6,000 five-player deals. That covers the seats, the cover, where players wander, the false cupboard, and whose footprints each player finds (luck.tests). The Raccoon's own luck is tested at every size of table. Those tests would miss a slight bias. It's also tested that everyone is tracked by one other player, and that each game gets a new deal.
 
 A saved game is checked at run time, as it's read back, against the rules that the proofs rely on. One that breaks them is dropped. Saving, and covering a turn that's restored, are tested.
 
 ## What isn't covered
 
-- The secrets are in the tab's storage, so someone who opens the browser's developer tools, or presses another player's button, can cheat.
+- A player who sets out to cheat can (question 1).
+- On a still smaller screen, or with enlarged text, some roles have to scroll and others don't.
 - The tests compare the public screens' text and controls, and the classes and styles on a private turn's frame. They don't compare pixels.
-- The tests check which lines are sent to the browser's voice, but nobody has listened to it or to the bell. Keeping the screen awake isn't tested.
+- The tests check which lines are sent to the browser's voice, but nobody has listened to it or to the bell. Keeping the screen awake has no test, and has only been tried by hand in Chromium.
 - No family has played it yet, so how often the Raccoon gets away isn't known.
 
 ## The code

@@ -1,5 +1,6 @@
-// What one player sees while the others look away. Every role gets the same colors and the same
-// single tap, so neither the glow of the screen nor a player's hands give anything away.
+// What one player sees while the others look away. Every role gets the same background and the same
+// single tap. The words and the lit cupboards differ, and so does the screen's brightness, a
+// little.
 import icons { Icon }
 import ../parts/cabinet { Cabinet }
 import ../parts/clue_list { ClueList }
