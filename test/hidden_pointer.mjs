@@ -1,0 +1,80 @@
+#!/usr/bin/env node
+// A mouse that's left where a player chose mustn't show the next player where that was.
+import assert from "node:assert/strict"
+import { setTimeout as sleep } from "node:timers/promises"
+import { close_chromium, open_tab } from "./support/chromium.mjs"
+
+const names = ["Ada", "Ben", "Cy"]
+const cast = ["owl", "raccoon", "mouse", "rooster"]
+
+// Opens a game that was saved at this stage. If that's a turn, it's Ada's, and is paused.
+function open_game(stage, seconds_left) {
+  const waiting = typeof stage === "string" ? [] : [0, 1, 2]
+  const narrator = {
+    player_count: 3, pace: "gentle", stage, waiting, seconds_left, talk_seconds_left: 120,
+  }
+
+  const hands = names.map((_, seat) => (
+    { role: cast[seat], wanders_to: "pink", tracks: (seat + 1) % 3, smudge: 2 }
+  ))
+
+  const blanks = [null, null, null]
+  const game = {
+    table: { names, cast, narrator, stories: [{}, {}, {}] },
+    round: { deal: { hands, cover: "rooster" }, picks: blanks, votes: blanks },
+  }
+
+  return open_tab(game, { names, chosen_cast: cast })
+}
+
+// These functions run in the page.
+
+const is_showing = selector => !!document.querySelector(selector)
+
+function middle_of(selector) {
+  const box = document.querySelector(selector).getBoundingClientRect()
+  return { x: box.x + box.width / 2, y: box.y + box.height / 2 }
+}
+
+const cursor_at = ({ x, y }) => getComputedStyle(document.elementFromPoint(x, y)).cursor
+
+const looks_of = selector => [...document.querySelectorAll(selector)]
+  .map(it => getComputedStyle(it))
+  .map(style => `${style.boxShadow} ${style.backgroundColor}`)
+
+async function open_turn_with_enter(tab) {
+  await tab.until(is_showing, ".announcement .primary:focus")
+  await tab.press_enter()
+  await sleep(600)
+}
+
+// Ada clicks a choice and lets go of the mouse, and Ben opens his turn with Enter.
+async function expect_no_trace_of(pass, choice) {
+  const tab = await open_game({ turn: pass }, 8)
+  await open_turn_with_enter(tab)
+  const point = await tab.run(middle_of, choice)
+  await tab.move_mouse(point)
+  await tab.click(point)
+  await tab.until(is_showing, `${choice}[aria-pressed=true]`)
+
+  await tab.until(is_showing, ".announcement")
+  const cursors = [await tab.run(cursor_at, point)]
+  await open_turn_with_enter(tab)
+  cursors.push(await tab.run(cursor_at, point))
+  const looks = new Set(await tab.run(looks_of, ".private [aria-pressed]"))
+  assert.equal(looks.size, 1, `one of Ben's choices stands out: ${[...looks].join(", or ")}`)
+  assert.deepEqual(cursors, ["none", "none"])
+
+  const nearby = { x: point.x + 1, y: point.y }
+  await tab.move_mouse(nearby)
+  assert.notEqual(await tab.run(cursor_at, nearby), "none")
+  await tab.click(nearby)
+  await tab.until(is_showing, `${choice}[aria-pressed=true]`)
+}
+
+try {
+  await expect_no_trace_of("roles", "[aria-label='Green cupboard']")
+  await expect_no_trace_of("ballots", ".ballot button:last-child")
+} finally {
+  await close_chromium()
+}

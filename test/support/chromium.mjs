@@ -1,0 +1,109 @@
+// Shows the built site in Chromium, for scripts that need what a page test can't read: its styles.
+import assert from "node:assert/strict"
+import { spawn } from "node:child_process"
+import { once } from "node:events"
+import { mkdtempSync, readFileSync, rmSync } from "node:fs"
+import { createServer } from "node:http"
+import { tmpdir } from "node:os"
+import { extname, join } from "node:path"
+import { setTimeout as sleep } from "node:timers/promises"
+
+const { SITE, PORT, CHROME, CHROME_PATH } = process.env
+
+const server = createServer((request, response) => {
+  const file = request.url === "/" ? "index.html" : request.url
+  const type = { ".html": "text/html", ".js": "text/javascript", ".css": "text/css" }[extname(file)]
+  if (!type) return response.writeHead(404).end()
+  response.writeHead(200, { "content-type": type }).end(readFileSync(join(SITE, file)))
+}).listen(PORT, "127.0.0.1").unref()
+
+const profile = mkdtempSync(join(tmpdir(), "pantry-"))
+const chromium = spawn(
+  CHROME ?? CHROME_PATH ?? "chromium",
+  [
+    "--headless", "--no-sandbox", "--remote-debugging-pipe", `--user-data-dir=${profile}`,
+    // It has a laptop's mouse, and no transitions to wait for.
+    "--blink-settings=primaryHoverType=2,availableHoverTypes=2,primaryPointerType=4",
+    "--force-prefers-reduced-motion",
+  ],
+  { stdio: ["ignore", "ignore", "pipe", "pipe", "pipe"], timeout: 300_000 },
+)
+
+// Chromium's helpers share this stream, so it closes once none of them is using the profile.
+const has_closed = once(chromium.stderr.resume(), "close")
+
+const awaited = []
+let unread = ""
+chromium.stdio[4].setEncoding("utf8").on("data", text => {
+  const messages = (unread + text).split("\0")
+  unread = messages.pop()
+  for (const message of messages.map(it => JSON.parse(it))) awaited[message.id]?.(message)
+})
+
+async function send(method, params, sessionId) {
+  const reply = await new Promise(resolve => {
+    const id = awaited.push(resolve) - 1
+    chromium.stdio[3].write(JSON.stringify({ id, method, params, sessionId }) + "\0")
+  })
+
+  assert.ifError(reply.error ?? reply.result.exceptionDetails)
+  return reply.result
+}
+
+export async function close_chromium() {
+  chromium.kill()
+  await has_closed
+  server.closeAllConnections()
+  rmSync(profile, { recursive: true })
+}
+
+// Opens the page at 1280 by 720, with this game and this setup saved.
+export async function open_tab(game, setup) {
+  const { targetId } = await send("Target.createTarget", { url: "about:blank" })
+  const { sessionId } = await send("Target.attachToTarget", { targetId, flatten: true })
+  const tell = (method, params) => send(method, params, sessionId)
+  const call = (code, args) => `(${code})(...${JSON.stringify(args)})`
+
+  const tab = {
+    // Runs a function in the page.
+    async run(code, ...args) {
+      const expression = call(code, args)
+      return (await tell("Runtime.evaluate", { expression, returnByValue: true })).result.value
+    },
+
+    async until(code, ...args) {
+      const deadline = Date.now() + 60_000
+      while (!await tab.run(code, ...args)) {
+        assert(Date.now() < deadline, `this never came true: ${call(code, args)}`)
+        await sleep(50)
+      }
+    },
+
+    move_mouse: point => tell("Input.dispatchMouseEvent", { type: "mouseMoved", ...point }),
+
+    async click(point) {
+      for (const type of ["mousePressed", "mouseReleased"]) {
+        await tell("Input.dispatchMouseEvent", { type, ...point, button: "left", clickCount: 1 })
+      }
+    },
+
+    async press_enter() {
+      await tell("Input.dispatchKeyEvent", { type: "keyDown", key: "Enter", text: "\r" })
+      await tell("Input.dispatchKeyEvent", { type: "keyUp", key: "Enter" })
+    },
+  }
+
+  const save = (game, setup) => {
+    sessionStorage.game = JSON.stringify(game)
+    localStorage.setup = JSON.stringify(setup)
+  }
+
+  await tell("Page.enable")
+  await tell("Page.addScriptToEvaluateOnNewDocument", { source: call(save, [game, setup]) })
+  await tell("Emulation.setDeviceMetricsOverride", {
+    width: 1280, height: 720, deviceScaleFactor: 1, mobile: false,
+  })
+  await tell("Page.navigate", { url: `http://127.0.0.1:${PORT}/` })
+  await tab.until(() => !!document.querySelector("h1"))
+  return tab
+}
