@@ -18,10 +18,9 @@ function open_game(stage, seconds_left) {
     { role: cast[seat], wanders_to: "pink", tracks: (seat + 1) % 3, smudge: 2 }
   ))
 
-  const blanks = [null, null, null]
   const game = {
     table: { names, cast, narrator, stories: [{}, {}, {}] },
-    round: { deal: { hands, cover: "rooster" }, picks: blanks, votes: blanks },
+    round: { deal: { hands, cover: "rooster" }, picks: ["red", null, null], votes: [1, null, null] },
   }
 
   return open_tab(game, { names, chosen_cast: cast })
@@ -41,6 +40,40 @@ const cursor_at = ({ x, y }) => getComputedStyle(document.elementFromPoint(x, y)
 const looks_of = selector => [...document.querySelectorAll(selector)]
   .map(it => getComputedStyle(it))
   .map(style => `${style.boxShadow} ${style.backgroundColor}`)
+
+function press(label) {
+  const button = [...document.querySelectorAll("button")].find(it => it.innerText.trim() === label)
+  button?.click()
+  return !!button
+}
+
+// Lists every element that would have a cursor, or look different, with the pointer over it.
+function signs_of_pointer() {
+  const elements = [...document.querySelectorAll(".app, .app *")]
+  const styles = () => elements.map(element => [null, "::before", "::after"].flatMap(part => {
+    const style = getComputedStyle(element, part)
+    return [...style].map(name => `${name}: ${style.getPropertyValue(name)}`)
+  }))
+
+  const within = parent => [...parent.cssRules ?? []].flatMap(rule => [rule, ...within(rule)])
+  const rules = [...document.styleSheets].flatMap(within).filter(rule => rule.selectorText)
+  const reword = (from, to) => {
+    for (const rule of rules) rule.selectorText = rule.selectorText.replaceAll(from, to)
+  }
+
+  // These have the weight of `:hover`, and match nothing and everything.
+  const [nowhere, everywhere] = [":not(*, .hovered)", ":is(*, .hovered)"]
+  reword(":hover", nowhere)
+  const resting = styles()
+  reword(nowhere, everywhere)
+  const hovered = styles()
+  reword(everywhere, ":hover")
+
+  return elements.flatMap((element, at) => {
+    const sign = hovered[at].find((it, n) => it !== resting[at][n] || /^cursor: (?!none)/.test(it))
+    return sign ? [`${element.cloneNode().outerHTML} has ${sign}`] : []
+  })
+}
 
 async function open_turn_with_enter(tab) {
   await tab.until(is_showing, ".announcement .primary:focus")
@@ -72,7 +105,32 @@ async function expect_no_trace_of(pass, choice) {
   await tab.until(is_showing, `${choice}[aria-pressed=true]`)
 }
 
+// Each screen and dialog, as a saved stage and the buttons that lead on from it.
+const screens = [
+  [{ handoff: "roles" }],
+  [{ turn: "roles" }],
+  ...["roles", "clues", "ballots"].map(turn => [{ turn }, "I’m Ada. Carry on"]),
+  ["morning", "How to play"],
+  ["morning", "End game"],
+  ["morning", "End game", "End it"],
+  ["discussion"],
+  ["discussion", "Vote now"],
+  ["revealed", "What really happened?"],
+  ["revealed", "What really happened?", "And then?", "And then?", "So who won?"],
+]
+
+// Wherever a still mouse was left, the screen is the same. Once it moves, it shows as usual.
+async function expect_no_sign_on([stage, ...buttons]) {
+  const tab = await open_game(stage, stage.turn || stage.handoff ? 45 : 0)
+  for (const label of buttons) await tab.until(press, label)
+  await sleep(100)
+  assert.deepEqual(await tab.run(signs_of_pointer), [])
+  for (const x of [600, 601]) await tab.move_mouse({ x, y: 300 })
+  assert((await tab.run(signs_of_pointer)).some(sign => !sign.includes("has cursor")))
+}
+
 try {
+  for (const screen of screens) await expect_no_sign_on(screen)
   await expect_no_trace_of("roles", "[aria-label='Green cupboard']")
   await expect_no_trace_of("ballots", ".ballot button:last-child")
 } finally {

@@ -1,10 +1,8 @@
-import json
 import test_tabs { BrowserTab, css, open_tab, wait }
-import ./playing { QuietSpeaker, open_game, open_turn, play_night }
+import ./playing { QuietSpeaker, open_at, open_game, open_turn, play_night }
 import ./rules/clues { clues_for }
-import ./rules/game { Game, Table }
 import ./rules/helpers { deal_of, random_round }
-import ./rules/narrator { Narrator, Pass, Stage }
+import ./rules/narrator { Pass }
 import ./rules/night { Night }
 import ./rules/pantry { Cupboard }
 import ./rules/roles { Role, Seat }
@@ -98,20 +96,6 @@ const screens: List<(Int, Int)> = [
 ]
 
 const widest_names: List<Text> = List.filled_by(8, seat => "WWWWWWWWWWWWW{seat}")
-
-// Opens a game that has been played as far as this stage, and so is paused there.
-fn open_at(round: Round, names: [Text], stage: Stage, holder: Seat?) -> BrowserTab {
-  count = round.player_count()
-  var saved = Game(Table(names[..count], Role.all, Narrator(count, :brisk, 1)), round)
-  while saved.table.narrator.stage != stage or saved.table.narrator.holder() != holder {
-    saved.apply(:cue(if saved.table.narrator.seconds_left > 0 { :tick } else { :proceed }))
-  }
-
-  tab = open_tab("/")
-  tab.store(:tab, "game", json.encode(saved))
-  tab.reload()
-  tab
-}
 
 fn expect_turn_to_fit(round: Round, pass: Pass, seat: Seat) {
   tab = open_at(round, widest_names, :turn(pass), seat)

@@ -4,8 +4,8 @@ import test_tabs { BrowserTab, css, open_tab, wait }
 import ./rules/deal { Deal }
 import ./rules/game { Game, Table }
 import ./rules/helpers { deal_of }
-import ./rules/narrator { Narrator }
-import ./rules/roles { Role }
+import ./rules/narrator { Narrator, Pass, Stage }
+import ./rules/roles { Role, Seat }
 import ./rules/round { Round }
 import ./voice { Speaker }
 
@@ -29,6 +29,20 @@ pub fn open_deal(deal: Deal, cast: [Role] = Role.all, names: [Text] = everyone) 
   table = Table(names[..deal.hands.size], cast, Narrator(deal.hands.size, :brisk, 2))
   tab = open_tab("/")
   tab.store(:tab, "game", json.encode(Game(table, Round(deal))))
+  tab.reload()
+  tab
+}
+
+// Opens a game that has been played as far as this stage, and so is paused there.
+pub fn open_at(round: Round, names: [Text], stage: Stage, holder: Seat?) -> BrowserTab {
+  count = round.player_count()
+  var saved = Game(Table(names[..count], Role.all, Narrator(count, :brisk, 1)), round)
+  while saved.table.narrator.stage != stage or saved.table.narrator.holder() != holder {
+    saved.apply(:cue(if saved.table.narrator.seconds_left > 0 { :tick } else { :proceed }))
+  }
+
+  tab = open_tab("/")
+  tab.store(:tab, "game", json.encode(saved))
   tab.reload()
   tab
 }
@@ -70,6 +84,20 @@ pub fn open_discussion() -> BrowserTab {
   play_night(tab, ["Red", "Blue", "Green"])
   _ = read_clues(tab, 3)
   tab.click("Start talking")
+  tab
+}
+
+// Opens Ada's turn in this pass.
+pub fn open_turn_of(pass: Pass) -> BrowserTab {
+  round = Round(deal_of([:owl, :raccoon, :mouse]))
+  tab = if pass == :reminder {
+    open_at(round, everyone, :discussion, none)
+  } else {
+    open_at(round, everyone, :handoff(pass), 0)
+  }
+
+  if pass == :reminder { tab.click("Show Ada’s clues again") }
+  open_turn(tab, "Ada")
   tab
 }
 

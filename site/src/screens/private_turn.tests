@@ -1,7 +1,8 @@
 import test_tabs { css, open_tab, wait }
 import ../playing {
-  QuietSpeaker, cupboard_under, heading, open_game, open_turn, play_night, read_clues,
+  QuietSpeaker, cupboard_under, heading, open_game, open_turn, open_turn_of, play_night, read_clues,
 }
+import ../rules/narrator { Pass }
 import ../voice { Speaker }
 
 with test_tabs, Speaker = QuietSpeaker {}
@@ -81,21 +82,7 @@ test "pausing just before each second is up doesn't make a turn last for ever" {
 // An ordinary reload hides the page first, which pauses the turn before it's saved. A crash
 // doesn't.
 test "a turn that was saved while it was open comes back covered" {
-  tab = open_game([:owl, :raccoon, :mouse])
-  pass = each("roles", "clues", "reminder", "ballots")
-  if pass == "roles" {
-    tab.click("Begin the night")
-  } else {
-    play_night(tab, ["Red", "Red", "Red"])
-  }
-
-  if pass is "reminder" | "ballots" {
-    _ = read_clues(tab, 3)
-    tab.click("Start talking")
-    if pass == "reminder" { tab.click("Show Ada’s clues again") } else { wait(2m) }
-  }
-
-  open_turn(tab, "Ada")
+  tab = open_turn_of(Pass.all[each(0..Pass.all.size)])
   restored = open_tab("/")
   restored.store(:tab, "game", tab.stored(:tab, "game"))
   restored.reload()
