@@ -94,6 +94,19 @@ button.big {
 .paint-purple { --paint: #b995ff; }
 .paint-pink { --paint: #ffa6d5; }
 
+/* A hidden pointer lights nothing up. These undo the hover styles one by one, since turning pointer
+   events off would also lose a tap or a click. test/hidden_pointer.mjs finds any that's missed. */
+[data-pointer=hidden] {
+  &, *, ::backdrop { cursor: none !important; }
+  button.primary:hover { background-color: var(--primary); }
+  button.danger:hover { background-color: var(--destructive-fill); }
+  button.ghost:hover { background-color: transparent; }
+  button.icon:hover, .segmented [aria-pressed=false]:hover { color: var(--muted-foreground); }
+  :is(input, select):hover:not(:focus-visible, :checked) { border-color: var(--input); }
+  .sortable-handle:hover { --sortable-dots: color-mix(in srgb, currentColor 55%, transparent); }
+  .on-cupboard[aria-pressed=false]:hover { box-shadow: none; }
+}
+
 @media (prefers-reduced-motion: reduce) {
   *, ::before, ::after { animation: none !important; transition: none !important; }
 }

@@ -1,6 +1,7 @@
 import widgets/dialog
 import ./clock { GameClock }
 import ./parts/top_bar { TopBar }
+import ./pointer
 import ./rules/game { Table }
 import ./screens/announcement { Announcement }
 import ./screens/discussion { Discussion }
@@ -24,7 +25,11 @@ view Page() {
     Window.scroll("html", 0, 0)
   }
 
-  <div class="app dark">
+  <div
+    class="app dark"
+    data-pointer={if pointer.is_hidden { "hidden" } else { "shown" }}
+    on.pointermove={pointer.notice_move(event)}
+  >
     // A private turn is short, so it gets the whole screen and nothing that could eat its time.
     if not session.is_private { <TopBar/> }
     <GameClock/>
