@@ -44,6 +44,26 @@ test "a pick can be changed, and doesn't end the turn early" {
   expect tab.count(css("[aria-pressed=true]")) == 0
 }
 
+test "the Owl, the Squirrel and the Raccoon each light only the cupboard that they pick" {
+  tab = open_game([:owl, :squirrel, :raccoon])
+  tab.click("Begin the night")
+  var plans = List<Text>()
+  for name in ["Ada", "Ben", "Cy"] {
+    open_turn(tab, name)
+    wait(1s)
+    tab.click("Yellow cupboard")
+    expect tab.texts(css(".cupboard:not(.dim)")) == ["Yellow"]
+    plans += tab.texts(css(".plan strong"))
+    wait(14s)
+  }
+
+  expect plans == [
+    "11 pm: you’ll try to peek along the top shelf from the yellow cupboard.",
+    "9 pm: you’ll try to swap the yellow and green cupboards’ snacks.",
+    "Midnight: you’ll try to raid the yellow cupboard.",
+  ]
+}
+
 test "an interrupted turn is covered, and goes on from where it stopped" {
   tab = open_game([:owl, :raccoon, :mouse])
   tab.click("Begin the night")
