@@ -1,8 +1,14 @@
-import test_tabs { css, open_tab, wait }
+import test_tabs { BrowserTab, css, open_tab, wait }
 import ../playing {
-  QuietSpeaker, cupboard_under, heading, open_game, open_turn, open_turn_of, play_night, read_clues,
+  QuietSpeaker, cupboard_under, everyone, heading, open_at, open_game, open_turn, open_turn_of,
+  play_night, read_clues,
 }
+import ../rules/deal { Deal }
+import ../rules/helpers { deal_of }
 import ../rules/narrator { Pass }
+import ../rules/pantry { Cupboard }
+import ../rules/roles { Role }
+import ../rules/round { Round }
 import ../voice { Speaker }
 
 with test_tabs, Speaker = QuietSpeaker {}
@@ -62,6 +68,39 @@ test "the Owl, the Squirrel and the Raccoon each light only the cupboard that th
     "9 pm: you’ll try to swap the yellow and green cupboards’ snacks.",
     "Midnight: you’ll try to raid the yellow cupboard.",
   ]
+}
+
+// A deal to five, in which Ada has this role.
+fn deal_with(role: Role) -> Deal {
+  others = [Role.raccoon, :tortoise, :owl, :bear, :mouse].filter(it => it != role)
+  deal_of([role] + others[..4])
+}
+
+// Every element of the pantry, by the attributes that decide how it's drawn.
+fn pantry_markup(tab: BrowserTab, selector: Str = ".cabinet") -> List<Text> {
+  var lines = ["class", "style", "aria-pressed"].map(it => tab.attribute(css(selector), it) else "")
+  for nth in 1..=tab.count(css("{selector} > *")) {
+    lines += pantry_markup(tab, "{selector} > :nth-child({nth})")
+  }
+
+  lines
+}
+
+test "whichever cupboard is picked, the pantry looks the same for every role" {
+  set_time_limit(2m)
+  pick = Cupboard.all[each(0..Cupboard.all.size)]
+  var pantries = Set<List<Text>>()
+  for role in Role.all {
+    var round = Round(deal_with(role))
+    round.choose(0, :visit(pick))
+    tab = open_at(round, everyone, :turn(:roles), 0)
+    tab.click("I’m Ada. Carry on")
+    expect tab.texts(css(".cupboard:not(.dim)")) == [pick.label]
+    pantries.add(pantry_markup(tab))
+    tab.close()
+  }
+
+  expect pantries.size == 1
 }
 
 test "an interrupted turn is covered, and goes on from where it stopped" {
