@@ -1,13 +1,11 @@
 // What one player sees while the others look away. Every role gets the same background and the same
-// single tap. The words and the lit cupboards differ, and so does the screen's brightness, a
-// little.
+// single tap. Only the words and the face differ, which changes the screen's brightness a little.
 import icons { Icon }
 import ../parts/cabinet { Cabinet }
 import ../parts/clue_list { ClueList }
 import ../rules/clues { Whisper }
 import ../rules/game { Table }
 import ../rules/narrator { Pass, turn_seconds }
-import ../rules/night { reach }
 import ../rules/pantry { Cupboard, Pantry }
 import ../rules/roles { Role, Seat }
 import ../session
@@ -36,7 +34,8 @@ pub view PrivateTurn(table: Table, pass: Pass) uses Storage {
     match secret {
       :briefing(role, whisper, pick) => {
         <RoleCard role={role} whisper={whisper} names={table.names}/>
-        <CupboardPicker role={role} pick={pick}/>
+        <CupboardPicker pick={pick}/>
+        <Plan role={role} pick={pick}/>
       }
       :notebook(role, whisper, clues) => {
         <RoleCard role={role} whisper={whisper} names={table.names}/>
@@ -58,8 +57,9 @@ view RoleCard(role: Role, whisper: Whisper?, names: [Text]) {
   </section>
 }
 
-view CupboardPicker(role: Role, pick: Cupboard?) {
-  <Cabinet pantry={Pantry.at_dusk()} lit={pick.map(it => reach(role, it)) else []}>
+// This isn't told the role, since its glow shows on the player's face.
+view CupboardPicker(pick: Cupboard?) {
+  <Cabinet pantry={Pantry.at_dusk()} lit={Cupboard.all.filter(it => it == pick)}>
     for cupboard in Cupboard.all key cupboard {
       <button
         class="plain on-cupboard"
@@ -71,6 +71,9 @@ view CupboardPicker(role: Role, pick: Cupboard?) {
       ></button>
     }
   </Cabinet>
+}
+
+view Plan(role: Role, pick: Cupboard?) {
   <p class="plan" role="status">
     if pick is some(cupboard) {
       <strong>"{hour_name(role.hour())}: you’ll try to {plan(role, cupboard)}."</strong>

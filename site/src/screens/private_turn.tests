@@ -37,7 +37,7 @@ test "a pick can be changed, and doesn't end the turn early" {
   tab.click("Red cupboard")
   tab.click("Green cupboard")
   expect tab.is_visible("9 pm: you’ll try to swap the green and blue cupboards’ snacks.")
-  expect tab.texts(css(".cupboard:not(.dim)")) == ["Green", "Blue"]
+  expect tab.texts(css(".cupboard:not(.dim)")) == ["Green"]
   expect cupboard_under(tab, "[aria-pressed=true]") == "Green"
   wait(14s)
   expect tab.texts(css(".seconds")) == ["1 s"]
