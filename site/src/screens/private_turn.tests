@@ -225,3 +225,33 @@ test "the night strikes every hour, even those in which nobody wakes" {
 
   expect hours.join(", ") == "8 pm, 9 pm, 10 pm, 11 pm, Midnight, 1 am, 2 am, 3 am, 4 am, 5 am"
 }
+
+test "a second tap that comes with the one that opened a turn picks nothing" {
+  tab = open_turn_of(:roles)
+  wait(200ms)
+  tab.click("Purple cupboard")
+  expect tab.is_visible("Tap a cupboard to sneak to.")
+  wait(300ms)
+  tab.click("Red cupboard")
+  wait(14499ms)
+  expect cupboard_under(tab, "[aria-pressed=true]") == "Red"
+  wait(1ms)
+  expect heading(tab) == "Pass to Ben"
+}
+
+test "nor does one change a vote when the ballot is uncovered" {
+  tab = open_turn_of(:ballots)
+  wait(1s)
+  for button in ["Ben", "Pause", "I’m Ada. Carry on"] { tab.click(button) }
+  wait(200ms)
+  tab.click("Cy")
+  wait(4800ms)
+  for name in ["Ben", "Cy"] {
+    open_turn(tab, name)
+    wait(6s)
+  }
+
+  wait(2s)
+  tab.click("Count the votes")
+  expect tab.texts(css(".votes li")) == ["Ben 1 vote, from Ada", "Ada 0 votes", "Cy 0 votes"]
+}
