@@ -255,3 +255,56 @@ test "nor does one change a vote when the ballot is uncovered" {
   tab.click("Count the votes")
   expect tab.texts(css(".votes li")) == ["Ben 1 vote, from Ada", "Ada 0 votes", "Cy 0 votes"]
 }
+
+type Input = mouse | finger | enter | space
+
+fn choose_by(tab: BrowserTab, input: Input, button: Str) {
+  match input {
+    :mouse => tab.click(button)
+    :finger => tab.tap(button)
+    :enter | :space => tab.press_in(button, input.name)
+  }
+}
+
+fn expect_to_take_no_choice_for_half_a_second(tab: BrowserTab, input: Input, button: Str) {
+  for delay in [0ms, 200ms, 299ms] {
+    wait(delay)
+    saved = tab.stored(:tab, "game")
+    choose_by(tab, input, button)
+    expect tab.stored(:tab, "game") == saved
+  }
+
+  wait(1ms)
+  choose_by(tab, input, button)
+  expect tab.attribute(button, "aria-pressed") == "true"
+}
+
+test "however a turn opens or is uncovered, it takes a choice after half a second and no sooner" {
+  set_time_limit(2m)
+  (pass, buttons) =
+    each((Pass.roles, ["Purple cupboard", "Red cupboard"]), (Pass.ballots, ["Cy", "Ben"]))
+  input = Input.all[each(0..Input.all.size)]
+  tab = open_turn_of(pass)
+  expect_to_take_no_choice_for_half_a_second(tab, input, buttons[0])
+  for at, cover in ["pause", "reload", "hide", "pause twice"] {
+    match cover {
+      "reload" => tab.reload()
+      "hide" => {
+        tab.hide()
+        tab.show()
+      }
+      else => tab.click("Pause")
+    }
+
+    // Pause works at once, and neither the time before it nor the time in it counts.
+    if cover == "pause twice" {
+      tab.click("I’m Ada. Carry on")
+      wait(400ms)
+      tab.click("Pause")
+    }
+
+    wait(1s)
+    tab.click("I’m Ada. Carry on")
+    expect_to_take_no_choice_for_half_a_second(tab, input, buttons[(at + 1) % 2])
+  }
+}
