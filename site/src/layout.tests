@@ -1,5 +1,5 @@
 import test_tabs { BrowserTab, css, open_tab, wait }
-import ./playing { QuietSpeaker, open_at, open_game, open_turn, play_night }
+import ./playing { QuietSpeaker, choose, open_at, open_game, open_turn, play_night }
 import ./rules/clues { clues_for }
 import ./rules/helpers { deal_of, random_round }
 import ./rules/narrator { Pass }
@@ -39,9 +39,9 @@ test "with eight long names, no private turn scrolls on a phone, and no screen i
     for name in names {
       expect is_narrow_enough(tab)
       open_turn(tab, name)
-      if pass == "roles" { tab.click("Purple cupboard") }
+      if pass == "roles" { choose(tab, "Purple cupboard") } else { wait(1s) }
       expect tab.bounding_box(css(".app")).height <= F64(phone_height)
-      wait(if pass == "ballots" { 6s } else { 15s })
+      wait(if pass == "ballots" { 5s } else { 14s })
     }
 
     wait(10s)
@@ -70,9 +70,9 @@ test "a swap or a full peek doesn't scroll on a phone either, which would give i
   for pass in ["roles", "clues"] {
     for name in names {
       open_turn(tab, name)
-      if pass == "roles" { tab.click("Yellow cupboard") }
+      if pass == "roles" { choose(tab, "Yellow cupboard") } else { wait(1s) }
       expect tab.bounding_box(css(".app")).height <= F64(phone_height)
-      wait(15s)
+      wait(14s)
     }
 
     wait(10s)

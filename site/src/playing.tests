@@ -54,13 +54,20 @@ pub fn open_turn(tab: BrowserTab, name: Str) {
   tab.click("I’m {name}")
 }
 
+// Spends a turn's first second, and then picks a cupboard or votes.
+pub fn choose(tab: BrowserTab, button: Str) {
+  wait(1s)
+  tab.click(button)
+  expect tab.attribute(button, "aria-pressed") == "true"
+}
+
 // Plays the first pass, in which the players pick these cupboards, and then waits out the night.
 pub fn play_night(tab: BrowserTab, picks: [Str]) {
   tab.click("Begin the night")
   for seat, pick in picks {
     open_turn(tab, everyone[seat])
-    tab.click("{pick} cupboard")
-    wait(15s)
+    choose(tab, "{pick} cupboard")
+    wait(14s)
   }
 
   wait(10s)
@@ -106,8 +113,8 @@ pub fn vote(tab: BrowserTab, suspects: [Str]) {
   wait(2m)
   for seat, suspect in suspects {
     open_turn(tab, everyone[seat])
-    if not suspect.is_empty() { tab.click(suspect) }
-    wait(6s)
+    if suspect.is_empty() { wait(1s) } else { choose(tab, suspect) }
+    wait(5s)
   }
 
   wait(2s)

@@ -58,8 +58,8 @@ fn outcome_in_order(order: [Int]) -> (List<List<Text>>, Text) {
     }
 
     open_turn(tab, everyone[seat])
-    tab.click("{picks[seat]} cupboard")
-    wait(15s)
+    playing.choose(tab, "{picks[seat]} cupboard")
+    wait(14s)
   }
 
   wait(10s)

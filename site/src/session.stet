@@ -14,7 +14,13 @@ import ./rules/verdict { has_won }
 // Each tab has its own game, since two tabs would both run the clock and both show the secrets.
 const storage_key = "game"
 
+// A turn takes no choice until it has shown for this long, or a double tap would make one.
+const settling_time = 500ms
+
 var current: Game? = restore()
+
+// When the latest private turn was opened or uncovered.
+var uncovered_at = Clock.monotonic()
 
 pub live table = @current?.table
 pub live secret = @current?.secret()
@@ -52,17 +58,20 @@ pub fn cue(heard: Cue) { apply(:cue(heard)) }
 
 pub fn pause() { cue(:pause) }
 
-pub fn choose(choice: Choice) { apply(:choice(choice)) }
+pub fn choose(choice: Choice) {
+  if Clock.monotonic() - @uncovered_at >= settling_time { apply(:choice(choice)) }
+}
 
 pub fn note(seat: Seat, story: Story) { apply(:note(seat, story)) }
 
 fn apply(event: Event) {
-  was_over = @night is not none
+  (was_private, was_over) = (@is_private, @night is not none)
   if edit @current is some(playing) {
     playing.apply(event)
     save()
   }
 
+  if @is_private and not was_private { @uncovered_at = Clock.monotonic() }
   if not was_over { record_wins() }
 }
 

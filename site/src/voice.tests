@@ -1,5 +1,5 @@
 import test_tabs { wait }
-import ./playing { QuietSpeaker, open_game, open_turn, play_to_reveal }
+import ./playing { QuietSpeaker, choose, open_game, open_turn, play_to_reveal }
 
 with test_tabs, Speaker = QuietSpeaker {}
 
@@ -11,8 +11,8 @@ test "the prompts are read aloud, and a private turn is silent" {
   tab = open_game([:owl, :raccoon, :mouse])
   tab.click("Begin the night")
   open_turn(tab, "Ada")
-  tab.click("Red cupboard")
-  wait(14s)
+  choose(tab, "Red cupboard")
+  wait(13s)
   expect lines_said()[1..] == [
     "Pass to Ada. Everyone else, look away. Ada has 15 seconds to learn a secret role and pick a cupboard.",
   ]

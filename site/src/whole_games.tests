@@ -2,7 +2,7 @@
 // did, and draws what the rules answer, at every size of table and in any order of passing.
 import random
 import test_tabs { BrowserTab, css, wait }
-import ./playing { QuietSpeaker, drawn_pantry, everyone, heading, open_deal, open_turn }
+import ./playing { QuietSpeaker, choose, drawn_pantry, everyone, heading, open_deal, open_turn }
 import ./rules/clues { clues_for, whisper_to }
 import ./rules/deal { Deal }
 import ./rules/night { Night }
@@ -96,8 +96,13 @@ fn play_picks(tab: BrowserTab, night: Night, order: [Seat]) {
     // Nothing that an earlier player did shows.
     expect drawn_pantry(tab) == "🍓 🧀 🍐 🍩 🍭 🧁"
       and tab.count(css("[aria-pressed=true], .dim")) == 0
-    if night.round.picks[seat] is some(pick) { tab.click("{pick.label} cupboard") }
-    wait(15s)
+    if night.round.picks[seat] is some(pick) {
+      choose(tab, "{pick.label} cupboard")
+    } else {
+      wait(1s)
+    }
+
+    wait(14s)
   }
 
   wait(10s)
@@ -128,8 +133,8 @@ fn play_ballots(tab: BrowserTab, night: Night, order: [Seat]) {
   for seat in order {
     call_up(tab, everyone[seat])
     expect tab.count(css("[aria-pressed=true]")) == 0
-    if night.round.votes[seat] is some(suspect) { tab.click(everyone[suspect]) }
-    wait(6s)
+    if night.round.votes[seat] is some(suspect) { choose(tab, everyone[suspect]) } else { wait(1s) }
+    wait(5s)
   }
 
   wait(2s)

@@ -29,7 +29,10 @@ header { display: grid; grid-template-columns: 1fr auto auto; align-items: cente
 }
 
 .on-cupboard { z-index: 3; border-radius: 8cqw 8cqw 1.4cqw 1.4cqw; background: none; cursor: pointer; }
-.on-cupboard:hover { box-shadow: 0 0 0 .5cqw #fff8; }
+
+/* A phone keeps `:hover` on whatever was tapped, which would ring a tap that came too soon. */
+@media (hover: hover) { .on-cupboard:hover { box-shadow: 0 0 0 .5cqw #fff8; } }
+
 .on-cupboard[aria-pressed=true] { box-shadow: 0 0 0 1.1cqw #fff; }
 
 .plan { margin-top: .5rem; line-height: 1.35; }

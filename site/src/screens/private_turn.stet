@@ -12,9 +12,9 @@ import ../session
 import ../words/prompts { holder_name }
 import ../words/role_words { goal, hour_name, plan, power }
 
-// This is the only screen that has the secret. Its `uses` list lets it save a choice, and rules out
-// any sound or buzz, whether from here or from anything that it draws.
-pub view PrivateTurn(table: Table, pass: Pass) uses Storage {
+// This is the only screen that has the secret. Its `uses` list lets it time and save a choice, and
+// rules out any sound or buzz, whether from here or from anything that it draws.
+pub view PrivateTurn(table: Table, pass: Pass) uses Storage, Clock.monotonic {
   live seconds_left = table.narrator.seconds_left
 
   secret = session.secret else return

@@ -1,7 +1,7 @@
 import test_tabs { BrowserTab, css, open_tab, wait }
 import ../playing {
-  QuietSpeaker, cupboard_under, everyone, heading, open_at, open_game, open_turn, open_turn_of,
-  play_night, read_clues,
+  QuietSpeaker, choose, cupboard_under, everyone, heading, open_at, open_game, open_turn,
+  open_turn_of, play_night, read_clues,
 }
 import ../rules/deal { Deal }
 import ../rules/helpers { deal_of }
@@ -34,12 +34,12 @@ test "a pick can be changed, and doesn't end the turn early" {
   tab = open_game([:squirrel, :raccoon, :owl])
   tab.click("Begin the night")
   open_turn(tab, "Ada")
-  tab.click("Red cupboard")
+  choose(tab, "Red cupboard")
   tab.click("Green cupboard")
   expect tab.is_visible("9 pm: you’ll try to swap the green and blue cupboards’ snacks.")
   expect tab.texts(css(".cupboard:not(.dim)")) == ["Green"]
   expect cupboard_under(tab, "[aria-pressed=true]") == "Green"
-  wait(14s)
+  wait(13s)
   expect tab.texts(css(".seconds")) == ["1 s"]
   wait(1s)
   expect heading(tab) == "Pass to Ben"
@@ -56,8 +56,7 @@ test "the Owl, the Squirrel and the Raccoon each light only the cupboard that th
   var plans = List<Text>()
   for name in ["Ada", "Ben", "Cy"] {
     open_turn(tab, name)
-    wait(1s)
-    tab.click("Yellow cupboard")
+    choose(tab, "Yellow cupboard")
     expect tab.texts(css(".cupboard:not(.dim)")) == ["Yellow"]
     plans += tab.texts(css(".plan strong"))
     wait(14s)
@@ -107,8 +106,8 @@ test "an interrupted turn is covered, and goes on from where it stopped" {
   tab = open_game([:owl, :raccoon, :mouse])
   tab.click("Begin the night")
   open_turn(tab, "Ada")
-  tab.click("Blue cupboard")
-  wait(5s)
+  choose(tab, "Blue cupboard")
+  wait(4s)
   match each("pause", "reload", "hide") {
     "pause" => tab.click("Pause")
     "reload" => tab.reload()
@@ -200,10 +199,10 @@ test "a ballot lists the other players, and doesn't show an earlier vote" {
   tab.click("Start talking")
   wait(2m)
   open_turn(tab, "Ada")
-  tab.click("Ben")
+  choose(tab, "Ben")
   tab.click("Cy")
   expect tab.is_visible("You’re voting for Cy.")
-  wait(6s)
+  wait(5s)
   open_turn(tab, "Ben")
   expect tab.texts(css(".ballot button")) == ["Ada", "Cy"]
   expect tab.is_visible("Tap a name.")
