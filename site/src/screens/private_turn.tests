@@ -192,6 +192,34 @@ test "everyone reads their own clues, as worked out by hand" {
   ]
 }
 
+test "a Badger, a Mouse and a Hound who find a lock learn nothing of visitors, as their cards warn" {
+  tab = open_game([:tortoise, :badger, :mouse, :hound, :raccoon])
+  listed = tab.texts(css(".cast-list small"))
+  play_night(tab, ["Red", "Red", "Red", "Red", "Blue"])
+  open_turn(tab, "Ada")
+  expect tab.is_visible("3 players came to the red cupboard after it was locked.")
+  wait(15s)
+  for name in ["Ben", "Cy", "Di"] {
+    open_turn(tab, name)
+    clues = tab.texts(css(".clues p"))
+    expect clues[..3] == [
+      "You crept to the red cupboard.",
+      "You found the red cupboard locked.",
+      "The 🧁 cupcake was gone from the pantry.",
+    ]
+    expect clues.size == 4 and clues[3].contains("footprints")
+    card = tab.texts(css(".power"))[0]
+    expect card.contains("unless") and card.contains("locked") and listed.has(card)
+    wait(15s)
+  }
+
+  tab.click("How to play")
+  expect tab.has_text(
+    css("dialog"),
+    "A Badger, Mouse or Hound who finds the cupboard locked learns nothing of its visitors.",
+  )
+}
+
 test "a ballot lists the other players, and doesn't show an earlier vote" {
   tab = open_game([:owl, :raccoon, :mouse])
   play_night(tab, ["Red", "Red", "Red"])
