@@ -1,3 +1,7 @@
+import ../rules/clues { clues_for }
+import ../rules/helpers { random_round }
+import ../rules/night { Night }
+
 expect plan(:badger, :red) == "lock the red cupboard"
 expect plan(:raccoon, :blue) == "raid the blue cupboard"
 expect plan(:fox, :blue) == "swap the blue and green cupboards’ snacks"
@@ -19,4 +23,24 @@ test "each card names its role's hour and deed" {
       "4 am, 🐶 Hound: Peeks in a cupboard, and smells who stood there last.",
       "5 am, 🐓 Rooster: Peeks in a cupboard, and at dawn finds footprints with no smudge.",
     ]
+}
+
+test "a card that promises news of visitors makes an exception just if a lock can withhold it" {
+  var told = Set<Role>(), untold = Set<Role>()
+  for seed in 0..500 {
+    night = Night(random_round(seed))
+    for seat in night.seats() {
+      facts = clues_for(night, seat).map(clue => clue.fact)
+      if facts.any(it => it is :earlier_visitors(..) | :last_visitor(..) | :later_visitors(..)) {
+        told.add(night.role_of(seat))
+      } else {
+        untold.add(night.role_of(seat))
+      }
+    }
+  }
+
+  for role in Role.all {
+    expect power(role).contains(" who ") == told.has(role)
+    expect power(role).contains("unless") == (told.has(role) and untold.has(role))
+  }
 }
