@@ -24,6 +24,7 @@ pub view HowToPlay(on.close) {
     <p class="muted">
       <small>
         "A lock lasts until dawn. It stops any peek, any swap from either side, and the raid. "
+        "A Badger, Mouse or Hound who finds the cupboard locked learns nothing of its visitors. "
         "Footprints lead to the cupboard that a player picked, but the Raccoon’s always lead to "
         "the one that it raided."
       </small>

@@ -18,10 +18,10 @@ pub table power(role: Role) -> Str {
   :fox      => "Knows the Raccoon, and wins with it. Swaps a snack with the one above or below."
   :owl      => "Peeks along a whole shelf, just before the raid."
   :raccoon  => "Steals a snack. If the cupboard is locked, raids the next one clockwise."
-  :badger   => "Locks a cupboard after the raid, and counts who comes to it later."
+  :badger   => "Locks a cupboard after the raid, and counts who comes to it later, unless it’s already locked."
   :bear     => "Sleepwalks, and swaps a snack with the one above or below."
-  :mouse    => "Peeks in a cupboard, and counts who stood there earlier."
-  :hound    => "Peeks in a cupboard, and smells who stood there last."
+  :mouse    => "Peeks in a cupboard, and counts who stood there earlier, unless it’s locked."
+  :hound    => "Peeks in a cupboard, and smells who stood there last, unless it’s locked."
   :rooster  => "Peeks in a cupboard, and at dawn finds footprints with no smudge."
 }
 

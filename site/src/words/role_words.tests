@@ -17,10 +17,10 @@ test "each card names its role's hour and deed" {
       "10 pm, 🦊 Fox: Knows the Raccoon, and wins with it. Swaps a snack with the one above or below.",
       "11 pm, 🦉 Owl: Peeks along a whole shelf, just before the raid.",
       "Midnight, 🦝 Raccoon: Steals a snack. If the cupboard is locked, raids the next one clockwise.",
-      "1 am, 🦡 Badger: Locks a cupboard after the raid, and counts who comes to it later.",
+      "1 am, 🦡 Badger: Locks a cupboard after the raid, and counts who comes to it later, unless it’s already locked.",
       "2 am, 🐻 Bear: Sleepwalks, and swaps a snack with the one above or below.",
-      "3 am, 🐭 Mouse: Peeks in a cupboard, and counts who stood there earlier.",
-      "4 am, 🐶 Hound: Peeks in a cupboard, and smells who stood there last.",
+      "3 am, 🐭 Mouse: Peeks in a cupboard, and counts who stood there earlier, unless it’s locked.",
+      "4 am, 🐶 Hound: Peeks in a cupboard, and smells who stood there last, unless it’s locked.",
       "5 am, 🐓 Rooster: Peeks in a cupboard, and at dawn finds footprints with no smudge.",
     ]
 }
