@@ -1,4 +1,4 @@
-import test_tabs { css, open_tab }
+import test_tabs { BrowserTab, css, open_tab, wait }
 import ../playing {
   QuietSpeaker, drawn_pantry, everyone, heading, host_game, open_game, play_night, play_to_reveal,
   read_clues, skip_to_ending, vote,
@@ -68,4 +68,43 @@ test "a real deal can be played twice, and then the host gets the setup back" {
 
   tab.reload()
   expect tab.texts(css(".players .name")) == ["Ada", "Ben", "Cy"]
+}
+
+fn finish_by_voting_early(tab: BrowserTab) {
+  play_night(tab, ["Red", "Green", "Blue"])
+  _ = read_clues(tab, 3)
+  for button in ["Start talking", "+1 min"] { tab.click(button) }
+  wait(7s)
+  for button in ["Vote now", "Start the vote"] { tab.click(button) }
+  vote(tab, ["", "", ""])
+}
+
+// Plays a game to its discussion, which has to be Ada, Ben and Cy's, with 15-second turns.
+fn expect_first_table(tab: BrowserTab, cast: [Text], talk_time: Str) {
+  expect tab.texts(css(".cast-list strong")) == cast
+  play_night(tab, ["Red", "Green", "Blue"])
+  expect tab.texts(css(".queue li")) == ["Ada", "Ben", "Cy"]
+  expect tab.has_text(css(".lead"), "Ada has 15 seconds")
+  _ = read_clues(tab, 3)
+  tab.click("Start talking")
+  expect tab.texts(css(".time")) == [talk_time]
+}
+
+test "Play again keeps this table, whatever another tab has done to the setup" {
+  tab = open_tab("/")
+  host_game(tab, everyone[..3])
+  finish_by_voting_early(tab)
+
+  other = open_tab("/")
+  other.type("Player’s name", "Di")
+  for button in ["Add", "Rooster", "45 sec", "10 min"] { other.click(button) }
+  remembered = other.stored(:local, "setup")
+
+  tab.reload()
+  skip_to_ending(tab)
+  tab.click("Play again")
+  expect tab.is_visible("Only 3 of these 5 roles are dealt, and you won’t be told which.")
+  expect_first_table(tab, ["Tortoise", "Squirrel", "Owl", "Raccoon", "Mouse"], "2:00")
+  expect other.texts(css(".players .name")) == ["Ada", "Ben", "Cy", "Di"]
+  expect remembered is not none and other.stored(:local, "setup") == remembered
 }
