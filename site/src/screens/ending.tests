@@ -1,8 +1,15 @@
+import json
+import random
 import test_tabs { BrowserTab, css, open_tab, wait }
 import ../playing {
   QuietSpeaker, drawn_pantry, everyone, heading, host_game, open_game, play_night, play_to_reveal,
   read_clues, skip_to_ending, vote,
 }
+import ../rules/game { Game }
+import ../rules/narrator { Cue, Pace }
+import ../rules/roles { Role }
+import ../rules/setup { Names, Setup }
+import ../rules/stories { Story }
 import ../voice { Speaker }
 
 with test_tabs, Speaker = QuietSpeaker {}
@@ -107,4 +114,71 @@ test "Play again keeps this table, whatever another tab has done to the setup" {
   expect_first_table(tab, ["Tortoise", "Squirrel", "Owl", "Raccoon", "Mouse"], "2:00")
   expect other.texts(css(".players .name")) == ["Ada", "Ben", "Cy", "Di"]
   expect remembered is not none and other.stored(:local, "setup") == remembered
+}
+
+// A setup that can be dealt, and whose seating, cast and clocks are all drawn.
+fn drawn_setup(edit rng: random.Rng) -> Setup {
+  var names = everyone, roles = Role.all.filter(role => role != :fox)
+  rng.shuffle(edit names)
+  rng.shuffle(edit roles)
+  count = 3 + rng.below(6)
+  Setup {
+    names: Names(names[..count]),
+    chosen_cast: if rng.chance(0.5) { roles[..count + 1] } else { none },
+    pace: Pace.all[rng.below(3)],
+    talk_minutes: 1 + rng.below(10),
+  }
+}
+
+// Plays a game out, with turns put off, minutes added, stories noted and the vote called early.
+fn play_out(edit game: Game, edit rng: random.Rng) {
+  cues = [Cue.tick, :tick, :tick, :proceed, :come_back_later, :add_minute]
+  while game.revealed() is none {
+    game.apply(:cue(cues[rng.below(cues.size)]))
+    game.apply(:note(0, Story { role: :owl }))
+  }
+}
+
+test "any game's table starts again just as it first did, with a fresh deal each time" {
+  set_time_limit(2m)
+  var rng = random.new(each(0..8)), deals = Set<Text>()
+  var game = drawn_setup(edit rng).deal(edit rng) else panic("the game wasn't dealt")
+  first_table = game.table
+  for _ in 0..3 {
+    tab = open_tab("/")
+    play_out(edit game, edit rng)
+    remembered = json.encode(if rng.chance(0.8) { drawn_setup(edit rng) } else { Setup {} })
+    tab.store(:local, "setup", remembered)
+    tab.store(:tab, "game", json.encode(game))
+    tab.reload()
+    skip_to_ending(tab)
+    tab.click("Play again")
+    saved = tab.stored(:tab, "game") else panic("no game was dealt")
+    game = json.decode<Game>(saved)
+    expect game.table == first_table and tab.stored(:local, "setup") == remembered
+    deals.add(saved)
+    tab.close()
+  }
+
+  expect deals.size == 3
+}
+
+// The page saved this before a game kept the length of its discussion.
+const older_save =
+  `{"table":{"names":["Ada","Ben","Cy"],"cast":["owl","raccoon","mouse","rooster"],`
+    + `"narrator":{"player_count":3,"pace":"brisk","stage":"revealed","waiting":[],"seconds_left":0,`
+    + `"talk_seconds_left":47,"is_paused":false,"was_talk_paused":false},"stories":[{},{},{}]},`
+    + `"round":{"deal":{"hands":[{"role":"owl","wanders_to":"pink","tracks":1,"smudge":2},`
+    + `{"role":"raccoon","wanders_to":"pink","tracks":2,"smudge":2},`
+    + `{"role":"mouse","wanders_to":"pink","tracks":0,"smudge":2}],"cover":"rooster"},`
+    + `"picks":[null,null,null],"votes":[null,null,null]}}`
+
+test "an older save opens, and takes only the discussion's length from the remembered setup" {
+  tab = open_tab("/")
+  tab.store(:local, "setup", json.encode(Setup { names: ["Di"], pace: :gentle, talk_minutes: 6 }))
+  tab.store(:tab, "game", older_save)
+  tab.reload()
+  skip_to_ending(tab)
+  tab.click("Play again")
+  expect_first_table(tab, ["Owl", "Raccoon", "Mouse", "Rooster"], "6:00")
 }
