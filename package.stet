@@ -14,7 +14,8 @@ limits site
   // The private turn can pause the game or make a choice, and nothing else.
   only site/src/screens/private_turn may use site/src/session.choose
   only site/src/clock, site/src/screens/announcement, site/src/screens/discussion may use site/src/session.cue, site/src/session.note
-  only site/src/screens/reveal, site/src/screens/setup_screen may use site/src/session.start, site/src/session.leave
+  only site/src/screens/setup_screen may use site/src/session.start
+  only site/src/screens/reveal may use site/src/session.play_again, site/src/session.leave
   only site/src/parts/top_bar may use site/src/session.abandon
 
   // Every sound comes from a Narration, which is what the tests listen to.

@@ -4,10 +4,10 @@ import json { Json }
 import random
 import storage
 import ./rules/game { Event, Game }
-import ./rules/narrator { Cue }
+import ./rules/narrator { Cue, TalkMinutes }
 import ./rules/roles { Seat }
 import ./rules/round { Choice }
-import ./rules/setup { Setup }
+import ./rules/setup { Setup, setup_of }
 import ./rules/stories { Story }
 import ./rules/verdict { has_won }
 
@@ -44,6 +44,12 @@ pub fn start(choices: Setup) {
   var rng = random.new(Random.bytes(8).load_le64(0))
   @current = choices.deal(edit rng)
   save()
+}
+
+// Deals afresh to this game's own table, since another tab may have changed the remembered setup.
+pub fn play_again(spare_minutes: TalkMinutes) {
+  finished = @table else return
+  if setup_of(finished, spare_minutes) is some(choices) { start(choices) } else { leave() }
 }
 
 pub fn leave() {

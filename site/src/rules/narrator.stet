@@ -37,6 +37,8 @@ pub type Cue = proceed | tick | pause | resume | come_back_later | remind(Seat) 
 pub type Narrator {
   pub readonly player_count: Size,
   pub readonly pace: Pace,
+  // The discussion's length as the host set it, which an older save doesn't have.
+  pub readonly talk_minutes: TalkMinutes? = none,
   pub readonly stage: Stage = :opening,
   // The players who haven't finished their turn in this pass. The first has the device.
   pub readonly waiting: List<Seat> = [],
@@ -56,9 +58,9 @@ pub Narrator is Json
 pub fn Narrator.new(player_count: Size, pace: Pace, talk_minutes: TalkMinutes) -> Narrator {
   require player_count > 0
   claim result.stage == :opening and result.player_count == player_count and result.pace == pace
-  claim result.talk_seconds_left == talk_minutes * 60
+  claim result.talk_minutes == talk_minutes and result.talk_seconds_left == talk_minutes * 60
 
-  Narrator { player_count, pace, talk_seconds_left: talk_minutes * 60 }
+  Narrator { player_count, pace, talk_minutes, talk_seconds_left: talk_minutes * 60 }
 }
 
 pub fn turn_seconds(pace: Pace, pass: Pass) -> Size {
@@ -99,6 +101,7 @@ spec fn may_follow(from: Stage, to: Stage) -> Bool {
 
 pub fn Narrator.hear(edit self, cue: Cue) {
   claim @player_count == old @player_count and @pace == old @pace
+  claim @talk_minutes == old @talk_minutes
   claim chapter(@stage) >= chapter(old @stage)
 
   // Every turn of a pass starts with the same time.

@@ -24,7 +24,7 @@ proof fn choices_never_reach_the_table(game: Game, events: [Event]) {
 
 spec fn public_part(events: [Event]) -> [Event] { events.filter(event => event is not :choice(_)) }
 
-spec fn played(game: Game, events: [Event]) -> Game {
+pub spec fn played(game: Game, events: [Event]) -> Game {
   last = events.last() else return game
   with_event(played(game, events[..events.size - 1]), last)
 }

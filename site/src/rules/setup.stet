@@ -3,10 +3,11 @@ import json { Json }
 import random
 import unicode
 import ./deal { Deal }
-import ./game { Game, Table }
+import ./game { Event, Game, Table }
 import ./narrator { Narrator, Pace, TalkMinutes }
 import ./roles { Role, cast_problem, max_players, suggested_cast }
 import ./round { Round }
+import ./secrecy { played }
 
 pub const longest_name = 14
 
@@ -59,6 +60,8 @@ pub fn Setup.remove_player(edit self, name: Str) { @names = @names.filter(other 
 
 // The cast, in the order that it wakes.
 pub fn Setup.cast(self) -> List<Role> {
+  claim result.has(:raccoon) and result == Role.all.filter(role => result.has(role))
+
   chosen = @chosen_cast else return suggested_cast(@names.size)
   Role.all.filter(role => role == :raccoon or chosen.has(role))
 }
@@ -93,4 +96,31 @@ pub fn Setup.deal(self, edit rng: random.Rng) -> Game? {
 
 fn Setup.table(self) -> Table {
   Table(@names, @cast(), Narrator(@names.size, @pace, @talk_minutes))
+}
+
+// The choices that this table was dealt from. `spare_minutes` is for a save that lacks its own.
+pub fn setup_of(table: Table, spare_minutes: TalkMinutes) -> Setup? {
+  Setup {
+    names: try Names.of(table.names),
+    chosen_cast: table.cast,
+    pace: table.narrator.pace,
+    talk_minutes: table.narrator.talk_minutes else spare_minutes,
+  }
+}
+
+// However a game went, playing again gives the players, seating, cast and clocks that it began
+// with.
+pub proof fn playing_again_keeps_the_table(
+  choices: Setup,
+  game: Game,
+  events: [Event],
+  spare_minutes: TalkMinutes,
+) {
+  require choices.names.size > 0 and game.table == choices.table()
+  claim setup_of(played(game, events).table, spare_minutes) is some(again)
+    and again.table() == game.table
+
+  if events.size > 0 {
+    playing_again_keeps_the_table(choices, game, events[..events.size - 1], spare_minutes)
+  }
 }

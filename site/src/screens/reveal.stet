@@ -19,7 +19,9 @@ pub view Reveal(table: Table, night: Night) {
     if @page > @last_hour {
       <Ending table={table} night={night}>
         <div class="again">
-          <button class="primary big" on.click={session.start(host.choices)}>"Play again"</button>
+          <button class="primary big" on.click={session.play_again(host.choices.talk_minutes)}>
+            "Play again"
+          </button>
           <button on.click={@page = 1}>"Watch the night again"</button>
           <button on.click={session.leave()}>"Change players or roles"</button>
         </div>
