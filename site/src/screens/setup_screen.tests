@@ -56,6 +56,27 @@ test "a name is judged by how it looks on the screen" {
   expect players(tab) == ["Mary Ann", "Ben"]
 }
 
+test "a name that the clues use for something else is refused, and ones like it aren't" {
+  tab = open_tab("/")
+  for name in ["Nobody", " nobody ", "YOU"] {
+    add(tab, [name])
+    expect players(tab).is_empty()
+    expect tab.texts(css(".players form + [role=alert]"))
+      == ["The clues use “Nobody” and “You”, so that name would muddle them. Try another."]
+  }
+
+  add(tab, ["Red", "Young", "Mr Nobody"])
+  expect players(tab) == ["Red", "Young", "Mr Nobody"]
+}
+
+test "a remembered setup that already has such a name opens with all of its players" {
+  tab = open_tab("/")
+  tab.store(:local, "setup", `{"names":["Ada","Nobody","you"]}`)
+  tab.reload()
+  add(tab, ["Di"])
+  expect players(tab) == ["Ada", "Nobody", "you", "Di"]
+}
+
 test "a cast that isn't fair is explained, and the suggested one can be put back" {
   tab = open_tab("/")
   add(tab, ["Ada", "Ben", "Cy"])
