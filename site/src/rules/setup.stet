@@ -11,7 +11,7 @@ import ./secrecy { played }
 
 pub const longest_name = 14
 
-pub type NameProblem = blank | too_long | taken | table_is_full
+pub type NameProblem = blank | reserved | too_long | taken | table_is_full
 
 // The narrator calls players by name, so no two may be alike. `add_player` is stricter than this,
 // which is also what a saved setup has to pass to be read back.

@@ -1,3 +1,5 @@
+import ./pantry { Cupboard, Snack }
+
 test "a game gets the host's names, cast and clocks" {
   var rng = random.new(1)
   choices = Setup {
@@ -66,4 +68,30 @@ test "a name that needs its joiners and accents is kept as it was typed" {
   var choices = Setup {}
   for name in names { choices.add_player(name) }
   expect choices.names == names
+}
+
+test "no case, spacing or unseen character gets Nobody or You to the table" (seed: u32) {
+  var rng = random.new(seed), fillers: List<Text> = gaps, typed = ""
+  for char in "{unseen}{turning}".chars { fillers.push("{char}") }
+  for letter in each("nobody", "you").chars {
+    while rng.chance(0.4) { typed.add(fillers[rng.below(fillers.size)]) }
+    typed.add(if rng.chance(0.5) { "{letter}".upper_ascii() } else { "{letter}" })
+  }
+
+  while rng.chance(0.4) { typed.add(fillers[rng.below(fillers.size)]) }
+  var choices = Setup {}
+  expect choices.add_player(typed) fails NameProblem.reserved
+  expect choices.names.is_empty()
+}
+
+test "colors, snacks, roles and names that only contain those words are allowed" {
+  names = Cupboard.all.map(it => Text(it.label))
+    + Snack.all.map(it => Text(it.name))
+    + Role.all.map(it => Text(it.title))
+    + ["Yo", "Lou You", "Youssef", "Nobody Jr", "Yoü"]
+  for name in names {
+    var choices = Setup {}
+    choices.add_player(name)
+    expect choices.names == [name]
+  }
 }

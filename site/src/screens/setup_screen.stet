@@ -168,6 +168,7 @@ view Clocks() {
 fn explain(problem: NameProblem) -> Text {
   match problem {
     :blank => "Type a name first."
+    :reserved => "The clues use “Nobody” and “You”, so that name would muddle them. Try another."
     :too_long => "Try a nickname of up to {longest_name} letters."
     :taken => "Someone has that name already. Add an initial, perhaps."
     :table_is_full => "There’s only room for {max_players} players."
