@@ -34,6 +34,7 @@ Setup is Json
 pub fn Setup.add_player(edit self, typed: Str) {
   name = words_without(typed, is_direction_mark)
   if look_of(name).is_empty() { fail NameProblem.blank }
+  if is_reserved(name) { fail NameProblem.reserved }
   if name.char_count() > longest_name { fail NameProblem.too_long }
   if @names.size >= max_players { fail NameProblem.table_is_full }
   if @names.any(other => look_of(other) == look_of(name)) { fail NameProblem.taken }
@@ -45,6 +46,9 @@ pub fn Setup.add_player(edit self, typed: Str) {
 fn look_of(name: Str) -> Text {
   unicode.name_key(words_without(name, unicode.is_default_ignorable))
 }
+
+// The clues put these words where a name could go. "No body" sounds the same when it's read aloud.
+fn is_reserved(name: Str) -> Bool { look_of(name).replace(" ", "") is "nobody" | "you" }
 
 // The words of `text`, one space apart.
 fn words_without(text: Str, is_dropped: fn(Char) -> Bool) -> Text {
