@@ -10,9 +10,9 @@ import ./screens/reveal { Reveal }
 import ./screens/setup_screen { SetupScreen }
 import ./session
 import ./voice { BrowserSpeaker, Narration, Speaker }
-import ./wakefulness { StayAwake }
+import ./wakefulness { Backlight, BrowserBacklight, StayAwake }
 
-with Speaker = BrowserSpeaker {}
+with Speaker = BrowserSpeaker {}, Backlight = BrowserBacklight {}
 
 // No one tap loses a game before its last screen.
 claim before session.abandon() { dialog.confirm returned true }

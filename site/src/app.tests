@@ -38,3 +38,33 @@ test "the roles are shuffled afresh for each game" {
   expect first_roles.size > 1
   expect deals.size == 6
 }
+
+data FakeBacklight {}
+
+FakeBacklight is Backlight {
+  fn keep_on(self, _is_wanted: Bool) {}
+}
+
+fn times_asked() -> Int { Backlight.keep_on.calls.count(call => call.args.is_wanted) }
+
+fn is_kept_on() -> Bool { Backlight.keep_on.calls.last()?.args.is_wanted == true }
+
+test "the screen is kept awake from the deal until the game is ended"
+    with Backlight = FakeBacklight {} {
+  tab = open_tab("/")
+  tab.hide()
+  tab.show()
+  expect times_asked() == 0
+  host_game(tab, everyone[..3])
+  expect times_asked() == 1 and is_kept_on()
+
+  // The browser drops the lock when the page is left.
+  tab.hide()
+  tab.show()
+  expect times_asked() == 2 and is_kept_on()
+
+  for button in ["End game", "Keep playing", "End game"] { tab.click(button) }
+  expect is_kept_on()
+  tab.click("End it")
+  expect times_asked() == 2 and not is_kept_on()
+}

@@ -1,7 +1,10 @@
 // A phone that's left on the table would fall asleep in the middle of the discussion.
 import browser
 
-var lock: WakeLockSentinel? = none
+pub port Backlight {
+  // Asks the browser to keep the screen awake, or lets it sleep again.
+  keep_on(is_wanted: Bool)
+}
 
 pub view StayAwake(is_wanted: Bool) {
   // The browser drops the lock whenever the page is hidden, so it has to be asked for again.
@@ -9,11 +12,19 @@ pub view StayAwake(is_wanted: Bool) {
     restart on is_wanted
 
     loop {
-      update_lock(is_wanted and Window.is_visible())
+      Backlight.keep_on(is_wanted and Window.is_visible())
       await Window.wait_for(["visibilitychange"])
     }
   }
 }
+
+pub data BrowserBacklight {}
+
+pub BrowserBacklight is Backlight {
+  fn keep_on(self, is_wanted: Bool) { update_lock(is_wanted) }
+}
+
+var lock: WakeLockSentinel? = none
 
 action update_lock(is_wanted: Bool) {
   queue if running
