@@ -3,22 +3,21 @@
 A family mystery for 3 to 8 players and one phone, tablet or laptop. Everyone sneaks down to the pantry in the night, and one of you steals a snack. The page is the narrator, so nobody has to sit out. It needs no server, and reads its prompts aloud in the browser's own voice.
 
     stet run --watch    # serves it at http://127.0.0.1:8080
-    stet test           # needs Node 22.15 or later, and Chromium
+    stet test           # needs Node 22.15 or later, and Chromium. Add --scripts for test/
     stet prove
     stet release        # writes the site to site/dist
 
 It's written in Stet, whose pages are experimental. It has been tried only in Chromium.
 
-## Questions for the owner
+## Rules and limits at the table
 
-The spec doesn't settle these, so each is left as it was built.
-
-1. **Is looking away enough?** Anyone can press another player's "I'm Ada", or read the roles in the browser's developer tools. A PIN for each player would stop the first, and slow every turn. Nothing without a server stops the second.
-2. **Should a private turn hide more from someone who's watching?** Its average brightness differs by up to 15% between roles, from the words and the one to three lit cupboards. On a laptop, the pointer stays where the player picked or voted. Lighting just one cupboard, and hiding the pointer until it moves, would lessen both.
-3. **Should a Badger who finds the Tortoise's lock still count who comes later?** It gets no count, though its card makes no exception. A lock costs the Mouse and the Hound their visitors too. The cards could say so, or the clues could be given.
-4. **Should a turn ignore taps for its first moment?** On a phone, a double tap on "I'm Ada" can land on a name or a cupboard. The choice is shown and can be changed, but a vote can't be taken back altogether.
-5. **Should "Play again" keep this table's players?** It uses the remembered setup, which another tab may have changed.
-6. **Should names such as "Nobody", "You" or "red" be refused?** They're allowed, and make some clues read two ways.
+- **The pointer.** Once a private turn ends or is covered, the pointer is hidden, and nothing lights up under it, until it next moves. The same goes after a reload during a game. Taps, clicks and keys work meanwhile. A page can't move the pointer, so it comes back where the last player left it, and someone who nudges the mouse can see where that was.
+- **The glow.** A pick lights only the cupboard that was picked, for every role, and the sentence below gives the role's reach. A role's own words and face still change the screen's brightness a little.
+- **Early taps.** For the first half second after a turn opens or is uncovered, cupboards and names take no choice, by touch, mouse or key. That's part of the turn's usual time, and Pause works at once. A vote can be changed, but not withdrawn.
+- **Locks.** A Badger, Mouse or Hound who finds the cupboard locked learns nothing of its visitors. Their cards and "How to play" say so.
+- **"Play again"** deals afresh to the finished game's players, seating, cast and clocks, as they were set, even after a reload. It leaves the remembered setup alone. A game that an older version saved takes the discussion's length from that setup.
+- **Names.** Two names can't differ only in case, extra spaces or unseen characters. "Nobody" and "You" are refused, whatever their case, spacing or unseen characters, and so is "No body". Colors, snacks and roles are allowed. A setup that's already saved keeps its names.
+- **Looking away is enough.** There are no PINs, so anyone can press another player's "I'm Ada", and the browser's developer tools can show the roles.
 
 ## How to play
 
@@ -35,10 +34,10 @@ The spec doesn't settle these, so each is left as it was built.
 | 10 pm | 🦊 Fox | Swaps its snack with the one above or below. Knows the Raccoon, and wins with it |
 | 11 pm | 🦉 Owl | Peeks along its whole shelf |
 | Midnight | 🦝 Raccoon | Steals its snack, or the next one clockwise if it's locked |
-| 1 am | 🦡 Badger | Locks it, and counts who comes to it later |
+| 1 am | 🦡 Badger | Locks it, and counts who comes to it later, unless it's already locked |
 | 2 am | 🐻 Bear | Swaps its snack with the one above or below |
-| 3 am | 🐭 Mouse | Peeks, and counts who stood there earlier |
-| 4 am | 🐶 Hound | Peeks, and learns who stood there last |
+| 3 am | 🐭 Mouse | Peeks, and counts who stood there earlier, unless it's locked |
+| 4 am | 🐶 Hound | Peeks, and learns who stood there last, unless it's locked |
 | 5 am | 🐓 Rooster | Peeks, and finds footprints that lead to just one cupboard |
 
 - There's always at least one more role than players, and the Raccoon is told a spare one to hide behind. The Raccoon is always dealt. So is the Fox if it's picked, which takes five players.
@@ -47,7 +46,7 @@ The spec doesn't settle these, so each is left as it was built.
 - Every turn of a pass lasts the same time, and can't be ended early. A player who doesn't tap wanders to a random cupboard, or casts no vote. The next prompt's buttons wait two seconds, so that a late tap can't open someone else's secret.
 - Reloading or leaving the page covers a private turn, and pauses it or the discussion. A pause wins no time, though a reload starts its second again. Calling off a reread leaves the discussion paused if it was.
 - The game and the count of wins last as long as the tab, and the browser remembers the setup. If the browser stops saving, the game lasts until a reload. "End game" always asks first.
-- Two names can't differ only in case, extra spaces or unseen characters.
+- The screen is kept awake during a game.
 
 ## The rules that it keeps
 
@@ -58,12 +57,17 @@ The proofs are about the code in site/src/rules, but for one, that "End game" on
 - Checked by the compiler: only the private turn's screen may read the secret from session.stet, so the clock and the public screens can't. None of them can read the saved game either. That screen can't speak, ring, buzz or switch the sound, and can do nothing to the game but pause it or make a choice (package.stet, and the `uses` list on `PrivateTurn`). This doesn't limit session.stet itself, or when that screen pauses, or how it looks.
 - Tested: what the table sees and hears is the same, second by second, in two six-player deals that have all ten roles between them, and in one from the page's own shuffle. Each is played calmly, and again with every turn put off, paused, reloaded and left, and everyone rereads their clues. Every turn has to be silent, and last its time to the millisecond (onlookers.tests). That's why even the missing snack is named in private, and never announced.
 - Tested: a turn and the discussion last their time whenever someone taps or pauses (clock.tests). No role's turn scrolls on screens of eight sizes, down to 320 by 480 upright and 640 by 280 sideways, with the widest names and long clues (layout.tests).
+- Tested: each pick's pantry is drawn the same for all ten roles, and a turn takes a choice after half a second and no sooner (private_turn.tests).
+
+**Nothing before the reveal shows one player another's pick or vote, but for their own clues.**
+- Proved: a private turn is given only its holder's role, clues and choices (game.stet).
+- Tested: the pointer is hidden however a turn ends or is covered (pointer.tests). While it is, no element on twelve screens and dialogs has a cursor or a hover style in Chromium (test/hidden_pointer.mjs).
 
 **Every private clue is true of the moment it describes.**
 - Proved: each clue is true of its hour, by the meanings in truth.stet. Each player gets the clues that their card promises, at least four, and no others (entitlement.stet). A reread shows the same ones. The Raccoon's footprints lead to the cupboard that was emptied at midnight, and everyone else's to the one that they set out for. The Raccoon is told its cover and the Fox is told who the Raccoon is, and both are true. No pick can change once the first pass is over.
 - Proved: in each hour, the pantry changes just as that role's card says, and not at all if nobody holds it. A locked snack stays put (cards.stet).
 - Those proofs have their own hours, neighbors and footprints. They share with the code only the list of cupboards, the hour of dawn, and looking up a pantry and a snack or a lock in it.
-- Tested: the sentences that clues and cards are put into, and that each player's screen shows their own, in a game at each size of table (whole_games.tests).
+- Tested: the sentences that clues and cards are put into, and that each player's screen shows their own, in a game at each size of table (whole_games.tests). A card makes an exception just where a lock can withhold the visitors that it promises (role_words.tests). Which names are refused is only tested too.
 
 **Each snack is in exactly one place.**
 - Proved: in every pantry, each snack is in one cupboard or has been stolen, and never both (pantry.stet). Nothing is missing until midnight, and after it exactly one snack is (night.stet).
@@ -75,7 +79,11 @@ The proofs are about the code in site/src/rules, but for one, that "End game" on
 
 **The game goes in order, and the discussion is timed.**
 - Proved: a game starts at its opening, and no pass is skipped, repeated or mixed with another. The discussion loses a second for each tick while it's running, and none in a pause or a reread. The vote starts only when that time is up or the table asks (narrator.stet).
-- Tested: that a game can always be finished.
+- Tested: that a game can always be finished, and that the page asks to keep the screen awake from the deal until the game is ended.
+
+**"Play again" keeps the table.**
+- Proved: whatever happened in a game, the setup that's read back from it gives the players, seating, cast and clocks that it began with (setup.stet).
+- Tested: that the button deals from that setup, after a reload too, and leaves the remembered one alone, and what an older save does (ending.tests).
 
 **The right side wins.**
 - Proved: a player is accused exactly when they have more votes than anyone else. The innocent players win exactly when that's the Raccoon, and otherwise the Raccoon and the Fox do (verdict.stet).
@@ -89,14 +97,14 @@ A saved game is checked at run time, as it's read back, against the rules that t
 
 ## What isn't covered
 
-- A player who sets out to cheat can (question 1).
-- On a still smaller screen, or with enlarged text, some roles have to scroll and others don't.
+- A player who sets out to cheat can.
+- On a screen below 320 by 480 upright or 640 by 280 sideways, or with enlarged text, some roles have to scroll and others don't.
 - The tests compare the public screens' text and controls, and the classes and styles on a private turn's frame. They don't compare pixels.
-- The tests check which lines are sent to the browser's voice, but nobody has listened to it or to the bell. Keeping the screen awake has no test, and has only been tried by hand in Chromium.
+- The tests check which lines are sent to the browser's voice, but nobody has listened to it or to the bell. Likewise, they check when the page asks to keep the screen awake, but the browser's own wake lock has only been tried by hand in Chromium.
 - No family has played it yet, so how often the Raccoon gets away isn't known.
 
 ## The code
 
-In site/src, rules/ has the game, with no page in it, and words/ has the narrator's sentences. session.stet holds the game, clock.stet runs its clock, host.stet holds the setup, and screens/ and parts/ draw them. promises.tests, onlookers.tests and whole_games.tests play whole games through the page.
+In site/src, rules/ has the game, with no page in it, and words/ has the narrator's sentences. session.stet holds the game, clock.stet runs its clock, host.stet holds the setup, pointer.stet hides the pointer, and screens/ and parts/ draw them. promises.tests, onlookers.tests and whole_games.tests play whole games through the page.
 
 It uses Stet's look, icons, dialogs and sortable list. It leaves out extra/data_table, since the votes are bars and the recap is a card for each player, with nothing to sort or filter. It leaves out toasts too, since each message belongs beside the field or button that it's about.
