@@ -8,14 +8,15 @@ import { tmpdir } from "node:os"
 import { extname, join } from "node:path"
 import { setTimeout as sleep } from "node:timers/promises"
 
-const { SITE, PORT, CHROME, CHROME_PATH } = process.env
+const { SITE, CHROME, CHROME_PATH } = process.env
 
 const server = createServer((request, response) => {
   const file = request.url === "/" ? "index.html" : request.url
   const type = { ".html": "text/html", ".js": "text/javascript", ".css": "text/css" }[extname(file)]
   if (!type) return response.writeHead(404).end()
   response.writeHead(200, { "content-type": type }).end(readFileSync(join(SITE, file)))
-}).listen(PORT, "127.0.0.1").unref()
+}).listen(0, "127.0.0.1").unref()
+await once(server, "listening")
 
 const profile = mkdtempSync(join(tmpdir(), "pantry-"))
 const chromium = spawn(
@@ -103,7 +104,7 @@ export async function open_tab(game, setup) {
   await tell("Emulation.setDeviceMetricsOverride", {
     width: 1280, height: 720, deviceScaleFactor: 1, mobile: false,
   })
-  await tell("Page.navigate", { url: `http://127.0.0.1:${PORT}/` })
+  await tell("Page.navigate", { url: `http://127.0.0.1:${server.address().port}/` })
   await tab.until(() => !!document.querySelector("h1"))
   return tab
 }
