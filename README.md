@@ -15,8 +15,8 @@ It's written in Stet, whose pages are experimental. It has been tried only in Ch
 - **The glow.** A pick lights only the cupboard that was picked, for every role, and the sentence below gives the role's reach. A role's own words and face still change the screen's brightness a little.
 - **Early taps.** For the first half second after a turn opens or is uncovered, cupboards and names take no choice, by touch, mouse or key. That's part of the turn's usual time, and Pause works at once. A vote can be changed, but not withdrawn.
 - **Locks.** A Badger, Mouse or Hound who finds the cupboard locked learns nothing of its visitors. Their cards and "How to play" say so.
-- **"Play again"** deals afresh to the finished game's players, seating, cast and clocks, as they were set, even after a reload. It leaves the remembered setup alone. A game that an older version saved takes the discussion's length from that setup.
-- **Names.** Two names can't differ only in case, extra spaces or unseen characters. "Nobody" and "You" are refused, whatever their case, spacing or unseen characters, and so is "No body". Colors, snacks and roles are allowed. A setup that's already saved keeps its names.
+- **"Play again"** deals afresh to the finished game's players, seating, cast, clocks and "Tell us what to say", as they were set, even after a reload. It leaves the remembered setup alone. A game that an older version saved takes the discussion's length from that setup.
+- **Names.** Two names can't differ only in case, extra spaces or unseen characters. "Nobody", "You" and "I" are refused, whatever their case, spacing or unseen characters, and so is "No body". That's so even with "Tell us what to say" off, since it can be switched on later. The reason for a refusal is kept in sight. Colors, snacks and roles are allowed. A setup that's already saved keeps its names.
 - **Looking away is enough.** There are no PINs, so anyone can press another player's "I'm Ada", and the browser's developer tools can show the roles.
 
 ## How to play
@@ -47,6 +47,22 @@ It's written in Stet, whose pages are experimental. It has been tried only in Ch
 - Reloading or leaving the page covers a private turn, and pauses it or the discussion. A pause wins no time, though a reload starts its second again. Calling off a reread leaves the discussion paused if it was.
 - The game and the count of wins last as long as the tab, and the browser remembers the setup. If the browser stops saving, the game lasts until a reload. "End game" always asks first.
 - The screen is kept awake during a game.
+
+### Tell us what to say
+
+This switch in the setup is for players who find it hard to make up a story. It starts off, is off in older saves, and is remembered.
+
+With it on, every clue turn and reread lasts twice the turn time, and its prompt gives that total. The first half shows the clues, and the second shows "What to say". The page turns by itself, silently, at the same moment for every role. A pause or a reload comes back to the same page.
+
+- **An innocent player** gets "I was the Owl." and their own clues with "I" for "You", marked as true.
+- **The Raccoon** gets an alibi in the same form, marked as a fib, and a scapegoat: "Blame Ben."
+- **The Fox** gets that alibi under the Raccoon's name, marked as a fib to back up, and the same scapegoat. It still makes up its own story.
+
+The alibi comes from a pretend night, played by the usual rules. The Raccoon's player holds the spare role that they were told of, and picks any cupboard. One innocent player, the scapegoat, is the Raccoon instead, and picks any cupboard. Nobody holds the scapegoat's real role. Everyone else keeps their role and cupboard, and the same snack is stolen. The alibi is exactly the clues that the Raccoon's player would get in that night, with the same player's footprints and the same smudge.
+
+The witnesses are the other innocent players, and the night that's used loses the fewest of their real clues. A clue is lost if its witness wouldn't get it in that night, but smudged footprints are kept while either cupboard is still right. So **an alibi can't always fit every witness,** and nobody is told whether it does. If several pretend nights tie, each is as likely. That luck is drawn with the deal, so rereads, reloads and the order of passing never change the alibi.
+
+An alibi isn't a clue. It never appears among the true ones, and changes no clue, pantry or verdict. It may hint at others' picks, but only to the Raccoon and the Fox. On the last screen, the Raccoon's card shows the alibi and the scapegoat, marked as made up.
 
 ## The rules that it keeps
 
