@@ -171,3 +171,12 @@ test "however many players name a cupboard, their tags stay on it, on any screen
     }
   }
 }
+
+test "with eight players on a laptop, the pantry is just under its heading, and all in sight" {
+  tab = open_full_discussion()
+  tab.resize(1280, 720)
+  title = tab.bounding_box(css("h2", text: "The pantry at bedtime"))
+  pantry = tab.bounding_box(css(".cabinet"))
+  expect 0.0 <= pantry.y - (title.y + title.height) <= 16.0
+  expect pantry.y + pantry.height <= 720.0
+}

@@ -24,7 +24,6 @@
 .time.paused { opacity: .5; }
 
 .board { display: grid; grid-template-columns: repeat(auto-fit, minmax(min(21rem, 100%), 1fr)); gap: 1rem; width: 100%; }
-.board :global(.cabinet) { margin-block: auto; }
 .board .wide { grid-column: 1 / -1; }
 
 .story { display: grid; grid-template-columns: repeat(2, minmax(0, 1fr)); align-items: center; gap: .25rem .5rem; }
