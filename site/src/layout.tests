@@ -26,6 +26,23 @@ test "the setup fits a phone's width" {
   expect is_narrow_enough(tab)
 }
 
+test "the reason that a name was refused is in sight, clear of the Deal the roles bar" {
+  set_time_limit(2m)
+  screen = each((375, 667), (320, 480), (640, 280), (1280, 720))
+  tab = open_tab("/")
+  tab.resize(screen.0, screen.1)
+  for name in ["Ada", "Ben", "Cy"] {
+    tab.type("Player’s name", name)
+    tab.press("enter")
+  }
+
+  tab.type("Player’s name", "You")
+  if each(true, false) { tab.press("enter") } else { tab.click("Deal the roles") }
+  reason = tab.bounding_box(css(".players form + [role=alert]"))
+  expect tab.bounding_box("Player’s name").y >= 0.0
+  expect reason.y + reason.height <= min(tab.bounding_box(css(".setup > footer")).y, F64(screen.1))
+}
+
 test "with eight long names, no private turn scrolls on a phone, and no screen is too wide" {
   set_time_limit(3m)
   names = List.filled_by(8, seat => "Grandma Mabel{seat}")

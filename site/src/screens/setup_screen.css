@@ -41,6 +41,9 @@
 .players input { flex: 1; min-width: 0; }
 .players .name { flex: 1; font-weight: 600; overflow-wrap: anywhere; }
 
+/* A refusal is scrolled clear of the bar at the bottom, with its field still showing above it. */
+.players [role=alert] { scroll-margin-block: 3.5rem 7rem; }
+
 .clocks { grid-area: clocks; }
 .clocks [aria-pressed=true] { background: var(--honey); color: #1c1226; font-weight: 700; }
 .clocks .segmented { display: flex; margin-top: -.35rem; }

@@ -22,6 +22,7 @@ pub view SetupScreen() {
     @name_problem = none
     host.add_player(@typed_name) catch problem {
       @name_problem = problem
+      Window.scroll_into_view("name-problem")
       return
     }
 
@@ -53,7 +54,7 @@ pub view SetupScreen() {
         />
         <button>"Add"</button>
       </form>
-      if @name_problem is some(problem) { <p class="danger" role="alert">{explain(problem)}</p> }
+      if @name_problem is some(problem) { <p id="name-problem" class="danger" role="alert">{explain(problem)}</p> }
       <Players names={host.choices.names}/>
     </section>
     <CastPicker/>
