@@ -36,7 +36,7 @@ test "the reason that a name was refused is in sight, clear of the Deal the role
     tab.press("enter")
   }
 
-  tab.type("Player’s name", "You")
+  tab.type("Player’s name", " i ")
   if each(true, false) { tab.press("enter") } else { tab.click("Deal the roles") }
   reason = tab.bounding_box(css(".players form + [role=alert]"))
   expect tab.bounding_box("Player’s name").y >= 0.0

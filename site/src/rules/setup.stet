@@ -48,7 +48,7 @@ fn look_of(name: Str) -> Text {
 }
 
 // The clues put these words where a name could go. "No body" sounds the same when it's read aloud.
-fn is_reserved(name: Str) -> Bool { look_of(name).replace(" ", "") is "nobody" | "you" }
+fn is_reserved(name: Str) -> Bool { look_of(name).replace(" ", "") is "nobody" | "you" | "i" }
 
 // The words of `text`, one space apart.
 fn words_without(text: Str, is_dropped: fn(Char) -> Bool) -> Text {

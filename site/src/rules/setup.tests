@@ -70,10 +70,10 @@ test "a name that needs its joiners and accents is kept as it was typed" {
   expect choices.names == names
 }
 
-test "no case, spacing or unseen character gets Nobody or You to the table" (seed: u32) {
+test "no case, spacing or unseen character gets Nobody, You or I to the table" (seed: u32) {
   var rng = random.new(seed), fillers: List<Text> = gaps, typed = ""
   for char in "{unseen}{turning}".chars { fillers.push("{char}") }
-  for letter in each("nobody", "you").chars {
+  for letter in each("nobody", "you", "i").chars {
     while rng.chance(0.4) { typed.add(fillers[rng.below(fillers.size)]) }
     typed.add(if rng.chance(0.5) { "{letter}".upper_ascii() } else { "{letter}" })
   }
@@ -88,7 +88,7 @@ test "colors, snacks, roles and names that only contain those words are allowed"
   names = Cupboard.all.map(it => Text(it.label))
     + Snack.all.map(it => Text(it.name))
     + Role.all.map(it => Text(it.title))
-    + ["Yo", "Lou You", "Youssef", "Nobody Jr", "Yoü"]
+    + ["Yo", "Lou You", "Youssef", "Nobody Jr", "Yoü", "Ivy", "Di", "Henry I"]
   for name in names {
     var choices = Setup {}
     choices.add_player(name)

@@ -54,7 +54,9 @@ pub view SetupScreen() {
         />
         <button>"Add"</button>
       </form>
-      if @name_problem is some(problem) { <p id="name-problem" class="danger" role="alert">{explain(problem)}</p> }
+      if @name_problem is some(problem) {
+        <p id="name-problem" class="danger" role="alert">{explain(problem)}</p>
+      }
       <Players names={host.choices.names}/>
     </section>
     <CastPicker/>
@@ -169,7 +171,8 @@ view Clocks() {
 fn explain(problem: NameProblem) -> Text {
   match problem {
     :blank => "Type a name first."
-    :reserved => "The clues use “Nobody” and “You”, so that name would muddle them. Try another."
+    :reserved =>
+      "The clues use “Nobody”, “You” and “I”, so that name would muddle them. Try another."
     :too_long => "Try a nickname of up to {longest_name} letters."
     :taken => "Someone has that name already. Add an initial, perhaps."
     :table_is_full => "There’s only room for {max_players} players."

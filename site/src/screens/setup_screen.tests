@@ -39,7 +39,7 @@ test "a name that won't do is refused, with the reason" {
   expect tab.is_visible("Someone has that name already. Add an initial, perhaps.")
   add(tab, ["Great-Aunt Maud"])
   expect tab.is_visible("Try a nickname of up to 14 letters.")
-  add(tab, ["Great-Aunt Zoë", "C", "D", "E", "F", "G", "H", "I"])
+  add(tab, ["Great-Aunt Zoë", "C", "D", "E", "F", "G", "H", "J"])
   expect tab.is_visible("There’s only room for 8 players.")
   expect players(tab).size == 8
 }
@@ -58,23 +58,23 @@ test "a name is judged by how it looks on the screen" {
 
 test "a name that the clues use for something else is refused, and ones like it aren't" {
   tab = open_tab("/")
-  for name in ["Nobody", " nobody ", "YOU"] {
+  for name in ["Nobody", " nobody ", "YOU", "I", " i "] {
     add(tab, [name])
     expect players(tab).is_empty()
     expect tab.texts(css(".players form + [role=alert]"))
-      == ["The clues use “Nobody” and “You”, so that name would muddle them. Try another."]
+      == ["The clues use “Nobody”, “You” and “I”, so that name would muddle them. Try another."]
   }
 
-  add(tab, ["Red", "Young", "Mr Nobody"])
-  expect players(tab) == ["Red", "Young", "Mr Nobody"]
+  add(tab, ["Red", "Young", "Mr Nobody", "Ivy"])
+  expect players(tab) == ["Red", "Young", "Mr Nobody", "Ivy"]
 }
 
 test "a remembered setup that already has such a name opens with all of its players" {
   tab = open_tab("/")
-  tab.store(:local, "setup", `{"names":["Ada","Nobody","you"]}`)
+  tab.store(:local, "setup", `{"names":["Ada","Nobody","you","I"]}`)
   tab.reload()
   add(tab, ["Di"])
-  expect players(tab) == ["Ada", "Nobody", "you", "Di"]
+  expect players(tab) == ["Ada", "Nobody", "you", "I", "Di"]
 }
 
 test "a cast that isn't fair is explained, and the suggested one can be put back" {
