@@ -17,7 +17,12 @@ pub data Hand {
 }
 
 // `cover` is a role that nobody holds, which the Raccoon can safely pretend to be.
-pub type Deal { pub readonly hands: List<Hand>, pub readonly cover: Role }
+pub type Deal {
+  pub readonly hands: List<Hand>,
+  pub readonly cover: Role,
+  // This settles a tie between alibis. A game that was saved without it never has an alibi.
+  pub readonly alibi_luck: u32 = 0,
+}
   claim is_fair(@hands, @cover)
 
 pub Deal is Json
@@ -44,11 +49,11 @@ fn has_no_role_twice(hands: [Hand]) -> Bool {
   true
 }
 
-pub fn Deal.of(take hands: List<Hand>, cover: Role) -> Deal? {
+pub fn Deal.of(take hands: List<Hand>, cover: Role, alibi_luck: u32 = 0) -> Deal? {
   claim (result is not none) == is_fair(hands, cover)
   claim if result is some(deal) { deal.hands == hands and deal.cover == cover }
 
-  if is_fair(hands, cover) { Deal { hands, cover } } else { none }
+  if is_fair(hands, cover) { Deal { hands, cover, alibi_luck } } else { none }
 }
 
 // The crooks in the cast are always dealt. Returns none if the cast doesn't suit this many players.
@@ -111,7 +116,7 @@ pub fn Deal.shuffled(cast: [Role], player_count: Size, edit rng: random.Rng) -> 
 
   // So the deal is fair, and is never refused.
   prove hands.any(hand => hand.role == :raccoon)
-  Deal.of(hands, cover)
+  Deal.of(hands, cover, alibi_luck: u32.wrap(rng.next()))
 }
 
 // Puts the seats in a random ring, so that everyone is tracked by exactly one other player.
@@ -135,4 +140,15 @@ pub fn Deal.raider(self) -> Seat {
   claim result < @hands.size and @hands[result].role == :raccoon
 
   @holder_of(:raccoon) else panic("every deal has a Raccoon")
+}
+
+// The deal of a pretend night, in which the Raccoon's player holds the cover, the scapegoat is the
+// Raccoon, and the scapegoat's own role is spare.
+pub fn Deal.framing(self, scapegoat: Seat) -> Deal {
+  require scapegoat < @hands.size and @hands[scapegoat].role != :raccoon
+
+  var hands = @hands
+  hands[@raider()].role = @cover
+  hands[scapegoat].role = :raccoon
+  Deal { ..self, hands, cover: @hands[scapegoat].role }
 }

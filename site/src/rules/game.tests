@@ -67,6 +67,7 @@ test "a saved game that breaks a rule isn't read back" {
     (`"role":"raccoon"`, `"role":"bear"`),
     (`"cover":"rooster"`, `"cover":"owl"`),
     (`"tracks":1`, `"tracks":3`),
+    (`"alibi_luck":0`, `"alibi_luck":-1`),
     (`"smudge":2`, `"smudge":6`),
     (`"votes":[2`, `"votes":[0`),
     (`"picks":[null,`, `"picks":[`),

@@ -18,7 +18,12 @@ pub fn deal_of(roles: [Role]) -> Deal {
 }
 
 pub fn round_of(plans: [(Role, Cupboard)]) -> Round {
-  var round = Round(deal_of(plans.map(plan => plan.0)))
+  round_with_spare(plans, deal_of(plans.map(plan => plan.0)).cover)
+}
+
+pub fn round_with_spare(plans: [(Role, Cupboard)], spare: Role, luck: u32 = 0) -> Round {
+  deal = Deal.of(deal_of(plans.map(plan => plan.0)).hands, spare, alibi_luck: luck)
+  var round = Round(deal else panic("that role isn't spare"))
   for seat, plan in plans { round.choose(seat, :visit(plan.1)) }
   round
 }

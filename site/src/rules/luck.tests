@@ -1,8 +1,10 @@
 // What's left to chance has to be even, or a family would learn to read it. These tests look at
 // what the players are told, over many deals in which nobody picks a cupboard.
 import random
+import ./alibi { alibi_for }
 import ./clues { clues_for, whisper_to }
 import ./deal { Deal }
+import ./helpers { round_with_spare }
 import ./night { Night }
 import ./pantry { Cupboard }
 import ./roles { Role }
@@ -141,4 +143,21 @@ test "at every size of table, the Raccoon's seat, tracker, wandering and smudge 
 fn raccoon_tracker(night: Night) -> Size {
   night.seats().first_where(seat => trail_found(night, seat).0 == night.round.deal.raider())
     else panic("everyone is tracked")
+}
+
+test "wherever the Raccoon sits, the scapegoat is as likely to sit anywhere else" {
+  set_time_limit(2m)
+  expect_even(seats * (seats - 1), night => [
+    "{night.round.deal.raider()} blames {alibi_for(night).scapegoat}",
+  ])
+}
+
+test "of three alibis that tie, each comes up as often, wherever the Raccoon sits" {
+  set_time_limit(2m)
+  plans = [(Role.raccoon, Cupboard.yellow), (:tortoise, :blue), (:hound, :blue)]
+  expect_even(3 * seats, night => {
+    alibi = alibi_for(Night(round_with_spare(plans, :owl, luck: night.round.deal.alibi_luck)))
+    :went_to(cupboard) = alibi.lines[0].fact else panic("the first line is the route")
+    ["{night.round.deal.raider()} {cupboard.name} {alibi.scapegoat}"]
+  })
 }

@@ -51,3 +51,8 @@ pub fn Round.destination(self, seat: Seat) -> Cupboard {
 
   @picks[seat] else @deal.hands[seat].wanders_to
 }
+
+// The same choices, with the roles of a pretend night.
+pub fn Round.framing(self, scapegoat: Seat) -> Round {
+  Round { ..self, deal: @deal.framing(scapegoat) }
+}
