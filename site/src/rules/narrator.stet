@@ -39,6 +39,8 @@ pub type Narrator {
   pub readonly pace: Pace,
   // The discussion's length as the host set it, which an older save doesn't have.
   pub readonly talk_minutes: TalkMinutes? = none,
+  // Whether a turn for clues has a second page, which tells the player what to say.
+  pub readonly has_scripts: Bool = false,
   pub readonly stage: Stage = :opening,
   // The players who haven't finished their turn in this pass. The first has the device.
   pub readonly waiting: List<Seat> = [],
@@ -55,16 +57,32 @@ pub type Narrator {
 
 pub Narrator is Json
 
-pub fn Narrator.new(player_count: Size, pace: Pace, talk_minutes: TalkMinutes) -> Narrator {
+pub fn Narrator.new(
+  player_count: Size,
+  pace: Pace,
+  talk_minutes: TalkMinutes,
+  has_scripts: Bool = false,
+) -> Narrator {
   require player_count > 0
   claim result.stage == :opening and result.player_count == player_count and result.pace == pace
   claim result.talk_minutes == talk_minutes and result.talk_seconds_left == talk_minutes * 60
+  claim result.has_scripts == has_scripts
 
-  Narrator { player_count, pace, talk_minutes, talk_seconds_left: talk_minutes * 60 }
+  Narrator { player_count, pace, talk_minutes, has_scripts, talk_seconds_left: talk_minutes * 60 }
 }
 
-pub fn turn_seconds(pace: Pace, pass: Pass) -> Size {
-  if pass == :ballots { pace.ballot_seconds } else { pace.turn_seconds }
+pub fn Narrator.turn_seconds(self, pass: Pass) -> Size {
+  match pass {
+    :ballots => @pace.ballot_seconds
+    :clues | :reminder if @has_scripts => 2 * @pace.turn_seconds
+    else => @pace.turn_seconds
+  }
+}
+
+// The page goes by the clock alone, so it turns at the same moment for every role, and a pause or a
+// reload comes back to it.
+pub fn Narrator.is_on_second_page(self) -> Bool {
+  @has_scripts and @stage is :turn(:clues | :reminder) and @seconds_left <= @pace.turn_seconds
 }
 
 // The player who has the device, or who should be given it.
@@ -101,13 +119,11 @@ spec fn may_follow(from: Stage, to: Stage) -> Bool {
 
 pub fn Narrator.hear(edit self, cue: Cue) {
   claim @player_count == old @player_count and @pace == old @pace
-  claim @talk_minutes == old @talk_minutes
+  claim @talk_minutes == old @talk_minutes and @has_scripts == old @has_scripts
   claim chapter(@stage) >= chapter(old @stage)
 
   // Every turn of a pass starts with the same time.
-  claim if @stage is :turn(pass) and @stage != old @stage {
-    @seconds_left == turn_seconds(@pace, pass)
-  }
+  claim if @stage is :turn(pass) and @stage != old @stage { @seconds_left == @turn_seconds(pass) }
 
   // Only the clock ends a turn, so nobody can be quicker or slower than the others.
   spec is_tick = cue == :tick and not old @is_paused
@@ -223,7 +239,7 @@ fn Narrator.count_down(edit self) {
 fn Narrator.proceed(edit self) {
   match @stage {
     :opening => @start_pass(:roles)
-    :handoff(pass) => @enter(:turn(pass), turn_seconds(@pace, pass), copy @waiting)
+    :handoff(pass) => @enter(:turn(pass), @turn_seconds(pass), copy @waiting)
     :morning => @enter(:discussion, 0)
     :discussion => @start_pass(:ballots)
     :ballots_in => @enter(:revealed, 0)

@@ -51,6 +51,27 @@ test "a game goes round three times, with equal turns" {
   expect narrator.stage == :revealed
 }
 
+test "with scripts, only the turns for clues are doubled, and their page turns halfway" {
+  pace = Pace.all[each(0..Pace.all.size)]
+  has_scripts = each(true, false)
+  var narrator = Narrator(1, pace, 1, has_scripts: has_scripts), pages = List<Text>()
+  while narrator.stage != :revealed {
+    if narrator.stage == :discussion and pages.size == 2 { narrator.hear(:remind(0)) }
+    var turn = ""
+    while narrator.stage is :turn(_) {
+      turn.add(if narrator.is_on_second_page() { "2" } else { "1" })
+      narrator.hear(:tick)
+    }
+
+    if not turn.is_empty() { pages.push(turn) }
+    narrator.hear(if narrator.seconds_left > 0 { :tick } else { :proceed })
+  }
+
+  first = "1".repeat(pace.turn_seconds)
+  clues = if has_scripts { first + "2".repeat(pace.turn_seconds) } else { first }
+  expect pages == [first, clues, clues, "1".repeat(pace.ballot_seconds)]
+}
+
 test "a player who isn't there goes last" {
   var narrator = Narrator(3, :brisk, 1)
   narrator.hear(:proceed)

@@ -5,7 +5,7 @@ import ../parts/cabinet { Cabinet }
 import ../parts/clue_list { ClueList }
 import ../rules/clues { Whisper }
 import ../rules/game { Table }
-import ../rules/narrator { Pass, turn_seconds }
+import ../rules/narrator { Pass }
 import ../rules/pantry { Cupboard, Pantry }
 import ../rules/roles { Role, Seat }
 import ../session
@@ -28,7 +28,7 @@ pub view PrivateTurn(table: Table, pass: Pass) uses Storage, Clock.monotonic {
       </button>
       <div
         class="fuse"
-        style.--left={F64(@seconds_left) / F64(turn_seconds(table.narrator.pace, pass))}
+        style.--left={F64(@seconds_left) / F64(table.narrator.turn_seconds(pass))}
       ></div>
     </header>
     match secret {

@@ -1,6 +1,6 @@
 // Everything that the narrator says to the whole table before the reveal.
 import ../rules/game { Table }
-import ../rules/narrator { Pass, turn_seconds }
+import ../rules/narrator { Pass }
 
 pub data Prompt { emoji: Text, title: Text, text: Text, button: Text = "" }
 
@@ -56,7 +56,7 @@ pub fn prompt_for(table: Table) -> Prompt {
 
 fn handoff(table: Table, pass: Pass) -> Prompt {
   name = holder_name(table)
-  seconds = turn_seconds(table.narrator.pace, pass)
+  seconds = table.narrator.turn_seconds(pass)
   Prompt {
     emoji: pass_emoji(pass),
     title: "Pass to {name}",
