@@ -21,12 +21,23 @@ pub const everyone: List<Text> = ["Ada", "Ben", "Cy", "Di", "Eve", "Flo", "Gus",
 
 // Opens a game with 15-second turns and a two-minute discussion, in which Ada has the first of
 // these roles, Ben has the second, and so on.
-pub fn open_game(roles: [Role], cast: [Role] = Role.all, names: [Text] = everyone) -> BrowserTab {
-  open_deal(deal_of(roles), cast: cast, names: names)
+pub fn open_game(
+  roles: [Role],
+  cast: [Role] = Role.all,
+  names: [Text] = everyone,
+  has_scripts: Bool = false,
+) -> BrowserTab {
+  open_deal(deal_of(roles), cast: cast, names: names, has_scripts: has_scripts)
 }
 
-pub fn open_deal(deal: Deal, cast: [Role] = Role.all, names: [Text] = everyone) -> BrowserTab {
-  table = Table(names[..deal.hands.size], cast, Narrator(deal.hands.size, :brisk, 2))
+pub fn open_deal(
+  deal: Deal,
+  cast: [Role] = Role.all,
+  names: [Text] = everyone,
+  has_scripts: Bool = false,
+) -> BrowserTab {
+  narrator = Narrator(deal.hands.size, :brisk, 2, has_scripts: has_scripts)
+  table = Table(names[..deal.hands.size], cast, narrator)
   tab = open_tab("/")
   tab.store(:tab, "game", json.encode(Game(table, Round(deal))))
   tab.reload()

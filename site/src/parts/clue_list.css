@@ -4,3 +4,4 @@ li.starts-hour:not(:first-child) { margin-top: .3rem; padding-top: .7rem; border
 li p { grid-column: 2; min-width: 0; overflow-wrap: anywhere; }
 .hour { color: var(--honey); font-size: min(.85rem, .95em); font-weight: 700; }
 b { color: var(--paint); }
+.introduction { font-weight: 700; line-height: 1.35; overflow-wrap: anywhere; }

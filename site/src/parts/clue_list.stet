@@ -1,7 +1,9 @@
 import ../rules/clues { Clue }
 import ../rules/pantry { Cupboard }
+import ../rules/roles { Role }
 import ../words/clue_words { sentence }
 import ../words/role_words { hour_name }
+import ../words/script_words { introduction }
 
 // A player's clues, with each hour named once.
 pub view ClueList(clues: [Clue], who: Str, names: [Text]) {
@@ -14,6 +16,12 @@ pub view ClueList(clues: [Clue], who: Str, names: [Text]) {
       </li>
     }
   </ol>
+}
+
+// A whole night as a player might tell it, whether or not it's true.
+pub view Testimony(who: Str, role: Role, clues: [Clue], names: [Text]) {
+  <p class="introduction">{introduction(who, role)}</p>
+  <ClueList clues={clues} who={who} names={names}/>
 }
 
 // Shows each cupboard's name in its own color.

@@ -1,4 +1,3 @@
-import random
 import ./clues { Fact }
 import ./deal { Deal }
 import ./helpers { random_round, round_with_spare }

@@ -7,6 +7,7 @@ import ./pantry { Cupboard }
 import ./passing_order { Move, with_move }
 import ./roles { Role, Seat }
 import ./round { Choice, Round }
+import ./script { Script, script_for }
 import ./secrecy { with_public_event }
 import ./stories { Story }
 import ./truth { is_true }
@@ -36,6 +37,7 @@ pub type Event = cue(Cue) | note(Seat, Story) | choice(Choice)
 pub type Secret =
   | briefing(role: Role, whisper: Whisper?, pick: Cupboard?)
   | notebook(role: Role, whisper: Whisper?, clues: List<Clue>)
+  | script(Script)
   | ballot(vote: Seat?)
 
 pub fn Game.new(take table: Table, take round: Round) -> Game {
@@ -119,7 +121,8 @@ pub fn Game.secret(self) -> Secret? {
   spec now = @table.narrator
   claim (result is not none) == (now.stage is :turn(_) and not now.is_paused)
 
-  // A player sees only their own role, clues and choices. No clue is given until every pick is in.
+  // A player sees only their own role, clues, script and choices. No clue is given until every pick
+  // is in.
   claim if result is some(shown) {
     holder = now.waiting[0]
     own_role = @round.deal.hands[holder].role
@@ -128,10 +131,12 @@ pub fn Game.secret(self) -> Secret? {
       :briefing(..) => now.stage == :turn(:roles)
         and shown == :briefing(own_role, own_whisper, @round.picks[holder])
       :notebook(told_role, told_whisper, clues) => now.stage is :turn(:clues | :reminder)
+        and not now.is_on_second_page()
         and (told_role, told_whisper) == (own_role, own_whisper)
         and clues.size >= 4
         and clues == clues_for(Night(@round), holder)
         and every clue in clues { is_true(Night(@round), holder, clue) }
+      :script(script) => now.is_on_second_page() and script == script_for(Night(@round), holder)
       :ballot(vote) => now.stage == :turn(:ballots) and vote == @round.votes[holder]
     }
   }
@@ -142,6 +147,7 @@ pub fn Game.secret(self) -> Secret? {
   match @table.narrator.stage {
     :turn(:roles) => :briefing(role, whisper, @round.picks[seat])
     :turn(:ballots) => :ballot(@round.votes[seat])
+    _ if @table.narrator.is_on_second_page() => :script(script_for(Night(@round), seat))
     else => :notebook(role, whisper, clues_for(Night(@round), seat))
   }
 }

@@ -28,6 +28,8 @@ header { display: grid; grid-template-columns: 1fr auto auto; align-items: cente
   line-height: 1.35;
 }
 
+.script :is(.power, .goal) { font-weight: 700; }
+
 .on-cupboard { z-index: 3; border-radius: 8cqw 8cqw 1.4cqw 1.4cqw; background: none; cursor: pointer; }
 
 /* A phone keeps `:hover` on whatever was tapped, which would ring a tap that came too soon. */

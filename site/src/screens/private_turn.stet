@@ -2,15 +2,17 @@
 // single tap. Only the words and the face differ, which changes the screen's brightness a little.
 import icons { Icon }
 import ../parts/cabinet { Cabinet }
-import ../parts/clue_list { ClueList }
+import ../parts/clue_list { ClueList, Testimony }
 import ../rules/clues { Whisper }
 import ../rules/game { Table }
 import ../rules/narrator { Pass }
 import ../rules/pantry { Cupboard, Pantry }
 import ../rules/roles { Role, Seat }
+import ../rules/script { Script }
 import ../session
 import ../words/prompts { holder_name }
 import ../words/role_words { goal, hour_name, plan, power }
+import ../words/script_words { marking, next_move }
 
 // This is the only screen that has the secret. Its `uses` list lets it time and save a choice, and
 // rules out any sound or buzz, whether from here or from anything that it draws.
@@ -43,6 +45,7 @@ pub view PrivateTurn(table: Table, pass: Pass) uses Storage, Clock.monotonic {
           <ClueList clues={clues} who="You" names={table.names}/>
         </section>
       }
+      :script(script) => <WhatToSay script={script} names={table.names}/>
       :ballot(vote) => <Ballot table={table} vote={vote}/>
     }
   </main>
@@ -54,6 +57,25 @@ view RoleCard(role: Role, whisper: Whisper?, names: [Text]) {
     <h1>"You’re the {role.title}"</h1>
     <p class="power">{power(role)}</p>
     <p class="goal">{goal(whisper, names)}</p>
+  </section>
+}
+
+// A fib is marked in words alone, since a color of its own would show on the player's face.
+view WhatToSay(script: Script, names: [Text]) {
+  <section class="role-card script">
+    <span class="face" aria-hidden="true">"💬"</span>
+    <h1>"What to say"</h1>
+    <p class="power">{marking(script)}</p>
+    <p class="goal">{next_move(script, names)}</p>
+  </section>
+  <section class="panel notebook">
+    match script {
+      :truth(role, clues) => <Testimony who="I" role={role} clues={clues} names={names}/>
+      :fib(alibi) => <Testimony who="I" role={alibi.role} clues={alibi.lines} names={names}/>
+      :fib_to_back_up(alibi) => {
+        <Testimony who={names[alibi.teller]} role={alibi.role} clues={alibi.lines} names={names}/>
+      }
+    }
   </section>
 }
 
