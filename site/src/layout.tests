@@ -1,5 +1,6 @@
 import test_tabs { BrowserTab, css, open_tab, wait }
 import ./playing { QuietSpeaker, choose, open_at, open_game, open_turn, play_night }
+import ./rules/alibi { alibi_for }
 import ./rules/clues { clues_for }
 import ./rules/helpers { deal_of, random_round }
 import ./rules/narrator { Pass }
@@ -109,7 +110,8 @@ test "on a phone that's held sideways, the Raccoon doesn't have to scroll where 
 
 // The smallest screens that are catered for, and the smallest that get each layout.
 const screens: List<(Int, Int)> = [
-  (320, 480), (320, 608), (320, 768), (360, 552), (360, 704), (640, 280), (640, 448), (1280, 704),
+  (320, 480), (320, 608), (320, 704), (320, 768), (360, 552), (360, 704), (640, 280), (640, 448),
+  (1280, 704),
 ]
 
 const widest_names: List<Text> = List.filled_by(8, seat => "WWWWWWWWWWWWW{seat}")
@@ -117,6 +119,18 @@ const widest_names: List<Text> = List.filled_by(8, seat => "WWWWWWWWWWWWW{seat}"
 fn expect_turn_to_fit(round: Round, pass: Pass, seat: Seat) {
   tab = open_at(round, widest_names, :turn(pass), seat)
   tab.click("I’m {widest_names[seat]}. Carry on")
+  expect_to_fit(tab)
+}
+
+fn expect_script_to_fit(round: Round, seat: Seat) {
+  tab = open_at(round, widest_names, :turn(:clues), seat, has_scripts: true)
+  tab.click("I’m {widest_names[seat]}. Carry on")
+  wait(15s)
+  expect tab.is_visible("What to say")
+  expect_to_fit(tab)
+}
+
+fn expect_to_fit(tab: BrowserTab) {
   for screen in screens {
     tab.resize(screen.0, screen.1)
     page = tab.bounding_box(css(".app"))
@@ -141,6 +155,25 @@ test "no role has to scroll on any screen, with the widest names and its longest
   set_time_limit(5m)
   (night, seat) = wordiest_night(Role.all[each(0..Role.all.size)])
   for pass in [Pass.roles, :clues] { expect_turn_to_fit(night.round, pass, seat) }
+  expect_script_to_fit(night.round, seat)
+}
+
+// Of many drawn nights with a Fox and this spare role, the one that has the longest alibi.
+fn wordiest_alibi(spare: Role) -> Round {
+  rounds = List
+    .filled_by(1000, seed => random_round(seed))
+    .filter(round => round.deal.cover == spare and round.deal.holder_of(:fox) is not none)
+  rounds.max_by(
+    round => alibi_for(Night(round)).lines
+      .sum(line => sentence(line.fact, widest_names[0], widest_names).size)
+  ) else panic("the role was never spare")
+}
+
+test "nor does any alibi, even the Fox's copy, which has the Raccoon's name in most of its lines" {
+  set_time_limit(5m)
+  spares = Role.all.filter(role => not role.is_crook())
+  round = wordiest_alibi(spares[each(0..spares.size)])
+  expect_script_to_fit(round, round.deal.holder_of(:fox) else panic("there's no Fox"))
 }
 
 test "nor does a full ballot, where scrolling would hint at the vote" {

@@ -45,9 +45,10 @@ pub fn open_deal(
 }
 
 // Opens a game that has been played as far as this stage, and so is paused there.
-pub fn open_at(round: Round, names: [Text], stage: Stage, holder: Seat?) -> BrowserTab {
+pub fn open_at(round: Round, names: [Text], stage: Stage, holder: Seat?, has_scripts: Bool = false) -> BrowserTab {
   count = round.player_count()
-  var saved = Game(Table(names[..count], Role.all, Narrator(count, :brisk, 1)), round)
+  narrator = Narrator(count, :brisk, 1, has_scripts: has_scripts)
+  var saved = Game(Table(names[..count], Role.all, narrator), round)
   while saved.table.narrator.stage != stage or saved.table.narrator.holder() != holder {
     saved.apply(:cue(if saved.table.narrator.seconds_left > 0 { :tick } else { :proceed }))
   }

@@ -28,7 +28,9 @@ header { display: grid; grid-template-columns: 1fr auto auto; align-items: cente
   line-height: 1.35;
 }
 
-.script :is(.power, .goal) { font-weight: 700; }
+.script :is(.power, .goal) { font-weight: 700; overflow-wrap: anywhere; }
+.role-card.script .face { font-size: 2.2rem; }
+.script + .notebook { gap: .3rem; --hour-width: 3rem; }
 
 .on-cupboard { z-index: 3; border-radius: 8cqw 8cqw 1.4cqw 1.4cqw; background: none; cursor: pointer; }
 
@@ -69,6 +71,15 @@ header { display: grid; grid-template-columns: 1fr auto auto; align-items: cente
   .ballot { gap: .4rem; }
   .ballot button { min-height: 2.75rem; padding-block: 0; font-size: .9rem; line-height: 1.1; }
 }
+
+/* The Fox's script has the Raccoon's name in most of its lines, so it needs more room than clues. */
+@media (height < 28rem), (height < 44rem) and (width < 22.5rem) {
+  .script + .notebook { font-size: .82rem; }
+  .script + .notebook :global(li) { line-height: 1.2; }
+  .script + .notebook :global(li.starts-hour:not(:first-child)) { margin-top: .1rem; padding-top: .3rem; }
+}
+
+@media (height < 20rem) { .script + .notebook { font-size: .78rem; } }
 
 /* On a phone that's held sideways, the role goes on the left, and what to read or tap on the right. */
 @media (height < 28rem) and (orientation: landscape) {
