@@ -28,3 +28,5 @@ pub fn use_suggested_cast() { @saved.change(it => it.chosen_cast = none) }
 pub fn set_pace(pace: Pace) { @saved.change(it => it.pace = pace) }
 
 pub fn set_talk_minutes(minutes: TalkMinutes) { @saved.change(it => it.talk_minutes = minutes) }
+
+pub fn set_scripts(is_on: Bool) { @saved.change(it => it.has_scripts = is_on) }

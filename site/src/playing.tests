@@ -45,7 +45,13 @@ pub fn open_deal(
 }
 
 // Opens a game that has been played as far as this stage, and so is paused there.
-pub fn open_at(round: Round, names: [Text], stage: Stage, holder: Seat?, has_scripts: Bool = false) -> BrowserTab {
+pub fn open_at(
+  round: Round,
+  names: [Text],
+  stage: Stage,
+  holder: Seat?,
+  has_scripts: Bool = false,
+) -> BrowserTab {
   count = round.player_count()
   narrator = Narrator(count, :brisk, 1, has_scripts: has_scripts)
   var saved = Game(Table(names[..count], Role.all, narrator), round)

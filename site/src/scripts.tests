@@ -1,6 +1,9 @@
 // "Tell us what to say", played through the page.
-import test_tabs { BrowserTab, css, wait }
-import ./playing { QuietSpeaker, choose, heading, open_deal, open_turn, play_night }
+import test_tabs { BrowserTab, css, open_tab, wait }
+import ./playing {
+  QuietSpeaker, choose, everyone, heading, host_game, open_deal, open_turn, play_night,
+  skip_to_ending, vote,
+}
 import ./rules/helpers { round_with_spare }
 import ./rules/pantry { Cupboard }
 import ./rules/roles { Role }
@@ -208,4 +211,61 @@ test "an alibi that loses a clue comes with no warning" {
     "The 🧀 cheese was gone from the pantry.",
     "Ben’s smudged footprints led to either the blue or the pink cupboard.",
   ]
+}
+
+// Plays a game of three from its first prompt for clues to its last screen.
+fn finish(tab: BrowserTab) {
+  for name in ["Ada", "Ben", "Cy"] { expect_two_silent_pages(tab, name) }
+  wait(2s)
+  tab.click("Start talking")
+  vote(tab, ["Ben", "Ada", "Ada"])
+  skip_to_ending(tab)
+}
+
+test "Play again still has two pages, though another tab has switched them off" {
+  tab = open_tab("/")
+  tab.click("Tell us what to say")
+  host_game(tab, everyone[..3])
+  play_night(tab, ["Red", "Green", "Blue"])
+  finish(tab)
+
+  other = open_tab("/")
+  other.click("Tell us what to say")
+  tab.click("Play again")
+  play_night(tab, ["Red", "Green", "Blue"])
+  expect_two_silent_pages(tab, "Ada")
+  expect not other.is_checked("Tell us what to say")
+}
+
+// The page saved these before it had the switch.
+const older_setup =
+  `{"names":["Ada","Ben","Cy"],"chosen_cast":null,"pace":"brisk","talk_minutes":2}`
+
+const older_game =
+  `{"table":{"names":["Ada","Ben","Cy"],"cast":["owl","raccoon","mouse","rooster"],`
+    + `"narrator":{"player_count":3,"pace":"brisk","talk_minutes":2,"stage":{"handoff":"clues"},`
+    + `"waiting":[1,2],"seconds_left":2,"talk_seconds_left":120,"is_paused":false,`
+    + `"was_talk_paused":false},"stories":[{},{},{}]},`
+    + `"round":{"deal":{"hands":[{"role":"owl","wanders_to":"pink","tracks":1,"smudge":2},`
+    + `{"role":"raccoon","wanders_to":"pink","tracks":2,"smudge":2},`
+    + `{"role":"mouse","wanders_to":"pink","tracks":0,"smudge":2}],"cover":"rooster"},`
+    + `"picks":["red","blue",null],"votes":[null,null,null]}}`
+
+test "an older setup and an older game both open with the switch off" {
+  tab = open_tab("/")
+  tab.store(:local, "setup", older_setup)
+  tab.reload()
+  expect tab.texts(css(".players .name")) == ["Ada", "Ben", "Cy"]
+  expect not tab.is_checked("Tell us what to say")
+
+  // The remembered setup has no say in a game that has begun.
+  tab.click("Tell us what to say")
+  tab.store(:tab, "game", older_game)
+  tab.reload()
+  expect tab.has_text(css(".lead"), "Ben has 15 seconds")
+  open_turn(tab, "Ben")
+  wait(14999ms)
+  expect heading(tab) == "You’re the Raccoon"
+  wait(1ms)
+  expect heading(tab) == "Pass to Cy"
 }

@@ -27,6 +27,8 @@ pub data Setup {
   chosen_cast: List<Role>? = none,
   pace: Pace = :steady,
   talk_minutes: TalkMinutes = 4,
+  // The switch "Tell us what to say".
+  has_scripts: Bool = false,
 }
 
 Setup is Json
@@ -99,7 +101,7 @@ pub fn Setup.deal(self, edit rng: random.Rng) -> Game? {
 }
 
 fn Setup.table(self) -> Table {
-  Table(@names, @cast(), Narrator(@names.size, @pace, @talk_minutes))
+  Table(@names, @cast(), Narrator(@names.size, @pace, @talk_minutes, has_scripts: @has_scripts))
 }
 
 // The choices that this table was dealt from. `spare_minutes` is for a save that lacks its own.
@@ -109,11 +111,12 @@ pub fn setup_of(table: Table, spare_minutes: TalkMinutes) -> Setup? {
     chosen_cast: table.cast,
     pace: table.narrator.pace,
     talk_minutes: table.narrator.talk_minutes else spare_minutes,
+    has_scripts: table.narrator.has_scripts,
   }
 }
 
-// However a game went, playing again gives the players, seating, cast and clocks that it began
-// with.
+// However a game went, playing again gives the players, seating, cast, clocks and scripts that it
+// began with.
 pub proof fn playing_again_keeps_the_table(
   choices: Setup,
   game: Game,

@@ -127,6 +127,7 @@ fn drawn_setup(edit rng: random.Rng) -> Setup {
     chosen_cast: if rng.chance(0.5) { roles[..count + 1] } else { none },
     pace: Pace.all[rng.below(3)],
     talk_minutes: 1 + rng.below(10),
+    has_scripts: rng.chance(0.5),
   }
 }
 

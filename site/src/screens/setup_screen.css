@@ -1,6 +1,6 @@
 .setup {
   display: grid;
-  grid-template: "welcome welcome" "players cast" auto "clocks cast" 1fr "start start" / 21rem 1fr;
+  grid-template: "welcome welcome" "players cast" auto "clocks cast" auto "scripts cast" 1fr "start start" / 21rem 1fr;
   gap: 1.25rem;
   width: min(100%, 68rem);
   margin-inline: auto;
@@ -49,6 +49,9 @@
 .clocks .segmented { display: flex; margin-top: -.35rem; }
 .clocks .segmented button { flex: 1; padding-inline: 0; }
 
+.scripts { grid-area: scripts; gap: .4rem; }
+.scripts label { display: flex; align-items: center; justify-content: space-between; font-family: var(--font-heading); font-size: 1.25rem; font-weight: 700; }
+
 .cast { grid-area: cast; }
 .cast header { display: flex; flex-wrap: wrap; justify-content: space-between; gap: 0 1rem; }
 
@@ -96,7 +99,7 @@
 .setup > footer button { flex: none; }
 
 @media (width < 48rem) {
-  .setup { grid-template: "welcome" "players" "cast" "clocks" "start" / minmax(0, 1fr); }
+  .setup { grid-template: "welcome" "players" "cast" "clocks" "scripts" "start" / minmax(0, 1fr); }
   .welcome { grid-template-columns: minmax(0, 1fr); gap: 0; padding: 0 0 .5rem; text-align: center; }
   .welcome p:last-child { margin-inline: auto; font-size: 1rem; }
   .scene { width: min(100%, 15rem); margin-inline: auto; }

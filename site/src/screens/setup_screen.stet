@@ -61,6 +61,7 @@ pub view SetupScreen() {
     </section>
     <CastPicker/>
     <Clocks/>
+    <ScriptSwitch/>
     <footer class.in-reach={host.choices.names.size >= min_players}>
       <p role="status" class.warning={@obstacle is not none}>
         {@obstacle else summary(host.choices)}
@@ -163,7 +164,28 @@ view Clocks() {
       }
     </div>
     <p class="muted">
-      <small>"Every turn lasts the same time, so the clock gives nobody away."</small>
+      <small>"Everyone gets the same time, so the clock gives nobody away."</small>
+    </p>
+  </section>
+}
+
+view ScriptSwitch() {
+  <section class="panel scripts">
+    <label>
+      <span>"Tell us what to say"</span>
+      <input
+        type="checkbox"
+        role="switch"
+        aria-describedby="scripts-hint"
+        checked={host.choices.has_scripts}
+        on.change={host.set_scripts(checked)}
+      />
+    </label>
+    <p id="scripts-hint" class="muted">
+      <small>
+        "Everyone gets a page of words to say, and the Raccoon gets an alibi. "
+        "Reading clues takes twice as long."
+      </small>
     </p>
   </section>
 }

@@ -99,6 +99,17 @@ test "the host's choices are still there after a reload" {
   expect tab.texts(css("[aria-pressed=true]")) == ["45 sec", "2 min"]
 }
 
+test "Tell us what to say starts off, says what it does, and is remembered either way" {
+  tab = open_tab("/")
+  switch = role(:switch, "Tell us what to say")
+  expect not tab.is_checked(switch) and tab.has_text(css(".scripts"), "the Raccoon gets an alibi")
+  for is_on in [true, false] {
+    tab.click(switch)
+    tab.reload()
+    expect tab.is_checked(switch) == is_on
+  }
+}
+
 test "the players can be put in another order" {
   tab = open_tab("/")
   add(tab, ["Ada", "Ben", "Cy"])
