@@ -222,6 +222,21 @@ fn finish(tab: BrowserTab) {
   skip_to_ending(tab)
 }
 
+test "on the last screen, the Raccoon's card has the theft and, apart from it, the alibi" {
+  tab = open_morning(three_plans, :squirrel)
+  finish(tab)
+  card = ".player:has(.alibi)"
+  expect tab.texts(css("{card} h2")) == ["Ada, the Raccoon"]
+  expect tab.texts(css("{card} > .clues li")) == [
+    "Midnight Ada crept to the yellow cupboard.",
+    "Ada stole the 🧀 cheese from the yellow cupboard.",
+    "Dawn The 🧀 cheese was gone from the pantry.",
+    "Ben’s smudged footprints led to either the green or the purple cupboard.",
+  ]
+  expect tab.texts(css(".alibi h3")) == ["Made up Ada’s alibi, with Ben as the scapegoat"]
+  expect tab.texts(css(".alibi > p, .alibi li")) == squirrel_alibi
+}
+
 test "Play again still has two pages, though another tab has switched them off" {
   tab = open_tab("/")
   tab.click("Tell us what to say")

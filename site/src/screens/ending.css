@@ -26,3 +26,6 @@ h1 { outline: none; }
 .player h2 { overflow-wrap: anywhere; }
 .face { grid-row: span 2; font-size: 2.6rem; line-height: 1; }
 .wins, .said { color: var(--muted-foreground); }
+
+.alibi { display: grid; gap: .4rem; padding: .75rem; border: 1px dashed #ff8c7e; border-radius: var(--radius); --hour-width: 3.6rem; }
+.alibi h3 { color: var(--muted-foreground); font: inherit; overflow-wrap: anywhere; }

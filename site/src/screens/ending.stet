@@ -1,6 +1,7 @@
 // Who won, and everything that each player did, learned and said.
 import ../parts/cabinet { Cabinet }
-import ../parts/clue_list { ClueList }
+import ../parts/clue_list { ClueList, Testimony }
+import ../rules/alibi { Alibi, alibi_for }
 import ../rules/clues { clues_for }
 import ../rules/game { Table }
 import ../rules/night { Night }
@@ -59,6 +60,19 @@ view PlayerRecap(table: Table, night: Night, seat: Seat) {
       </p>
     }
     <ClueList clues={clues_for(night, seat)} who={@name} names={table.names}/>
+    if @role == :raccoon and table.narrator.has_scripts {
+      <AlibiRecap alibi={alibi_for(night)} names={table.names}/>
+    }
+  </section>
+}
+
+view AlibiRecap(alibi: Alibi, names: [Text]) {
+  <section class="alibi">
+    <h3>
+      <span class="badge danger">"Made up"</span>
+      " {names[alibi.teller]}’s alibi, with {names[alibi.scapegoat]} as the scapegoat"
+    </h3>
+    <Testimony who="I" role={alibi.role} clues={alibi.lines} names={names}/>
   </section>
 }
 

@@ -38,6 +38,7 @@ test "the household wins when the Raccoon is caught, and the recap checks each s
     == "Cy locked the 🍓 strawberry in the red cupboard."
   expect drawn_pantry(tab) == "🍓🔒 🍭 🍐 🍩 - 🧁"
   expect tab.texts(css(".spares")) == ["Nobody was the 🦉 Owl or the 🐭 Mouse."]
+  expect tab.count(css(".alibi")) == 0
 }
 
 test "the Fox wins with a Raccoon who gets away" {
