@@ -7,6 +7,8 @@ test "the rules can be read before a game" {
   tab = open_tab("/")
   tab.click("How to play")
   expect tab.texts(css("dialog strong")) == ["Sneak", "Read your clues", "Talk", "Vote"]
+  expect tab.texts(css("dialog h3")) == ["Tell us what to say"]
+  expect tab.has_text(css("dialog"), "it can’t always fit every witness")
   tab.click("Got it")
   expect tab.count(css("dialog")) == 0
 }

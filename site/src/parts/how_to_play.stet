@@ -29,6 +29,21 @@ pub view HowToPlay(on.close) {
         "the one that it raided."
       </small>
     </p>
+    <section class="scripts">
+      <h3>"Tell us what to say"</h3>
+      <p>
+        "With this switched on, reading your clues takes twice as long, and halfway through, the page "
+        "turns by itself to show what to say. Innocent players get the truth. The Raccoon gets a "
+        "fib, called an alibi, and someone to blame. The Fox gets the same alibi to back up, but "
+        "makes up its own story."
+      </p>
+      <p>
+        "The alibi comes from a pretend night, in which the Raccoon’s player has the spare role, and "
+        "the one who’s blamed steals the same snack. It fits as many of the other innocent players’ "
+        "clues as it can, but it can’t always fit every witness, and nobody is told whether it does. "
+        "It isn’t a clue, and stays the same all game. Everyone sees it on the last screen."
+      </p>
+    </section>
     <footer><button class="primary" on.click={on.close()}>"Got it"</button></footer>
   </dialog.Dialog>
 }
