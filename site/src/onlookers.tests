@@ -24,7 +24,13 @@ const clashing_picks: List<Text> = ["Red", "Green", "Red", "Pink", "Red", "Yello
 const smooth_picks: List<Text> = ["Blue", "Green", "Blue", "Blue", "Purple", "Pink"]
 
 // Someone who watches a whole game, and looks away only from a private turn.
-type Onlooker { tab: BrowserTab, lines_heard: Size, rings_heard: Size, record: List<Text> = [] }
+type Onlooker {
+  tab: BrowserTab,
+  clue_seconds: Int,
+  lines_heard: Size,
+  rings_heard: Size,
+  record: List<Text> = [],
+}
 
 // What has been said and rung since this was last asked.
 fn Onlooker.listen(edit self) -> Text {
@@ -108,6 +114,7 @@ fn Onlooker.watch_turn(edit self, manner: Manner, name: Str, seconds: Int, choic
   @watch(seconds_left - 1)
   wait(999ms)
   @look()
+  @notice_glow()
   expect @is_shut_out()
   wait(1ms)
   @look()
@@ -122,7 +129,7 @@ fn Onlooker.watch_pass(edit self, manner: Manner, pass: Pass, choices: [Text]) {
     }
   }
 
-  seconds = if pass == :ballots { 6 } else { 15 }
+  seconds = if pass == :ballots { 6 } else if pass == :clues { @clue_seconds } else { 15 }
   for seat, name in names { @watch_turn(manner, name, seconds, choices.get(seat)) }
 }
 
@@ -140,7 +147,7 @@ fn Onlooker.watch_discussion(edit self, manner: Manner) {
 
     @watch(1)
     @press("Show {name}’s clues again")
-    @watch_turn(manner, name, 15, none)
+    @watch_turn(manner, name, @clue_seconds, none)
     @watch(2)
     @press("Start talking")
   }
@@ -152,9 +159,16 @@ fn Onlooker.watch_discussion(edit self, manner: Manner) {
 
 // Plays from the opening up to the reveal, and returns all that the table saw and heard. If there
 // are no picks or no votes, the players sit on their hands.
-fn public_record(tab: BrowserTab, manner: Manner, picks: [Text], votes: [Text]) -> List<Text> {
+fn public_record(
+  tab: BrowserTab,
+  manner: Manner,
+  has_scripts: Bool,
+  picks: [Text],
+  votes: [Text],
+) -> List<Text> {
   var onlooker = Onlooker {
     tab,
+    clue_seconds: if has_scripts { 30 } else { 15 },
     lines_heard: Speaker.say.calls.size,
     rings_heard: Speaker.ring.calls.size,
   }
@@ -175,8 +189,9 @@ fn public_record(tab: BrowserTab, manner: Manner, picks: [Text], votes: [Text]) 
 }
 
 // The page's own shuffle, from a cast of all ten roles.
-fn hosted_game() -> BrowserTab {
+fn hosted_game(has_scripts: Bool) -> BrowserTab {
   tab = open_tab("/")
+  if has_scripts { tab.click("Tell us what to say") }
   for role in [Role.fox, :badger, :bear, :hound, :rooster] { tab.click(role.title) }
   host_game(tab, names)
   tab
@@ -188,13 +203,15 @@ fn expect_alike(record: [Text], expected: [Text]) {
   for at, look in record { expect look == expected[at] }
 }
 
-fn expect_no_deal_to_stand_out(manner: Manner) {
+fn expect_no_deal_to_stand_out(manner: Manner, has_scripts: Bool = false) {
   catching: List<Text> = ["Ben", "Ada", "Ada", "Ada", "Ada", "Ada"]
   tying: List<Text> = ["Cy", "Cy", "Ada", "Ada", "Flo", "Eve"]
-  expected = public_record(open_game(one_deal), manner, clashing_picks, catching)
+  one = open_game(one_deal, has_scripts: has_scripts)
+  expected = public_record(one, manner, has_scripts, clashing_picks, catching)
   expect expected.any(look => look.contains("🔔“Pass to Flo. Everyone else, look away."))
-  expect_alike(public_record(open_game(another_deal), manner, smooth_picks, tying), expected)
-  expect_alike(public_record(hosted_game(), manner, [], []), expected)
+  another = open_game(another_deal, has_scripts: has_scripts)
+  expect_alike(public_record(another, manner, has_scripts, smooth_picks, tying), expected)
+  expect_alike(public_record(hosted_game(has_scripts), manner, has_scripts, [], []), expected)
 }
 
 test "a calm table sees and hears the same, whoever holds which role" {
@@ -205,4 +222,9 @@ test "a calm table sees and hears the same, whoever holds which role" {
 test "so does one that puts off, pauses, reloads and leaves every turn" {
   set_time_limit(5m)
   expect_no_deal_to_stand_out(:restless)
+}
+
+test "and so does either table when it's told what to say" {
+  set_time_limit(10m)
+  expect_no_deal_to_stand_out(each(Manner.calm, Manner.restless), has_scripts: true)
 }

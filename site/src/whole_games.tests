@@ -3,7 +3,8 @@
 import random
 import test_tabs { BrowserTab, css, wait }
 import ./playing { QuietSpeaker, choose, drawn_pantry, everyone, heading, open_deal, open_turn }
-import ./rules/clues { clues_for, whisper_to }
+import ./rules/alibi { alibi_for }
+import ./rules/clues { Clue, clues_for, whisper_to }
 import ./rules/deal { Deal }
 import ./rules/night { Night }
 import ./rules/pantry { Cupboard, Pantry }
@@ -71,12 +72,37 @@ fn drawn_clues(tab: BrowserTab, within: Str) -> List<Text> {
 }
 
 fn clues_owed(night: Night, seat: Seat, who: Str) -> List<Text> {
-  clues_for(night, seat).map(clue => "{hour_name(clue.hour)}: {sentence(clue.fact, who, everyone)}")
+  worded(clues_for(night, seat), who)
 }
 
-fn expect_notebook(tab: BrowserTab, night: Night, seat: Seat) {
+fn worded(clues: [Clue], who: Str) -> List<Text> {
+  clues.map(clue => "{hour_name(clue.hour)}: {sentence(clue.fact, who, everyone)}")
+}
+
+// Reads a turn for clues to its end.
+fn expect_notebook(tab: BrowserTab, night: Night, seat: Seat, has_scripts: Bool) {
   expect_role_card(tab, night, seat)
   expect drawn_clues(tab, ".notebook") == clues_owed(night, seat, "You")
+  wait(15s)
+  if has_scripts {
+    expect_script(tab, night, seat)
+    wait(15s)
+  }
+}
+
+fn expect_script(tab: BrowserTab, night: Night, seat: Seat) {
+  alibi = alibi_for(night)
+  (who, role, clues) = match night.role_of(seat) {
+    :raccoon => (Text("I"), alibi.role, alibi.lines)
+    :fox => (everyone[night.round.deal.raider()], alibi.role, alibi.lines)
+    own => (Text("I"), own, clues_for(night, seat))
+  }
+
+  expect tab.texts(css(".introduction")) == ["{who} was the {role.title}."]
+  expect drawn_clues(tab, ".notebook") == worded(clues, who)
+  is_crook = night.role_of(seat).is_crook()
+  expect tab.has_text(css(".power"), if is_crook { "This is a fib." } else { "This is true." })
+  expect tab.is_visible("Blame {everyone[alibi.scapegoat]}.") == is_crook
 }
 
 fn as_drawn(pantry: Pantry) -> Text {
@@ -108,11 +134,10 @@ fn play_picks(tab: BrowserTab, night: Night, order: [Seat]) {
   wait(10s)
 }
 
-fn play_clues(tab: BrowserTab, night: Night, order: [Seat]) {
+fn play_clues(tab: BrowserTab, night: Night, order: [Seat], has_scripts: Bool) {
   for seat in order {
     call_up(tab, everyone[seat])
-    expect_notebook(tab, night, seat)
-    wait(15s)
+    expect_notebook(tab, night, seat, has_scripts)
   }
 
   tab.reload()
@@ -121,8 +146,7 @@ fn play_clues(tab: BrowserTab, night: Night, order: [Seat]) {
     tab.click("Start talking")
     tab.click("Show {everyone[seat]}’s clues again")
     open_turn(tab, everyone[seat])
-    expect_notebook(tab, night, seat)
-    wait(15s)
+    expect_notebook(tab, night, seat, has_scripts)
   }
 
   wait(2s)
@@ -159,7 +183,7 @@ fn expect_reveal(tab: BrowserTab, night: Night) {
 
   tab.click("So who won?")
   expect drawn_pantry(tab) == as_drawn(night.pantry_at(dawn))
-  expect drawn_clues(tab, ".player")
+  expect drawn_clues(tab, ".player >")
     == woken.flat_map(seat => clues_owed(night, seat, everyone[seat]))
   expect tab.texts(css(".wins")) == woken.map(seat => {
     Text(
@@ -168,14 +192,18 @@ fn expect_reveal(tab: BrowserTab, night: Night) {
   })
 }
 
+// The same deal, picks and votes are played with "Tell us what to say" off and on.
 test "the page shows what the rules work out, however the device is passed" {
   set_time_limit(5m)
   count = each(min_players..=max_players)
   var rng = random.new(count)
   night = Night(planned_round(count, edit rng))
-  tab = open_deal(night.round.deal)
+  has_scripts = each(false, true)
+  tab = open_deal(night.round.deal, has_scripts: has_scripts)
   play_picks(tab, night, shuffled_seats(night, edit rng))
-  play_clues(tab, night, shuffled_seats(night, edit rng))
+  play_clues(tab, night, shuffled_seats(night, edit rng), has_scripts)
   play_ballots(tab, night, shuffled_seats(night, edit rng))
   expect_reveal(tab, night)
+  expect drawn_clues(tab, ".alibi")
+    == if has_scripts { worded(alibi_for(night).lines, "I") } else { [] }
 }
