@@ -72,6 +72,13 @@ pub fn Narrator.new(
 }
 
 pub fn Narrator.turn_seconds(self, pass: Pass) -> Size {
+  claim result
+    == if pass == :ballots {
+      @pace.ballot_seconds
+    } else {
+      @pace.turn_seconds * (if @has_scripts and pass != :roles { 2 } else { 1 })
+    }
+
   match pass {
     :ballots => @pace.ballot_seconds
     :clues | :reminder if @has_scripts => 2 * @pace.turn_seconds
@@ -82,6 +89,12 @@ pub fn Narrator.turn_seconds(self, pass: Pass) -> Size {
 // The page goes by the clock alone, so it turns at the same moment for every role, and a pause or a
 // reload comes back to it.
 pub fn Narrator.is_on_second_page(self) -> Bool {
+  claim result
+    == (@has_scripts
+      and @stage is :turn(pass)
+      and pass is :clues | :reminder
+      and 2 * @seconds_left <= @turn_seconds(pass))
+
   @has_scripts and @stage is :turn(:clues | :reminder) and @seconds_left <= @pace.turn_seconds
 }
 

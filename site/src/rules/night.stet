@@ -82,3 +82,36 @@ pub fn Night.loot(self) -> Snack { @pantry_at(dawn).stolen[0] }
 
 // The players in the order that they woke.
 pub fn Night.wakers(self) -> List<Seat> { Role.all.filter_map(role => @round.deal.holder_of(role)) }
+
+// The cupboard that this role set out for, if anyone holds it.
+pub spec fn Night.visit_by(self, role: Role) -> Cupboard? {
+  @round.destination(try @round.deal.holder_of(role))
+}
+
+pub proof fn only_the_evening_shapes_midnight(one: Night, another: Night) {
+  require every role: Role {
+    role.hour() >= Role.raccoon.hour() or one.visit_by(role) == another.visit_by(role)
+  }
+
+  claim one.pantry_at(Role.raccoon.hour()) == another.pantry_at(Role.raccoon.hour())
+
+  hour_goes_the_same(one, another, :tortoise)
+  hour_goes_the_same(one, another, :squirrel)
+  hour_goes_the_same(one, another, :fox)
+  hour_goes_the_same(one, another, :owl)
+}
+
+proof fn hour_goes_the_same(one: Night, another: Night, role: Role) {
+  require one.pantry_at(role.hour()) == another.pantry_at(role.hour())
+  require one.visit_by(role) == another.visit_by(role)
+  claim one.pantry_at(role.hour() + 1) == another.pantry_at(role.hour() + 1)
+}
+
+// At midnight, the only lock is the Tortoise's, and it's on the snack that started there.
+pub proof fn locked_at_midnight(night: Night, cupboard: Cupboard) {
+  spec pantry = night.pantry_at(Role.raccoon.hour())
+  claim pantry.is_locked(cupboard) == (night.visit_by(:tortoise) == cupboard)
+  claim if pantry.is_locked(cupboard) {
+    pantry.snack_in(cupboard) == Pantry.at_dusk().snack_in(cupboard)
+  }
+}
