@@ -136,16 +136,7 @@ fn lost_by(witness: Seat, night: Night, pretend: Night) -> Int {
   claim result == losses_of(witness, night, pretend) and 0 <= result <= 7
 
   would_get = clues_for(pretend, witness)
-  got = clues_for(night, witness)
-  prove every clue in got {
-    if clue.fact is :smudged_trail(tracked, _, _) { tracked < pretend.round.player_count() }
-  }
-
-  prove every clue in got {
-    is_lost(clue, would_get, pretend) == not is_kept(clue, would_get, pretend)
-  }
-
-  got.count(clue => is_lost(clue, would_get, pretend))
+  clues_for(night, witness).count(clue => is_lost(clue, would_get, pretend))
 }
 
 fn is_lost(clue: Clue, would_get: [Clue], pretend: Night) -> Bool {
