@@ -1,5 +1,5 @@
 import test_tabs { BrowserTab, css, open_tab, wait }
-import ./playing { QuietSpeaker, choose, open_at, open_game, open_turn, play_night }
+import ./playing { QuietSpeaker, choose, open_at, open_game, open_turn, play_night, skip_to_ending }
 import ./rules/alibi { alibi_for }
 import ./rules/clues { clues_for }
 import ./rules/helpers { deal_of, random_round }
@@ -181,6 +181,13 @@ test "nor does a full ballot, where scrolling would hint at the vote" {
   var round = Round(deal_of(Role.all[..8]))
   round.choose(0, :accuse(7))
   expect_turn_to_fit(round, :ballots, 0)
+}
+
+test "the last screen fits the narrowest phone, with an alibi and the widest names" {
+  tab = open_at(wordiest_alibi(:hound), widest_names, :revealed, none, has_scripts: true)
+  tab.resize(320, 480)
+  skip_to_ending(tab)
+  expect is_narrow_enough(tab) and not tab.overflows_horizontally(css(".alibi"))
 }
 
 const long_names: List<Text> = [
