@@ -23,7 +23,7 @@ It's written in Stet, whose pages are experimental. It has been tried only in Ch
 
 1. **Set up.** The host adds the players, and can change the suggested roles and clocks.
 2. **Sneak.** The device goes round. Each player learns a secret role, and taps one of six cupboards.
-3. **Read your clues.** It goes round again. Each player learns what they found, which snack is missing, and two cupboards that one other player's footprints might lead to.
+3. **Read your clues.** It goes round again. Each player learns what they found, which snack is missing, and two cupboards that one other player's footprints might lead to. With "Tell us what to say" on, a second page follows.
 4. **Talk,** against the clock. A board keeps track of who says what, and anyone can reread their clues.
 5. **Vote** in secret. The page then retells the night hour by hour, and shows who won and who fibbed.
 
@@ -69,14 +69,15 @@ An alibi isn't a clue. It never appears among the true ones, and changes no clue
 The proofs are about the code in site/src/rules, but for one, that "End game" only ends a game once that's confirmed (app.stet). What the page passes to the rules, and what it draws and says from their answers, is only tested.
 
 **Public prompts and their timing never depend on who holds which role.**
-- Proved: two games with the same setup and the same public events have the same stage, queue and clocks, however the roles were dealt and whatever was chosen in private (secrecy.stet). A pass gives everyone one turn, each starts with the same time, and only the clock ends it. A pause always covers a turn, and the next can't be opened for two ticks of the clock (narrator.stet). The game gives out a secret only during an unpaused private turn, and only the holder's own, and gives out the whole night only at the reveal, after the last ballot (game.stet).
+- Proved: two games with the same setup and the same public events have the same stage, queue and clocks, however the roles were dealt and whatever was chosen in private (secrecy.stet). A pass gives everyone one turn, each starts with the same time, and only the clock ends it. Only turns for clues are doubled by "Tell us what to say", and the second page is the second half of that time. A pause always covers a turn, and the next can't be opened for two ticks of the clock (narrator.stet). The game gives out a secret only during an unpaused private turn, and only the holder's own, and gives out the whole night only at the reveal, after the last ballot (game.stet).
 - Checked by the compiler: only the private turn's screen may read the secret from session.stet, so the clock and the public screens can't. None of them can read the saved game either. That screen can't speak, ring, buzz or switch the sound, and can do nothing to the game but pause it or make a choice (package.stet, and the `uses` list on `PrivateTurn`). This doesn't limit session.stet itself, or when that screen pauses, or how it looks.
-- Tested: what the table sees and hears is the same, second by second, in two six-player deals that have all ten roles between them, and in one from the page's own shuffle. Each is played calmly, and again with every turn put off, paused, reloaded and left, and everyone rereads their clues. Every turn has to be silent, and last its time to the millisecond (onlookers.tests). That's why even the missing snack is named in private, and never announced.
-- Tested: a turn and the discussion last their time whenever someone taps or pauses (clock.tests). No role's turn scrolls on screens of eight sizes, down to 320 by 480 upright and 640 by 280 sideways, with the widest names and long clues (layout.tests).
+- Tested: what the table sees and hears is the same, second by second, in two six-player deals that have all ten roles between them, and in one from the page's own shuffle. Each is played calmly, and again with every turn put off, paused, reloaded and left, and everyone rereads their clues, with "Tell us what to say" off and on. Every turn has to be silent, and last its time to the millisecond (onlookers.tests). That's why even the missing snack is named in private, and never announced.
+- Tested: a turn and the discussion last their time whenever someone taps or pauses (clock.tests). No role's turn scrolls, on either page, on screens of nine sizes, down to 320 by 480 upright and 640 by 280 sideways, with the widest names and long clues or alibis (layout.tests). The page turns halfway, to the millisecond and in silence (scripts.tests).
+- Measured by hand: the search for an alibi is run on every player's second page, so that it slows nobody more than the others. With eight players it adds about a millisecond to each second in Chromium.
 - Tested: each pick's pantry is drawn the same for all ten roles, and a turn takes a choice after half a second and no sooner (private_turn.tests).
 
-**Nothing before the reveal shows one player another's pick or vote, but for their own clues.**
-- Proved: a private turn is given only its holder's role, clues and choices (game.stet).
+**Nothing before the reveal shows one player another's pick or vote, but for their own clues and the crooks' alibi.**
+- Proved: a private turn is given only its holder's role, clues, choices and words to say (game.stet).
 - Tested: the pointer is hidden however a turn ends or is covered (pointer.tests). While it is, no element on twelve screens and dialogs has a cursor or a hover style in Chromium (test/hidden_pointer.mjs).
 
 **Every private clue is true of the moment it describes.**
@@ -84,6 +85,12 @@ The proofs are about the code in site/src/rules, but for one, that "End game" on
 - Proved: in each hour, the pantry changes just as that role's card says, and not at all if nobody holds it. A locked snack stays put (cards.stet).
 - Those proofs have their own hours, neighbors and footprints. They share with the code only the list of cupboards, the hour of dawn, and looking up a pantry and a snack or a lock in it.
 - Tested: the sentences that clues and cards are put into, and that each player's screen shows their own, in a game at each size of table (whole_games.tests). A card makes an exception just where a lock can withhold the visitors that it promises (role_words.tests). Which names are refused is only tested too.
+
+**An alibi is the whole story of a night that could have happened, and none loses fewer of the witnesses' clues.**
+- Proved: every night has an alibi. It's exactly the clues that the Raccoon's player would get in a pretend night, and no other scapegoat or pair of picks that has the same snack stolen loses fewer clues (alibi.stet, by the meanings in pretence.stet). It never blames a crook, confesses to the theft, or takes a role that someone holds. These proofs play a pretend night with the same code as a real one, which the proofs above cover.
+- Proved: of the private turns, only the Raccoon's and the Fox's are given the alibi, and it's the same one. Everyone else is given their own role and true clues to say (script.stet, game.stet). The alibi, the true clues and the winners are worked out from the deal, the picks and the votes alone, and the switch is no part of those.
+- Tested: which of several best nights luck takes. Each gets one number in turn, as a slow model confirms on 150 drawn games (alibi.tests), and the scapegoat's seat and a three-way tie come up evenly (luck.tests).
+- Tested: the words on the second page, which of them are marked as true or as a fib, and the alibi on the last screen (scripts.tests). A game at each size of table shows the same clues and winners with the switch off and on (whole_games.tests).
 
 **Each snack is in exactly one place.**
 - Proved: in every pantry, each snack is in one cupboard or has been stolen, and never both (pantry.stet). Nothing is missing until midnight, and after it exactly one snack is (night.stet).
@@ -98,7 +105,7 @@ The proofs are about the code in site/src/rules, but for one, that "End game" on
 - Tested: that a game can always be finished, and that the page asks to keep the screen awake from the deal until the game is ended.
 
 **"Play again" keeps the table.**
-- Proved: whatever happened in a game, the setup that's read back from it gives the players, seating, cast and clocks that it began with (setup.stet).
+- Proved: whatever happened in a game, the setup that's read back from it gives the players, seating, cast, clocks and switch that it began with (setup.stet).
 - Tested: that the button deals from that setup, after a reload too, and leaves the remembered one alone, and what an older save does (ending.tests).
 
 **The right side wins.**
@@ -117,10 +124,11 @@ A saved game is checked at run time, as it's read back, against the rules that t
 - On a screen below 320 by 480 upright or 640 by 280 sideways, or with enlarged text, some roles have to scroll and others don't.
 - The tests compare the public screens' text and controls, and the classes and styles on a private turn's frame. They don't compare pixels.
 - The tests check which lines are sent to the browser's voice, but nobody has listened to it or to the bell. Likewise, they check when the page asks to keep the screen awake, but the browser's own wake lock has only been tried by hand in Chromium.
+- The pages' fit was tested with one set of fonts, and a phone's own may wrap differently.
 - No family has played it yet, so how often the Raccoon gets away isn't known.
 
 ## The code
 
-In site/src, rules/ has the game, with no page in it, and words/ has the narrator's sentences. session.stet holds the game, clock.stet runs its clock, host.stet holds the setup, pointer.stet hides the pointer, and screens/ and parts/ draw them. promises.tests, onlookers.tests and whole_games.tests play whole games through the page.
+In site/src, rules/ has the game, with no page in it, and words/ has the narrator's sentences. session.stet holds the game, clock.stet runs its clock, host.stet holds the setup, pointer.stet hides the pointer, and screens/ and parts/ draw them. In the code, what a player is told to say is a *script*. promises.tests, onlookers.tests, scripts.tests and whole_games.tests play whole games through the page.
 
 It uses Stet's look, icons, dialogs and sortable list. It leaves out extra/data_table, since the votes are bars and the recap is a card for each player, with nothing to sort or filter. It leaves out toasts too, since each message belongs beside the field or button that it's about.
