@@ -103,6 +103,7 @@ button.big {
   button.ghost:hover { background-color: transparent; }
   button.icon:hover, .segmented [aria-pressed=false]:hover { color: var(--muted-foreground); }
   :is(input, select):hover:not(:focus-visible, :checked) { border-color: var(--input); }
+  input[role=switch]:hover:not(:focus-visible, :checked) { border-color: currentColor; }
   .sortable-handle:hover { --sortable-dots: color-mix(in srgb, currentColor 55%, transparent); }
   .on-cupboard[aria-pressed=false]:hover { box-shadow: none; }
 }
