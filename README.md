@@ -14,6 +14,7 @@ It's written in Stet, whose pages are experimental. It has been tried only in Ch
 - **The pointer.** Once a private turn ends or is covered, the pointer is hidden, and nothing lights up under it, until it next moves. The same goes after a reload during a game. Taps, clicks and keys work meanwhile. A page can't move the pointer, so it comes back where the last player left it, and someone who nudges the mouse can see where that was.
 - **The glow.** A pick lights only the cupboard that was picked, for every role, and the sentence below gives the role's reach. A role's own words and face still change the screen's brightness a little.
 - **Early taps.** For the first half second after a turn opens or is uncovered, cupboards and names take no choice, by touch, mouse or key. That's part of the turn's usual time, and Pause works at once. A vote can be changed, but not withdrawn.
+- **A missed turn shows.** The offer of another go tells the table that a player didn't pick or vote, even if they meant not to. It waits its two seconds again when the next player is put off. A reload keeps it, and who has had theirs. A game that an older version saved makes its first offer after the next turn ends.
 - **Locks.** A Badger, Mouse or Hound who finds the cupboard locked learns nothing of its visitors. Their cards and "How to play" say so.
 - **"Play again"** deals afresh to the finished game's players, seating, cast, clocks and "Tell us what to say", as they were set, even after a reload. It leaves the remembered setup alone. A game that an older version saved takes the discussion's length from that setup.
 - **Names.** Two names can't differ only in case, extra spaces or unseen characters. "Nobody", "You" and "I" are refused, whatever their case, spacing or unseen characters, and so is "No body". That's so even with "Tell us what to say" off, since it can be switched on later. The reason for a refusal is kept in sight. Colors, snacks and roles are allowed. A setup that's already saved keeps its names.
@@ -43,7 +44,8 @@ It's written in Stet, whose pages are experimental. It has been tried only in Ch
 - There's always at least one more role than players, and the Raccoon is told a spare one to hide behind. The Raccoon is always dealt. So is the Fox if it's picked, which takes five players.
 - A lock lasts until dawn, and stops peeks, swaps and the raid.
 - The Raccoon is caught only with more votes than anyone else, so a tie lets it go.
-- Every turn of a pass lasts the same time, and can't be ended early. A player who doesn't tap wanders to a random cupboard, or casts no vote. The next prompt's buttons wait two seconds, so that a late tap can't open someone else's secret.
+- Every turn of a pass lasts the same time, and can't be ended early. A player who never taps wanders to a random cupboard, or casts no vote. The next prompt's buttons wait two seconds, so that a late tap can't open someone else's secret.
+- **Another go.** If time runs out before a player has picked or voted, the next screen offers "Ada needs another go", from two seconds after each prompt appears until the next turn opens, the night ends or the votes are counted. Each player can have one at their pick and one at their vote: it's a whole turn, ahead of those who were waiting, and a night that it interrupts starts again.
 - Reloading or leaving the page covers a private turn, and pauses it or the discussion. A pause wins no time, though a reload starts its second again. Calling off a reread leaves the discussion paused if it was.
 - The game and the count of wins last as long as the tab, and the browser remembers the setup. If the browser stops saving, the game lasts until a reload. "End game" always asks first.
 - The screen is kept awake during a game.
