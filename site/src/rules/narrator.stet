@@ -1,5 +1,5 @@
 // The public side of a game: whose turn it is, and how long is left. The narrator is never told who
-// holds which role or what anyone chose, so it has nothing to give away.
+// holds which role or what anyone chose, only whether they chose, so it has nothing to give away.
 import json { Json }
 import ./roles { Seat, dawn }
 
@@ -32,7 +32,15 @@ pub type Stage =
   | revealed
 
 // Everything that the narrator hears. Each of these happens in plain view of the whole table.
-pub type Cue = proceed | tick | pause | resume | come_back_later | remind(Seat) | add_minute
+pub type Cue =
+  | proceed
+  | tick
+  | pause
+  | resume
+  | come_back_later
+  | another_go
+  | remind(Seat)
+  | add_minute
 
 pub type Narrator {
   pub readonly player_count: Size,
@@ -50,10 +58,19 @@ pub type Narrator {
   pub readonly is_paused: Bool = false,
   // Whether the discussion was paused when the latest reminder was asked for.
   was_talk_paused: Bool = false,
+  // The player who has just run out of time, and is being offered another go.
+  pub readonly offered_to: Seat? = none,
+  // The players who have been given their extra go in this pass.
+  pub readonly had_extra_go: List<Seat> = [],
 }
   claim @player_count > 0 and @waiting.all(seat => seat < @player_count)
   claim (@stage is :handoff(_) | :turn(_)) == (@waiting.size > 0)
   claim if @stage is :handoff(:reminder) | :turn(:reminder) { @waiting.size == 1 }
+  claim if @offered_to is some(seat) {
+    seat < @player_count
+      and not @had_extra_go.has(seat)
+      and @stage is :handoff(:roles | :ballots) | :nightfall | :ballots_in
+  }
 
 pub Narrator is Json
 
@@ -103,6 +120,12 @@ pub fn Narrator.holder(self) -> Seat? { @waiting.first() }
 
 pub fn Narrator.has_clock(self) -> Bool { @seconds_left > 0 or @stage == :discussion }
 
+// An offer waits out the same hold as a prompt's other buttons. The night has no hold of its own,
+// so there it goes by the night's clock.
+pub fn Narrator.is_offer_held(self) -> Bool {
+  @seconds_left > if @stage == :nightfall { dawn - hold_seconds } else { 0 }
+}
+
 // How far the game has got. It never goes back, so a pick can't change after a clue is read.
 pub table chapter(stage: Stage) -> Int {
   :opening                                        => 0
@@ -113,7 +136,7 @@ pub table chapter(stage: Stage) -> Int {
   :revealed                                       => 5
 }
 
-// Which stage may come straight after which.
+// Which stage may come straight after which, unless someone is given another go.
 spec fn may_follow(from: Stage, to: Stage) -> Bool {
   match to {
     :opening => false
@@ -130,7 +153,8 @@ spec fn may_follow(from: Stage, to: Stage) -> Bool {
   }
 }
 
-pub fn Narrator.hear(edit self, cue: Cue) {
+// `is_undecided` says that the player with the device still has a pick or a vote to make.
+pub fn Narrator.hear(edit self, cue: Cue, is_undecided: Bool = false) {
   claim @player_count == old @player_count and @pace == old @pace
   claim @talk_minutes == old @talk_minutes and @has_scripts == old @has_scripts
   claim chapter(@stage) >= chapter(old @stage)
@@ -150,9 +174,19 @@ pub fn Narrator.hear(edit self, cue: Cue) {
     }
   }
 
+  // An extra go is for the player who was offered it, in the same pass, and ahead of the others.
+  spec is_extra_go = cue == :another_go and old @offered_to is not none and not old @is_offer_held()
+  claim if is_extra_go and old @offered_to is some(seat) {
+    @stage == :handoff(if chapter(old @stage) == 1 { Pass.roles } else { :ballots })
+      and chapter(@stage) == chapter(old @stage)
+      and @waiting == [seat] + old @waiting
+  }
+
   // Nobody is left out: a pass starts with everyone waiting, and only their own turn ends that.
   claim if @stage is :handoff(pass) and pass != :reminder and (old @waiting).is_empty() {
-    @waiting.size == @player_count and every seat in 0..@player_count { @waiting[seat] == seat }
+    is_extra_go
+      or (@waiting.size == @player_count
+        and every seat in 0..@player_count { @waiting[seat] == seat })
   }
 
   claim if old @stage != :handoff(:reminder) {
@@ -161,9 +195,11 @@ pub fn Narrator.hear(edit self, cue: Cue) {
     }
   }
 
-  // Nobody goes twice, either: a turn takes its player out of the line, and nobody rejoins it.
+  // A turn takes its player out of the line, and only an extra go puts anyone back.
   claim if old @stage is :turn(_) and @stage != old @stage { @waiting == (old @waiting)[1..] }
-  claim if not (old @waiting).is_empty() { @waiting.size <= (old @waiting).size }
+  claim if not (old @waiting).is_empty() and not is_extra_go {
+    @waiting.size <= (old @waiting).size
+  }
 
   // A turn opens only for the player who was called, at a press of the button after its hold.
   claim if @stage is :turn(pass) and @stage != old @stage {
@@ -212,7 +248,7 @@ pub fn Narrator.hear(edit self, cue: Cue) {
 
   // No pass is skipped, repeated or mixed with another. So no clue is read until every pick is in,
   // and the truth comes out only after everyone's ballot.
-  claim @stage == old @stage or may_follow(old @stage, @stage)
+  claim @stage == old @stage or may_follow(old @stage, @stage) or is_extra_go
   claim chapter(@stage) <= chapter(old @stage) + 1
   claim if @stage == :revealed { old @stage is :ballots_in | :revealed }
   claim if @stage == :ballots_in { old @stage is :turn(:ballots) | :ballots_in }
@@ -220,9 +256,10 @@ pub fn Narrator.hear(edit self, cue: Cue) {
   match cue {
     :pause => @is_paused = @stage is :turn(_) | :discussion
     :resume => @is_paused = false
-    :tick => if not @is_paused { @count_down() }
+    :tick => if not @is_paused { @count_down(is_undecided) }
     :proceed => if @seconds_left == 0 { @proceed() }
     :come_back_later => @put_off_turn()
+    :another_go => if not @is_offer_held() { @give_extra_go() }
     :remind(seat) => if @stage == :discussion and seat < @player_count {
       @was_talk_paused = @is_paused
       @call(:reminder, [seat])
@@ -233,7 +270,7 @@ pub fn Narrator.hear(edit self, cue: Cue) {
   }
 }
 
-fn Narrator.count_down(edit self) {
+fn Narrator.count_down(edit self, is_undecided: Bool) {
   if @stage == :discussion {
     if @talk_seconds_left > 0 { @talk_seconds_left -= 1 }
     if @talk_seconds_left == 0 { @start_pass(:ballots) }
@@ -243,7 +280,13 @@ fn Narrator.count_down(edit self) {
   if @seconds_left > 0 { @seconds_left -= 1 }
   if @seconds_left > 0 { return }
   match @stage {
-    :turn(pass) => @end_turn(pass)
+    :turn(pass) => {
+      seat = @waiting[0]
+      @end_turn(pass)
+      if is_undecided and pass is :roles | :ballots and not @had_extra_go.has(seat) {
+        @offered_to = seat
+      }
+    }
     :nightfall => @start_pass(:clues)
     else => {}
   }
@@ -268,6 +311,13 @@ fn Narrator.put_off_turn(edit self) {
   @is_paused = @was_talk_paused
 }
 
+fn Narrator.give_extra_go(edit self) {
+  seat = @offered_to.take() else return
+  @had_extra_go.push(seat)
+  pass = if @stage is :handoff(:roles) | :nightfall { Pass.roles } else { :ballots }
+  @call(pass, [seat] + @waiting)
+}
+
 fn Narrator.end_turn(edit self, pass: Pass) {
   proved require @stage == :turn(pass)
 
@@ -284,6 +334,7 @@ fn Narrator.start_pass(edit self, pass: Pass) {
   proved require pass != :reminder
 
   @call(pass, List.filled_by(@player_count, seat => seat))
+  @had_extra_go = []
 }
 
 fn Narrator.call(edit self, pass: Pass, take waiting: List<Seat>) {
@@ -298,6 +349,8 @@ fn Narrator.enter(edit self, stage: Stage, seconds: Size, take waiting: List<Sea
   proved require (stage is :handoff(_) | :turn(_)) == (waiting.size > 0)
   proved require if stage is :handoff(:reminder) | :turn(:reminder) { waiting.size == 1 }
 
+  // Putting off the next player leaves the stage as it is, and so keeps the offer.
+  if stage != @stage { @offered_to = none }
   @stage = stage
   @waiting = waiting
   @seconds_left = seconds

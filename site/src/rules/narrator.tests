@@ -3,13 +3,13 @@ fn Narrator.wait(edit self, seconds: Int) {
 }
 
 // Takes the next turn, and returns who had it and how many seconds it lasted.
-fn Narrator.take_turn(edit self) -> (Int, Int) {
+fn Narrator.take_turn(edit self, is_undecided: Bool = false) -> (Int, Int) {
   @wait(hold_seconds)
   seat = @holder() else panic("nobody has the device")
   @hear(:proceed)
   var seconds = 0
   while @stage is :turn(_) {
-    @hear(:tick)
+    @hear(:tick, is_undecided: is_undecided)
     seconds += 1
   }
 
@@ -88,6 +88,52 @@ test "a tap just after a turn doesn't open the next one" {
   expect narrator.stage == :handoff(:roles)
 }
 
+// Nobody has had a turn in this pass yet.
+fn at_start_of(pass: Pass) -> Narrator {
+  var narrator = Narrator(3, :brisk, 1)
+  while narrator.stage != :handoff(pass) {
+    narrator.hear(if narrator.seconds_left > 0 { :tick } else { :proceed })
+  }
+
+  narrator
+}
+
+test "any player who runs out of time can have one more whole turn, ahead of the others" {
+  (pass, seconds) = each((Pass.roles, 15), (Pass.ballots, 6))
+  slow = each(0..3)
+  var narrator = at_start_of(pass)
+  for seat in 0..=slow { _ = narrator.take_turn(is_undecided: seat == slow) }
+  for _ in 0..2 {
+    narrator.hear(:another_go)
+    expect narrator.offered_to == slow
+    narrator.wait(1)
+  }
+
+  narrator.hear(:another_go)
+  expect narrator.stage == :handoff(pass)
+  expect narrator.take_turn(is_undecided: true) == (slow, seconds)
+  narrator.wait(2)
+  narrator.hear(:another_go)
+  expect narrator.offered_to is none
+  expect narrator.take_turns() == [(1, seconds), (2, seconds)][slow..]
+}
+
+test "an offer outlasts putting off the next player, but not the next turn" {
+  var narrator = at_start_of(each(Pass.roles, Pass.ballots))
+  _ = narrator.take_turn(is_undecided: true)
+  narrator.hear(:come_back_later)
+  expect narrator.offered_to == 0
+  narrator.wait(hold_seconds)
+  narrator.hear(:proceed)
+  expect narrator.offered_to is none
+}
+
+test "a turn for clues brings no offer" {
+  var narrator = at_start_of(:clues)
+  _ = narrator.take_turn(is_undecided: true)
+  expect narrator.offered_to is none
+}
+
 test "the discussion's clock stops for a pause and for a reminder" {
   var narrator = in_discussion()
   narrator.wait(10)
@@ -103,7 +149,9 @@ test "the discussion's clock stops for a pause and for a reminder" {
 }
 
 test "a game can be finished after any cues at all" (cues: List<Cue>) {
-  var narrator = each(Narrator(3, :brisk, 1), in_discussion())
+  var offering = at_start_of(:roles)
+  _ = offering.take_turn(is_undecided: true)
+  var narrator = each(Narrator(3, :brisk, 1), offering, in_discussion())
   for cue in cues { narrator.hear(cue) }
   narrator.hear(:resume)
   for _ in 0..200 {
