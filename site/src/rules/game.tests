@@ -54,6 +54,34 @@ test "a pause covers the secret" {
   expect game.secret() == Secret.ballot(2)
 }
 
+test "another go is offered just when this turn's own choice wasn't made" {
+  (has_picked, has_voted) = (each(true, false), each(true, false))
+  var game = new_game()
+  game.run_until(:turn(:roles), 1)
+  if has_picked { game.apply(:choice(:visit(:green))) }
+  game.run_until(:handoff(:roles), 2)
+  expect game.table.narrator.offered_to == if has_picked { none } else { some(1) }
+  game.run_until(:turn(:ballots), 1)
+  if has_voted { game.apply(:choice(:accuse(0))) }
+  game.run_until(:handoff(:ballots), 2)
+  expect game.table.narrator.offered_to == if has_voted { none } else { some(1) }
+}
+
+test "a saved offer that couldn't have been made isn't read back" {
+  var game = new_game()
+  game.run_until(:handoff(:roles), 1)
+  saved = json.encode(game)
+  expect json.try_decode<Game>(saved) == game
+
+  (sound, broken) = each(
+    (`"offered_to":0`, `"offered_to":3`),
+    (`"had_extra_go":[]`, `"had_extra_go":[0]`),
+    (`"handoff":"roles"`, `"handoff":"clues"`),
+  )
+  expect saved.contains(sound)
+  expect json.try_decode<Game>(saved.replace(sound, broken)) is none
+}
+
 // The proofs take every Game to keep its types' claims, so reading one back has to check them.
 test "a saved game that breaks a rule isn't read back" {
   var game = new_game()
