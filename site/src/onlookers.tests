@@ -1,6 +1,6 @@
 // What the rest of the table sees and hears, which mustn't depend on who holds which role.
 import test_tabs { BrowserTab, css, open_tab, wait }
-import ./playing { QuietSpeaker, everyone, host_game, open_game }
+import ./playing { QuietSpeaker, everyone, host_game, open_game, without_offer }
 import ./rules/narrator { Pass }
 import ./rules/roles { Role }
 import ./voice { Speaker }
@@ -90,8 +90,9 @@ fn Onlooker.interrupt(edit self, how: Interruption, button: Str) {
   @press(button)
 }
 
-// At a restless table, every turn is put off once, and then interrupted in every way.
-type Manner = calm | restless
+// At a restless table, every turn is put off once, and then interrupted in every way. At a slow
+// one, every pick and vote runs out of time, and has another go.
+type Manner = calm | restless | slow
 
 // `choice` is what the player taps, if anything.
 fn Onlooker.watch_turn(edit self, manner: Manner, name: Str, seconds: Int, choice: Text?) {
@@ -130,7 +131,15 @@ fn Onlooker.watch_pass(edit self, manner: Manner, pass: Pass, choices: [Text]) {
   }
 
   seconds = if pass == :ballots { 6 } else if pass == :clues { @clue_seconds } else { 15 }
-  for seat, name in names { @watch_turn(manner, name, seconds, choices.get(seat)) }
+  for seat, name in names {
+    if manner == :slow and pass != :clues {
+      @watch_turn(manner, name, seconds, none)
+      @watch(2)
+      @press("{name} needs another go")
+    }
+
+    @watch_turn(manner, name, seconds, choices.get(seat))
+  }
 }
 
 // Everyone rereads their clues. A restless table also fills in the board, and votes early.
@@ -152,7 +161,7 @@ fn Onlooker.watch_discussion(edit self, manner: Manner) {
     @press("Start talking")
   }
 
-  if manner == :calm { return @watch(120 - names.size) }
+  if manner != :restless { return @watch(120 - names.size) }
   for how in Interruption.all { @interrupt(how, "Resume") }
   for button in ["+1 min", "Vote now", "Start the vote"] { @press(button) }
 }
@@ -211,7 +220,14 @@ fn expect_no_deal_to_stand_out(manner: Manner, has_scripts: Bool = false) {
   expect expected.any(look => look.contains("🔔“Pass to Flo. Everyone else, look away."))
   another = open_game(another_deal, has_scripts: has_scripts)
   expect_alike(public_record(another, manner, has_scripts, smooth_picks, tying), expected)
-  expect_alike(public_record(hosted_game(has_scripts), manner, has_scripts, [], []), expected)
+  idle = public_record(hosted_game(has_scripts), manner, has_scripts, [], [])
+  if manner == :slow { return expect_alike(idle, expected) }
+
+  // Sitting on your hands brings an offer of another go, whatever your role, and nothing else.
+  expect idle.any(look => look.contains("[Flo needs another go]"))
+  expect_alike(idle.map(look => without_offer(look)), expected)
+  one_again = open_game(one_deal, has_scripts: has_scripts)
+  expect_alike(public_record(one_again, manner, has_scripts, [], []), idle)
 }
 
 test "a calm table sees and hears the same, whoever holds which role" {
@@ -224,7 +240,12 @@ test "so does one that puts off, pauses, reloads and leaves every turn" {
   expect_no_deal_to_stand_out(:restless)
 }
 
-test "and so does either table when it's told what to say" {
+test "so does one where every pick and vote takes another go" {
+  set_time_limit(5m)
+  expect_no_deal_to_stand_out(:slow)
+}
+
+test "and so does a calm or a restless table when it's told what to say" {
   set_time_limit(10m)
   expect_no_deal_to_stand_out(each(Manner.calm, Manner.restless), has_scripts: true)
 }

@@ -34,6 +34,15 @@ pub view Announcement(table: Table) {
         {@prompt.button}
       </button>
     }
+    if table.narrator.offered_to is some(seat) {
+      <button
+        class="another-go"
+        disabled={table.narrator.is_offer_held()}
+        on.click={session.cue(:another_go)}
+      >
+        "{table.names[seat]} needs another go"
+      </button>
+    }
     if table.narrator.stage is :handoff(pass) {
       <Queue table={table} pass={pass} is_held={@is_held}/>
     }

@@ -1,0 +1,232 @@
+// Another go for a player who ran out of time. Ada is the Raccoon, Ben the Owl and Cy the Mouse.
+import test_tabs { BrowserTab, css, open_tab, wait }
+import ./playing { QuietSpeaker, choose, heading, open_game, open_turn, play_night, read_clues }
+import ./voice { Speaker }
+
+with test_tabs, Speaker = QuietSpeaker {}
+
+fn begin_night(has_scripts: Bool = false) -> BrowserTab {
+  tab = open_game([:raccoon, :owl, :mouse], has_scripts: has_scripts)
+  tab.click("Begin the night")
+  tab
+}
+
+fn offers(tab: BrowserTab) -> List<Text> { tab.texts(css(".another-go")) }
+
+// Plays a turn that has to last just this long. With no `choice`, the player lets it run out.
+fn take_turn(tab: BrowserTab, name: Str, length: Duration, choice: Text? = none) {
+  expect heading(tab) == "Pass to {name}"
+  open_turn(tab, name)
+  if choice is some(button) { choose(tab, button) } else { wait(1s) }
+  wait(length - 1001ms)
+  expect tab.is_visible(css(".private"))
+  wait(1ms)
+  expect not tab.is_visible(css(".private"))
+}
+
+fn pick(tab: BrowserTab, name: Str, color: Str) {
+  take_turn(tab, name, 15s, choice: "{color} cupboard")
+  expect offers(tab).is_empty()
+}
+
+// Takes an offer that has just appeared, as soon as that can be done.
+fn take_offer(tab: BrowserTab, name: Str) {
+  wait(1999ms)
+  expect tab.is_disabled("{name} needs another go")
+  wait(1ms)
+  tab.click("{name} needs another go")
+  expect heading(tab) == "Pass to {name}" and tab.is_disabled("I’m {name}")
+  expect offers(tab).is_empty()
+}
+
+fn clues_after_night(tab: BrowserTab) -> List<Text> {
+  expect heading(tab) == "The night passes"
+  wait(10s)
+  read_clues(tab, 3).map(page => page.join(" "))
+}
+
+fn start_vote(tab: BrowserTab) {
+  for button in ["Start talking", "Vote now", "Start the vote"] { tab.click(button) }
+}
+
+const lollipop_theft = "You stole the 🍭 lollipop from the purple cupboard."
+
+test "a pick in an extra go counts as if it had been made the first time" {
+  tab = begin_night()
+  take_turn(tab, "Ada", 15s)
+  expect heading(tab) == "Pass to Ben"
+  take_offer(tab, "Ada")
+  open_turn(tab, "Ada")
+  expect heading(tab) == "You’re the Raccoon" and tab.texts(css(".seconds")) == ["15 s"]
+  choose(tab, "Purple cupboard")
+  wait(14s)
+  pick(tab, "Ben", "Green")
+  pick(tab, "Cy", "Blue")
+  clues = clues_after_night(tab)
+  expect clues[0].contains(lollipop_theft)
+
+  in_time = open_game([:raccoon, :owl, :mouse])
+  play_night(in_time, ["Purple", "Green", "Blue"])
+  expect clues == read_clues(in_time, 3).map(page => page.join(" "))
+}
+
+fn night_that_cy_missed() -> BrowserTab {
+  tab = begin_night()
+  pick(tab, "Ada", "Yellow")
+  pick(tab, "Ben", "Green")
+  take_turn(tab, "Cy", 15s)
+  expect heading(tab) == "The night passes" and offers(tab) == ["Cy needs another go"]
+  tab
+}
+
+test "an extra go interrupts the night, which then starts again" {
+  tab = night_that_cy_missed()
+  wait(1999ms)
+  expect tab.is_disabled("Cy needs another go")
+  wait(each(1ms, 2001ms, 8000ms))
+  tab.click("Cy needs another go")
+  pick(tab, "Cy", "Yellow")
+  expect tab.texts(css(".hour")) == ["8 pm"]
+  wait(9999ms)
+  expect heading(tab) == "The night passes"
+  wait(1ms)
+  clues = read_clues(tab, 3)[2].join(" ")
+  expect clues.contains("You saw that the yellow cupboard was empty.")
+  expect clues.contains("1 player had stood at the yellow cupboard earlier")
+}
+
+test "an offer that isn't taken ends with the night" {
+  tab = night_that_cy_missed()
+  wait(10s)
+  expect heading(tab) == "Pass to Ada" and tab.has_text(css(".lead"), "secret clues")
+  expect offers(tab).is_empty()
+}
+
+test "a vote in an extra go breaks a tie, unless the votes are counted first" {
+  tab = open_game([:raccoon, :owl, :mouse])
+  play_night(tab, ["Purple", "Green", "Blue"])
+  _ = read_clues(tab, 3)
+  start_vote(tab)
+  take_turn(tab, "Ada", 6s, choice: "Ben")
+  take_turn(tab, "Ben", 6s, choice: "Ada")
+  take_turn(tab, "Cy", 6s)
+  expect heading(tab) == "The votes are in" and offers(tab) == ["Cy needs another go"]
+  is_taken = each(true, false)
+  if is_taken {
+    take_offer(tab, "Cy")
+    take_turn(tab, "Cy", 6s, choice: "Ada")
+    expect heading(tab) == "The votes are in" and offers(tab).is_empty()
+  }
+
+  wait(2s)
+  tab.click("Count the votes")
+  expect offers(tab).is_empty()
+  votes = tab.texts(css(".votes li"))
+  expect votes.any(row => row.starts_with(if is_taken { "Ada 2 votes" } else { "Ada 1 vote" }))
+  expect votes.any(row => row.starts_with("Ben 1 vote"))
+  playing.skip_to_ending(tab)
+  expect heading(tab).starts_with(if is_taken { "Ada was caught" } else { "Ada got away" })
+}
+
+test "there's one extra go at a pick and one at a vote, and a reload wins no more" {
+  tab = begin_night()
+  take_turn(tab, "Ada", 15s)
+  take_offer(tab, "Ada")
+  if each(false, true) { tab.reload() }
+  take_turn(tab, "Ada", 15s)
+  expect heading(tab) == "Pass to Ben" and offers(tab).is_empty()
+  tab.reload()
+  expect heading(tab) == "Pass to Ben" and offers(tab).is_empty()
+  pick(tab, "Ben", "Green")
+  pick(tab, "Cy", "Blue")
+
+  // In this deal, everyone wanders to the pink cupboard.
+  expect clues_after_night(tab)[0].contains("You stole the 🍩 doughnut from the pink cupboard.")
+  start_vote(tab)
+  take_turn(tab, "Ada", 6s)
+  take_offer(tab, "Ada")
+  take_turn(tab, "Ada", 6s)
+  expect heading(tab) == "Pass to Ben" and offers(tab).is_empty()
+}
+
+fn ada_missed_and_ben_put_off() -> BrowserTab {
+  tab = begin_night()
+  take_turn(tab, "Ada", 15s)
+  wait(2s)
+  tab.click("Come back to Ben later")
+  expect heading(tab) == "Pass to Cy" and offers(tab) == ["Ada needs another go"]
+  tab
+}
+
+test "an offer outlasts putting off the next player and a reload, and the line keeps its order" {
+  tab = ada_missed_and_ben_put_off()
+  tab.reload()
+  take_offer(tab, "Ada")
+  for name in ["Ada", "Cy", "Ben"] { pick(tab, name, "Purple") }
+  expect heading(tab) == "The night passes"
+}
+
+test "an offer is gone once the next turn opens" {
+  tab = ada_missed_and_ben_put_off()
+  open_turn(tab, "Cy")
+  tab.click("Pause")
+  expect heading(tab) == "Cy’s turn is paused" and offers(tab).is_empty()
+}
+
+test "an extra go can be put off and paused like any other turn" {
+  tab = begin_night()
+  take_turn(tab, "Ada", 15s)
+  take_offer(tab, "Ada")
+  wait(2s)
+  tab.click("Come back to Ada later")
+  pick(tab, "Ben", "Green")
+  pick(tab, "Cy", "Blue")
+  open_turn(tab, "Ada")
+  tab.click("Pause")
+  wait(1m)
+  tab.click("I’m Ada. Carry on")
+  choose(tab, "Purple cupboard")
+  wait(14s)
+  expect clues_after_night(tab)[0].contains(lollipop_theft)
+}
+
+test "with Tell us what to say on, an extra go isn't doubled, and clues bring no offer" {
+  tab = begin_night(has_scripts: true)
+  take_turn(tab, "Ada", 15s)
+  take_offer(tab, "Ada")
+  pick(tab, "Ada", "Purple")
+  pick(tab, "Ben", "Green")
+
+  // Cy has neither picked nor had an extra go, so only the kind of turn keeps an offer from him.
+  take_turn(tab, "Cy", 15s)
+  wait(10s)
+  for name in ["Ada", "Ben", "Cy"] {
+    take_turn(tab, name, 30s)
+    expect offers(tab).is_empty()
+  }
+
+  wait(2s)
+  for button in ["Start talking", "Show Cy’s clues again"] { tab.click(button) }
+  take_turn(tab, "Cy", 30s)
+  expect tab.is_visible("Start talking") and offers(tab).is_empty()
+}
+
+// The page saved this before it made offers, just after Ada had let her turn run out.
+const older_game =
+  `{"table":{"names":["Ada","Ben","Cy"],"cast":["owl","raccoon","mouse","rooster"],`
+    + `"narrator":{"player_count":3,"pace":"brisk","talk_minutes":1,"has_scripts":false,`
+    + `"stage":{"handoff":"roles"},"waiting":[1,2],"seconds_left":2,"talk_seconds_left":60,`
+    + `"is_paused":false,"was_talk_paused":false},"stories":[{},{},{}]},`
+    + `"round":{"deal":{"hands":[{"role":"raccoon","wanders_to":"pink","tracks":1,"smudge":2},`
+    + `{"role":"owl","wanders_to":"pink","tracks":2,"smudge":2},`
+    + `{"role":"mouse","wanders_to":"pink","tracks":0,"smudge":2}],"cover":"rooster",`
+    + `"alibi_luck":0},"picks":[null,null,null],"votes":[null,null,null]}}`
+
+test "an older game opens, and makes its first offer after the next turn" {
+  tab = open_tab("/")
+  tab.store(:tab, "game", older_game)
+  tab.reload()
+  expect offers(tab).is_empty()
+  take_turn(tab, "Ben", 15s)
+  take_offer(tab, "Ben")
+}
