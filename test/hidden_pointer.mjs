@@ -7,11 +7,13 @@ import { close_chromium, open_tab } from "./support/chromium.mjs"
 const names = ["Ada", "Ben", "Cy"]
 const cast = ["owl", "raccoon", "mouse", "rooster"]
 
-// Opens a game that was saved at this stage. If that's a turn, it's Ada's, and is paused.
+// Opens a game that was saved at this stage. If that's a turn, it's Ada's, and is paused. Once the
+// votes are in, Cy is offered another go.
 function open_game(stage, seconds_left) {
   const waiting = typeof stage === "string" ? [] : [0, 1, 2]
   const narrator = {
     player_count: 3, pace: "gentle", stage, waiting, seconds_left, talk_seconds_left: 120,
+    offered_to: stage === "ballots_in" ? 2 : null,
   }
 
   const hands = names.map((_, seat) => (
@@ -115,6 +117,7 @@ const screens = [
   ["morning", "End game", "End it"],
   ["discussion"],
   ["discussion", "Vote now"],
+  ["ballots_in"],
   ["revealed", "What really happened?"],
   ["revealed", "What really happened?", "And then?", "And then?", "So who won?"],
 ]

@@ -3,7 +3,7 @@ import ./playing { QuietSpeaker, choose, open_at, open_game, open_turn, play_nig
 import ./rules/alibi { alibi_for }
 import ./rules/clues { clues_for }
 import ./rules/helpers { deal_of, random_round }
-import ./rules/narrator { Pass }
+import ./rules/narrator { Pass, Stage }
 import ./rules/night { Night }
 import ./rules/pantry { Cupboard }
 import ./rules/roles { Role, Seat }
@@ -181,6 +181,18 @@ test "nor does a full ballot, where scrolling would hint at the vote" {
   var round = Round(deal_of(Role.all[..8]))
   round.choose(0, :accuse(7))
   expect_turn_to_fit(round, :ballots, 0)
+}
+
+test "the offer of another go is in sight at 375 by 667, with the widest names" {
+  set_time_limit(2m)
+  stage = each<Stage>(:handoff(:roles), :nightfall, :handoff(:ballots), :ballots_in)
+  holder: Seat? = if stage is :handoff(_) { 1 } else { none }
+  tab = open_at(Round(deal_of(Role.all[..8])), widest_names, stage, holder)
+  tab.resize(375, 667)
+  wait(2s)
+  offer = tab.bounding_box(css(".another-go"))
+  expect tab.bounding_box(css(".app")).y == 0.0 and offer.y + offer.height <= 667.0
+  expect is_narrow_enough(tab)
 }
 
 test "the last screen fits the narrowest phone, with an alibi and the widest names" {

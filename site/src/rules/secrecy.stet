@@ -16,7 +16,9 @@ pub proof fn public_side_ignores_secrets(one: Game, another: Game, a: [Event], b
 proof fn choices_never_reach_the_table(game: Game, events: [Event]) {
   claim played(game, events).table == told(game.table, public_part(game, events))
 
-  if events.size > 0 { choices_never_reach_the_table(game, events[..events.size - 1]) }
+  if events.size > 0 {
+    choices_never_reach_the_table(game, events[..events.size - 1])
+  }
 }
 
 // Every event but the choices, each with whether it ended a turn that was missed.

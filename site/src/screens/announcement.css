@@ -2,6 +2,8 @@
 .announcement button { max-width: 100%; white-space: normal; overflow-wrap: anywhere; }
 .announcement > .big { min-width: min(16rem, 100%); }
 
+.another-go { min-height: 2.6rem; padding: .4rem 1rem; border-radius: 1.3rem; font-size: .9rem; }
+
 .opening {
   display: grid;
   grid-template-columns: repeat(auto-fit, minmax(min(20rem, 100%), 1fr));
