@@ -9,6 +9,7 @@ test "the rules can be read before a game" {
   expect tab.texts(css("dialog strong")) == ["Sneak", "Read your clues", "Talk", "Vote"]
   expect tab.texts(css("dialog h3")) == ["Tell us what to say"]
   expect tab.has_text(css("dialog"), "it can’t always fit every witness")
+  expect tab.has_text(css("dialog"), "one extra go at your pick, and one at your vote")
   tab.click("Got it")
   expect tab.count(css("dialog")) == 0
 }

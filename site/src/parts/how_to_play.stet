@@ -21,6 +21,10 @@ pub view HowToPlay(on.close) {
         "Otherwise the Raccoon wins, and so does the Fox if there is one."
       </Step>
     </ol>
+    <p class="another-go-rule">
+      "If your time runs out before you’ve picked a cupboard or voted, the next screen offers you "
+      "another go. You get one extra go at your pick, and one at your vote."
+    </p>
     <p class="muted">
       <small>
         "A lock lasts until dawn. It stops any peek, any swap from either side, and the raid. "
