@@ -66,8 +66,14 @@ pub type Narrator {
   claim @player_count > 0 and @waiting.all(seat => seat < @player_count)
   claim (@stage is :handoff(_) | :turn(_)) == (@waiting.size > 0)
   claim if @stage is :handoff(:reminder) | :turn(:reminder) { @waiting.size == 1 }
+  claim @waiting.size <= @player_count and @had_extra_go.size <= @player_count
+  // allow(slow-guard): a table has at most eight players.
+  claim every at, seat in @had_extra_go {
+    seat < @player_count and every earlier in 0..at { @had_extra_go[earlier] != seat }
+  }
   claim if @offered_to is some(seat) {
     seat < @player_count
+      and @waiting.size < @player_count
       and not @had_extra_go.has(seat)
       and @stage is :handoff(:roles | :ballots) | :nightfall | :ballots_in
   }
@@ -123,6 +129,8 @@ pub fn Narrator.has_clock(self) -> Bool { @seconds_left > 0 or @stage == :discus
 // An offer waits out the same hold as a prompt's other buttons. The night has no hold of its own,
 // so there it goes by the night's clock.
 pub fn Narrator.is_offer_held(self) -> Bool {
+  claim result == if @stage == :nightfall { 10 - @seconds_left < 2 } else { @seconds_left != 0 }
+
   @seconds_left > if @stage == :nightfall { dawn - hold_seconds } else { 0 }
 }
 
@@ -180,6 +188,40 @@ pub fn Narrator.hear(edit self, cue: Cue, is_undecided: Bool = false) {
     @stage == :handoff(if chapter(old @stage) == 1 { Pass.roles } else { :ballots })
       and chapter(@stage) == chapter(old @stage)
       and @waiting == [seat] + old @waiting
+  }
+
+  claim if cue == :another_go and not is_extra_go { self == old self }
+
+  // It's offered when a pick or a vote runs out of time, unless that was already an extra go. The
+  // offer stands until it's taken or the stage changes, however many players are put off.
+  claim @offered_to
+    == if old @stage is :turn(:roles | :ballots) and @stage != old @stage {
+      slow = (old @waiting)[0]
+      if is_undecided and not (old @had_extra_go).has(slow) { some(slow) } else { none }
+    } else {
+      if @stage == old @stage and not is_extra_go { old @offered_to } else { none }
+    }
+
+  // Who has had an extra go is remembered for the whole pass, and the next pass starts afresh.
+  claim @had_extra_go
+    == if is_extra_go and old @offered_to is some(seat) {
+      old @had_extra_go + [seat]
+    } else {
+      if @stage is :handoff(_) and chapter(@stage) > chapter(old @stage) {
+        []
+      } else {
+        old @had_extra_go
+      }
+    }
+
+  // The night always starts from its first hour, and the last ballot is followed by a hold.
+  claim if @stage is :nightfall | :ballots_in {
+    @seconds_left
+      == if @stage == old @stage {
+        max(old @seconds_left - (if is_tick { 1 } else { 0 }), 0)
+      } else {
+        if @stage == :nightfall { 10 } else { 2 }
+      }
   }
 
   // Nobody is left out: a pass starts with everyone waiting, and only their own turn ends that.
@@ -314,6 +356,9 @@ fn Narrator.put_off_turn(edit self) {
 fn Narrator.give_extra_go(edit self) {
   seat = @offered_to.take() else return
   @had_extra_go.push(seat)
+
+  // Nobody is listed twice, so the list can't outgrow the table.
+  proof pigeonhole_in_range(@had_extra_go, it => it, 0, @player_count)
   pass = if @stage is :handoff(:roles) | :nightfall { Pass.roles } else { :ballots }
   @call(pass, [seat] + @waiting)
 }
@@ -333,19 +378,26 @@ fn Narrator.end_turn(edit self, pass: Pass) {
 fn Narrator.start_pass(edit self, pass: Pass) {
   proved require pass != :reminder
 
-  @call(pass, List.filled_by(@player_count, seat => seat))
+  @offered_to = none
   @had_extra_go = []
+  @call(pass, List.filled_by(@player_count, seat => seat))
+}
+
+// A player who's offered another go has a place kept in the line.
+spec fn Narrator.has_room_for(self, waiting: [Seat]) -> Bool {
+  waiting.size + (if @offered_to is none { 0 } else { 1 }) <= @player_count
 }
 
 fn Narrator.call(edit self, pass: Pass, take waiting: List<Seat>) {
   proved require waiting.size > 0 and waiting.all(seat => seat < @player_count)
+  proved require @has_room_for(waiting)
   proved require if pass == :reminder { waiting.size == 1 }
 
   @enter(:handoff(pass), hold_seconds, waiting)
 }
 
 fn Narrator.enter(edit self, stage: Stage, seconds: Size, take waiting: List<Seat> = []) {
-  proved require waiting.all(seat => seat < @player_count)
+  proved require waiting.all(seat => seat < @player_count) and @has_room_for(waiting)
   proved require (stage is :handoff(_) | :turn(_)) == (waiting.size > 0)
   proved require if stage is :handoff(:reminder) | :turn(:reminder) { waiting.size == 1 }
 

@@ -13,6 +13,21 @@ pub proof fn public_side_ignores_secrets(one: Game, another: Game, a: [Event], b
   choices_never_reach_the_table(another, b)  // Likewise for the other game.
 }
 
+// Nor does the deal decide which turns end with no choice. If the players do the same things, the
+// table is offered the same extra goes, whoever holds which role.
+pub proof fn offers_ignore_roles(one: Game, another: Game, events: [Event]) {
+  require differ_only_in_deal(one, another)
+  claim differ_only_in_deal(played(one, events), played(another, events))
+
+  if events.size > 0 { offers_ignore_roles(one, another, events[..events.size - 1]) }
+}
+
+spec fn differ_only_in_deal(one: Game, another: Game) -> Bool {
+  one.table == another.table
+    and one.hidden_round().picks == another.hidden_round().picks
+    and one.hidden_round().votes == another.hidden_round().votes
+}
+
 proof fn choices_never_reach_the_table(game: Game, events: [Event]) {
   claim played(game, events).table == told(game.table, public_part(game, events))
 
