@@ -64,8 +64,6 @@ proof fn each_turn_is_spent(game: Game, events: [Event], seat: Seat, pass: Pass)
       seat,
       pass,
     )
-  } else {
-    prove after.table.narrator == before.table.narrator
   }
 }
 
