@@ -71,16 +71,17 @@ An alibi isn't a clue. It never appears among the true ones, and changes no clue
 The proofs are about the code in site/src/rules, but for one, that "End game" only ends a game once that's confirmed (app.stet). What the page passes to the rules, and what it draws and says from their answers, is only tested.
 
 **Public prompts and their timing never depend on who holds which role.**
-- Proved: two games with the same setup and the same public events have the same stage, queue and clocks, however the roles were dealt and whatever was chosen in private (secrecy.stet). A pass gives everyone one turn, each starts with the same time, and only the clock ends it. Only turns for clues are doubled by "Tell us what to say", and the second page is the second half of that time. A pause always covers a turn, and the next can't be opened for two ticks of the clock (narrator.stet). The game gives out a secret only during an unpaused private turn, and only the holder's own, and gives out the whole night only at the reveal, after the last ballot (game.stet).
+- Proved: two games with the same setup and the same public events have the same stage, queue and clocks, however the roles were dealt and whatever was chosen in private, so long as the same turns end with no pick or vote. If the players do the same things, they're offered the same extra goes in any deal (secrecy.stet). A pass gives everyone one turn, apart from an extra go. Each starts with the same time, and only the clock ends it. Only turns for clues are doubled by "Tell us what to say", and the second page is the second half of that time. A pause always covers a turn, and the next can't be opened for two ticks of the clock (narrator.stet). The game gives out a secret only during an unpaused private turn, and only the holder's own, and gives out the whole night only at the reveal, after the last ballot (game.stet).
 - Checked by the compiler: only the private turn's screen may read the secret from session.stet, so the clock and the public screens can't. None of them can read the saved game either. That screen can't speak, ring, buzz or switch the sound, and can do nothing to the game but pause it or make a choice (package.stet, and the `uses` list on `PrivateTurn`). This doesn't limit session.stet itself, or when that screen pauses, or how it looks.
-- Tested: what the table sees and hears is the same, second by second, in two six-player deals that have all ten roles between them, and in one from the page's own shuffle. Each is played calmly, and again with every turn put off, paused, reloaded and left, and everyone rereads their clues, with "Tell us what to say" off and on. Every turn has to be silent, and last its time to the millisecond (onlookers.tests). That's why even the missing snack is named in private, and never announced.
+- Tested: what the table sees and hears is the same, second by second, in two six-player deals that have all ten roles between them, and in one from the page's own shuffle. Each is played calmly, and again with every turn put off, paused, reloaded and left, and everyone rereads their clues, with "Tell us what to say" off and on, and once more with an extra go at every pick and vote. A table that never taps differs only by the offers, which are the same in two deals. Every turn has to be silent, and last its time to the millisecond (onlookers.tests). That's why even the missing snack is named in private, and never announced.
 - Tested: a turn and the discussion last their time whenever someone taps or pauses (clock.tests). No role's turn scrolls, on either page, on screens of nine sizes, down to 320 by 480 upright and 640 by 280 sideways, with the widest names and long clues or alibis (layout.tests). The page turns halfway, to the millisecond and in silence (scripts.tests).
 - Measured by hand: the search for an alibi is run on every player's second page, so that it slows nobody more than the others. With eight players it adds about a millisecond to each second in Chromium.
 - Tested: each pick's pantry is drawn the same for all ten roles, and a turn takes a choice after half a second and no sooner (private_turn.tests).
 
 **Nothing before the reveal shows one player another's pick or vote, but for their own clues and the crooks' alibi.**
 - Proved: a private turn is given only its holder's role, clues, choices and words to say (game.stet).
-- Tested: the pointer is hidden however a turn ends or is covered (pointer.tests). While it is, no element on twelve screens and dialogs has a cursor or a hover style in Chromium (test/hidden_pointer.mjs).
+- Proved: all that the table learns of a pick or a vote is whether the turn ended without one (game.stet).
+- Tested: the pointer is hidden however a turn ends or is covered (pointer.tests). While it is, no element on thirteen screens and dialogs has a cursor or a hover style in Chromium (test/hidden_pointer.mjs).
 
 **Every private clue is true of the moment it describes.**
 - Proved: each clue is true of its hour, by the meanings in truth.stet. Each player gets the clues that their card promises, at least four, and no others (entitlement.stet). A reread shows the same ones. The Raccoon's footprints lead to the cupboard that was emptied at midnight, and everyone else's to the one that they set out for. The Raccoon is told its cover and the Fox is told who the Raccoon is, and both are true. No pick can change once the first pass is over.
@@ -103,8 +104,14 @@ The proofs are about the code in site/src/rules, but for one, that "End game" on
 - Tested: the clues and the last screen are the same when the first pass goes in three different orders, and are what the rules work out when all three passes are shuffled.
 
 **The game goes in order, and the discussion is timed.**
-- Proved: a game starts at its opening, and no pass is skipped, repeated or mixed with another. The discussion loses a second for each tick while it's running, and none in a pause or a reread. The vote starts only when that time is up or the table asks (narrator.stet).
+- Proved: a game starts at its opening, and no pass is skipped, repeated or mixed with another. Only an extra go leads back from the night or "The votes are in", and only into the pass that has just ended. The discussion loses a second for each tick while it's running, and none in a pause or a reread. The vote starts only when that time is up or the table asks (narrator.stet).
 - Tested: that a game can always be finished, and that the page asks to keep the screen awake from the deal until the game is ended.
+
+**A player who runs out of time gets one extra go, and it counts like the first.**
+- Proved: it's offered exactly when a turn ends with no pick or vote and its player hasn't had an extra go in that pass. The offer can be taken after two ticks of the clock, and stands until the next turn opens, the night ends or the votes are counted. Taking it puts that player ahead of the others, who keep their order, and the night always starts with its whole time (narrator.stet, game.stet).
+- Proved: a pick or a vote is filed the same way in any turn, and the record that decides the game doesn't say who had an extra go (game.stet).
+- Proved: whatever is pressed, nobody has more than two turns to pick or two to vote. Once anyone has been shown a clue, nobody is called to pick, and no pick changes (extra_goes.stet).
+- Tested: the button, what a reload keeps, and an older save (another_go.tests). The button is in sight at 375 by 667 with the widest names (layout.tests).
 
 **"Play again" keeps the table.**
 - Proved: whatever happened in a game, the setup that's read back from it gives the players, seating, cast, clocks and switch that it began with (setup.stet).
@@ -131,6 +138,6 @@ A saved game is checked at run time, as it's read back, against the rules that t
 
 ## The code
 
-In site/src, rules/ has the game, with no page in it, and words/ has the narrator's sentences. session.stet holds the game, clock.stet runs its clock, host.stet holds the setup, pointer.stet hides the pointer, and screens/ and parts/ draw them. In the code, what a player is told to say is a *script*. promises.tests, onlookers.tests, scripts.tests and whole_games.tests play whole games through the page.
+In site/src, rules/ has the game, with no page in it, and words/ has the narrator's sentences. session.stet holds the game, clock.stet runs its clock, host.stet holds the setup, pointer.stet hides the pointer, and screens/ and parts/ draw them. In the code, what a player is told to say is a *script*. promises.tests, onlookers.tests, scripts.tests, another_go.tests and whole_games.tests play whole games through the page.
 
 It uses Stet's look, icons, dialogs and sortable list. It leaves out extra/data_table, since the votes are bars and the recap is a card for each player, with nothing to sort or filter. It leaves out toasts too, since each message belongs beside the field or button that it's about.
