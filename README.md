@@ -108,7 +108,7 @@ The proofs are about the code in site/src/rules, but for one, that "End game" on
 - Tested: that a game can always be finished, and that the page asks to keep the screen awake from the deal until the game is ended.
 
 **A player who runs out of time gets one extra go, and it counts like the first.**
-- Proved: it's offered exactly when a turn ends with no pick or vote and its player hasn't had an extra go in that pass. The offer can be taken after two ticks of the clock, and stands until the next turn opens, the night ends or the votes are counted. Taking it puts that player ahead of the others, who keep their order, and the night always starts with its whole time (narrator.stet, game.stet).
+- Proved: it's offered exactly when a turn ends with no pick or vote and its player hasn't had an extra go in that pass. The offer can't be taken for two ticks of the clock, and stands until the next turn opens, the night ends or the votes are counted. Taking it puts that player ahead of the others, who keep their order, and the night always starts with its whole time (narrator.stet, game.stet).
 - Proved: a pick or a vote is filed the same way in any turn, and the record that decides the game doesn't say who had an extra go (game.stet).
 - Proved: whatever is pressed, nobody has more than two turns to pick or two to vote. Once anyone has been shown a clue, nobody is called to pick, and no pick changes (extra_goes.stet).
 - Tested: the button, what a reload keeps, and an older save (another_go.tests). The button is in sight at 375 by 667 with the widest names (layout.tests).
