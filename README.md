@@ -68,10 +68,14 @@ An alibi isn't a clue. It never appears among the true ones, and changes no clue
 
 ## The rules that it keeps
 
-The proofs are about the code in site/src/rules, but for one, that "End game" only ends a game once that's confirmed (app.stet). What the page passes to the rules, and what it draws and says from their answers, is only tested.
+The proofs are about the game's rules, in site/src/rules. What the page passes to the rules, and what it draws and says from their answers, is only tested. So is that the game's clock ticks once a second. Just one proof is about the page: "End game" ends a game only once that's confirmed (app.stet).
+
+The proofs don't cover saving a game and bringing it back, and there's a known bug there. If you leave the page and return by its address, the browser's Back button can later rewind the game to when you left. Players can then pick again after reading clues, and votes can be lost (REVIEWS.md).
 
 **Public prompts and their timing never depend on who holds which role.**
-- Proved: two games with the same setup and the same public events have the same stage, queue and clocks, however the roles were dealt and whatever was chosen in private, so long as the same turns end with no pick or vote. If the players do the same things, they're offered the same extra goes in any deal (secrecy.stet). A pass gives everyone one turn, apart from an extra go. Each starts with the same time, and only the clock ends it. Only turns for clues are doubled by "Tell us what to say", and the second page is the second half of that time. A pause always covers a turn, and the next can't be opened for two ticks of the clock (narrator.stet). The game gives out a secret only during an unpaused private turn, and only the holder's own, and gives out the whole night only at the reveal, after the last ballot (game.stet).
+- Proved: who's called next, for what, and for how long never depends on the deal, or on which cupboard or suspect anyone chose. Nor does the deal affect who's offered another go. Only whether they chose in time does (secrecy.stet).
+- Proved: each time the device goes round, everyone gets one turn, apart from an extra go. Those turns all start with the same time, and only the clock ends them. "Tell us what to say" doubles only clue turns and rereads, and the second page gets the second half. A pause always covers a turn. A new "Pass to Ada" can't open her turn for two ticks of the clock (narrator.stet).
+- Proved: the game gives out a secret only during an unpaused private turn, and only that player's own. It gives out the whole night only after the last ballot (game.stet).
 - Checked by the compiler: only the private turn's screen may read the secret from session.stet, so the clock and the public screens can't. None of them can read the saved game either. That screen can't speak, ring, buzz or switch the sound, and can do nothing to the game but pause it or make a choice (package.stet, and the `uses` list on `PrivateTurn`). This doesn't limit session.stet itself, or when that screen pauses, or how it looks.
 - Tested: what the table sees and hears is the same, second by second, in two six-player deals that have all ten roles between them, and in one from the page's own shuffle. Each is played calmly, and again with every turn put off, paused, reloaded and left, and everyone rereads their clues, with "Tell us what to say" off and on, and once more with an extra go at every pick and vote. A table that never taps differs only by the offers, which are the same in two deals. Every turn has to be silent, and last its time to the millisecond (onlookers.tests). That's why even the missing snack is named in private, and never announced.
 - Tested: a turn and the discussion last their time whenever someone taps or pauses (clock.tests). No role's turn scrolls, on either page, on screens of nine sizes, down to 320 by 480 upright and 640 by 280 sideways, with the widest names and long clues or alibis (layout.tests). The page turns halfway, to the millisecond and in silence (scripts.tests).
@@ -80,13 +84,13 @@ The proofs are about the code in site/src/rules, but for one, that "End game" on
 
 **Nothing before the reveal shows one player another's pick or vote, but for their own clues and the crooks' alibi.**
 - Proved: a private turn is given only its holder's role, clues, choices and words to say (game.stet).
-- Proved: all that the table learns of a pick or a vote is whether the turn ended without one (game.stet).
+- Proved: all that the public screens are told of a pick or a vote is whether the turn ended without one (game.stet). A mouse can still give a choice away, as "The pointer" says above.
 - Tested: the pointer is hidden however a turn ends or is covered (pointer.tests). While it is, no element on thirteen screens and dialogs has a cursor or a hover style in Chromium (test/hidden_pointer.mjs).
 
 **Every private clue is true of the moment it describes.**
 - Proved: each clue is true of its hour, by the meanings in truth.stet. Each player gets the clues that their card promises, at least four, and no others (entitlement.stet). A reread shows the same ones. The Raccoon's footprints lead to the cupboard that was emptied at midnight, and everyone else's to the one that they set out for. The Raccoon is told its cover and the Fox is told who the Raccoon is, and both are true. No pick can change once the first pass is over.
 - Proved: in each hour, the pantry changes just as that role's card says, and not at all if nobody holds it. A locked snack stays put (cards.stet).
-- Those proofs have their own hours, neighbors and footprints. They share with the code only the list of cupboards, the hour of dawn, and looking up a pantry and a snack or a lock in it.
+- Those proofs spell out the hours, the neighboring cupboards and the footprints for themselves, so they'd catch a slip in the code's. They share with the code only the list of cupboards, the hour of dawn, and looking up a pantry and a snack or a lock in it.
 - Tested: the sentences that clues and cards are put into, and that each player's screen shows their own, in a game at each size of table (whole_games.tests). A card makes an exception just where a lock can withhold the visitors that it promises (role_words.tests). Which names are refused is only tested too.
 
 **An alibi is the whole story of a night that could have happened, and none loses fewer of the witnesses' clues.**
@@ -108,10 +112,10 @@ The proofs are about the code in site/src/rules, but for one, that "End game" on
 - Tested: that a game can always be finished, and that the page asks to keep the screen awake from the deal until the game is ended.
 
 **A player who runs out of time gets one extra go, and it counts like the first.**
-- Proved: it's offered exactly when a turn ends with no pick or vote and its player hasn't had an extra go in that pass. The offer can't be taken for two ticks of the clock, and stands until the next turn opens, the night ends or the votes are counted. Taking it puts that player ahead of the others, who keep their order, and the night always starts with its whole time (narrator.stet, game.stet).
+- Proved: it's offered exactly when a turn ends with no pick or vote and its player hasn't had an extra go in that pass. The offer can't be taken for two ticks of the clock, and stands until the next turn opens, the night ends or the votes are counted. Taking it puts that player ahead of the others, who keep their order, and a night that it interrupts starts again from its first hour (narrator.stet, game.stet).
 - Proved: a pick or a vote is filed the same way in any turn, and the record that decides the game doesn't say who had an extra go (game.stet).
-- Proved: whatever is pressed, nobody has more than two turns to pick or two to vote. Once anyone has been shown a clue, nobody is called to pick, and no pick changes (extra_goes.stet).
-- Tested: the button, what a reload keeps, and an older save (another_go.tests). The button is in sight at 375 by 667 with the widest names (layout.tests).
+- Proved: whichever of the game's buttons are pressed, nobody has more than two turns to pick or two to vote. Once anyone has been shown a clue, nobody is called to pick, and no pick changes (extra_goes.stet).
+- Tested: that the last player has time to take the offer, since the night lasts ten seconds and the votes wait for "Count the votes". The button, what a reload keeps, and an older save are tested too (another_go.tests). The button is in sight at 375 by 667 with the widest names (layout.tests).
 
 **"Play again" keeps the table.**
 - Proved: whatever happened in a game, the setup that's read back from it gives the players, seating, cast, clocks and switch that it began with (setup.stet).
@@ -122,7 +126,7 @@ The proofs are about the code in site/src/rules, but for one, that "End game" on
 - Tested: the count of votes, the winners and the tally of wins on the screen.
 
 **The deal is fair, and its luck gives nothing away.**
-- Proved: a cast that suits the table is always dealt, and no other is. A deal has one Raccoon, no role twice, only roles from the cast, and the Fox if it was picked. The Raccoon's cover is a spare, innocent role from the cast (deal.stet). That cast is the one that the table is shown (setup.stet). A player who doesn't tap goes to the cupboard that was drawn for them. Smudged footprints use the smudge that was drawn, and for either cupboard of a pair, just one of the five smudges names that pair (clues.stet).
+- Proved: a game is dealt exactly when there are 3 to 8 players, more roles than players, and no Fox with fewer than five. A deal has one Raccoon, no role twice, only roles from the cast, and the Fox if it was picked. The Raccoon's cover is a spare, innocent role from the cast (deal.stet). That cast is the one that the table is shown (setup.stet). A player who doesn't tap goes to the cupboard that was drawn for them. Smudged footprints name the real cupboard and a false one that was drawn with the deal. If that draw is even, the pair is no hint as to which is real (clues.stet).
 - Tested: that the draws are even, over 6,000 five-player deals. That covers the seats, the cover, where players wander, the false cupboard, and whose footprints each player finds (luck.tests). The Raccoon's own luck is tested at every size of table. Those tests would miss a slight bias. It's also tested that everyone is tracked by one other player, and that each game gets a new deal.
 
 A saved game is checked at run time, as it's read back, against the rules that the proofs rely on. One that breaks them is dropped. Saving, and covering a turn that's restored, are tested.
