@@ -1,4 +1,5 @@
-// Shows the built site in Chromium, for scripts that need what a page test can't read: its styles.
+// Shows the built site in Chromium, for scripts that need what a page test doesn't have: its
+// styles, and the earlier visits that a browser keeps for Back and Forward.
 import assert from "node:assert/strict"
 import { spawn } from "node:child_process"
 import { once } from "node:events"
@@ -11,12 +12,19 @@ import { setTimeout as sleep } from "node:timers/promises"
 const { SITE, CHROME, CHROME_PATH } = process.env
 
 const server = createServer((request, response) => {
+  if (request.headers.host.startsWith("localhost")) {
+    return response.writeHead(200, { "content-type": "text/html" }).end("<h1>Another site</h1>")
+  }
+
   const file = request.url === "/" ? "index.html" : request.url
   const type = { ".html": "text/html", ".js": "text/javascript", ".css": "text/css" }[extname(file)]
   if (!type) return response.writeHead(404).end()
   response.writeHead(200, { "content-type": type }).end(readFileSync(join(SITE, file)))
 }).listen(0, "127.0.0.1").unref()
 await once(server, "listening")
+
+export const game_address = `http://127.0.0.1:${server.address().port}/`
+export const another_site = `http://localhost:${server.address().port}/`
 
 const profile = mkdtempSync(join(tmpdir(), "pantry-"))
 const chromium = spawn(
@@ -58,8 +66,8 @@ export async function close_chromium() {
   rmSync(profile, { recursive: true })
 }
 
-// Opens the page at 1280 by 720, with this game and this setup saved.
-export async function open_tab(game, setup) {
+// Opens a tab of 1280 by 720, with no page in it.
+export async function open_blank_tab() {
   const { targetId } = await send("Target.createTarget", { url: "about:blank" })
   const { sessionId } = await send("Target.attachToTarget", { targetId, flatten: true })
   const tell = (method, params) => send(method, params, sessionId)
@@ -74,11 +82,23 @@ export async function open_tab(game, setup) {
 
     async until(code, ...args) {
       const deadline = Date.now() + 60_000
-      while (!await tab.run(code, ...args)) {
+
+      // A page that's being replaced can't run anything.
+      while (!await tab.run(code, ...args).catch(() => false)) {
         assert(Date.now() < deadline, `this never came true: ${call(code, args)}`)
         await sleep(50)
       }
     },
+
+    // Runs a function ahead of the scripts of each page that's loaded from now on.
+    prepare: (code, ...args) => (
+      tell("Page.addScriptToEvaluateOnNewDocument", { source: call(code, args) })
+    ),
+
+    visit: url => navigate("Page.navigate", { url }),
+    reload: () => navigate("Page.reload"),
+    back: () => go(-1),
+    forward: () => go(1),
 
     move_mouse: point => tell("Input.dispatchMouseEvent", { type: "mouseMoved", ...point }),
 
@@ -94,17 +114,41 @@ export async function open_tab(game, setup) {
     },
   }
 
+  async function navigate(method, params) {
+    await tab.run(() => { window.is_left = true })
+    await tell(method, params)
+    await tab.until(() => !window.is_left && !!document.querySelector("h1"))
+  }
+
+  async function go(step) {
+    const { entries, currentIndex } = await tell("Page.getNavigationHistory")
+    await navigate("Page.navigateToHistoryEntry", { entryId: entries[currentIndex + step].id })
+  }
+
+  await tell("Page.enable")
+  await tell("Emulation.setDeviceMetricsOverride", {
+    width: 1280, height: 720, deviceScaleFactor: 1, mobile: false,
+  })
+
+  await tab.prepare(() => addEventListener("pageshow", event => {
+    window.is_left = false
+    window.was_kept = event.persisted
+  }))
+
+  return tab
+}
+
+// Opens the page with this game and this setup saved.
+export async function open_tab(game, setup) {
   const save = (game, setup) => {
+    if (sessionStorage.is_prepared) return
+    sessionStorage.is_prepared = true
     sessionStorage.game = JSON.stringify(game)
     localStorage.setup = JSON.stringify(setup)
   }
 
-  await tell("Page.enable")
-  await tell("Page.addScriptToEvaluateOnNewDocument", { source: call(save, [game, setup]) })
-  await tell("Emulation.setDeviceMetricsOverride", {
-    width: 1280, height: 720, deviceScaleFactor: 1, mobile: false,
-  })
-  await tell("Page.navigate", { url: `http://127.0.0.1:${server.address().port}/` })
-  await tab.until(() => !!document.querySelector("h1"))
+  const tab = await open_blank_tab()
+  await tab.prepare(save, game, setup)
+  await tab.visit(game_address)
   return tab
 }
