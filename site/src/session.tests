@@ -1,5 +1,9 @@
-import test_tabs { css, open_tab, wait }
-import ./playing { QuietSpeaker, open_game, play_night, read_clues }
+import test_tabs { BrowserTab, css, open_tab, wait }
+import ./playing { QuietSpeaker, everyone, heading, open_at, open_game, open_turn, play_night }
+import ./playing { read_clues }
+import ./rules/helpers { deal_of }
+import ./rules/narrator { Stage }
+import ./rules/round { Round }
 import ./voice { Speaker }
 
 with test_tabs, Speaker = QuietSpeaker {}
@@ -35,4 +39,41 @@ test "whenever the storage fills up or empties, what's saved is the game as it s
     saved = tab.stored(:tab, storage_key)
     expect saved == roomy.stored(:tab, storage_key) or (is_full and saved is none)
   }
+}
+
+const stages: List<Stage> = [
+  :opening, :handoff(:roles), :turn(:roles), :nightfall, :turn(:clues), :discussion,
+  :turn(:ballots), :ballots_in, :revealed,
+]
+
+fn open_stage(stage: Stage) -> BrowserTab {
+  holder: Seat? = if stage is :handoff(_) | :turn(_) { 1 } else { none }
+  open_at(Round(deal_of([:raccoon, :owl, :mouse])), everyone, stage, holder)
+}
+
+// A browser might run an earlier visit's timer, or send it a tap, before telling it that it's back.
+test "a visit that missed a later one's save never writes over it, whatever happens first" {
+  set_time_limit(2m)
+  later = open_game([:owl, :mouse, :raccoon]).stored(:tab, storage_key)
+  latest = if each(true, false) { later } else { none }
+  tab = open_stage(stages[each(0..stages.size)])
+  tab.store(:tab, storage_key, latest, is_heard: false)
+  match each("wait", "press", "end", "hide") {
+    "wait" => wait(3s)
+    "press" => if tab.is_visible(css(".primary:enabled")) { tab.click(css(".primary:enabled")) }
+    "end" => for button in ["End game", "End it"] { tab.click(button) }
+    else => tab.hide()
+  }
+
+  expect tab.stored(:tab, storage_key) == latest and tab.stored(:tab, "scores") is none
+}
+
+test "a game that can't be saved still carries on after leaving and coming straight back" {
+  tab = open_game([:owl, :raccoon, :mouse])
+  tab.set_storage_full(true)
+  tab.click("Begin the night")
+  open_turn(tab, "Ada")
+  tab.hide()
+  tab.show()
+  expect heading(tab) == "Ada’s turn is paused" and tab.stored(:tab, storage_key) is none
 }

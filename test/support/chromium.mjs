@@ -66,9 +66,9 @@ export async function close_chromium() {
   rmSync(profile, { recursive: true })
 }
 
-// Opens a tab of 1280 by 720, with no page in it.
+// Opens a tab of 1280 by 720, with no page in it. It has its own window, so that it hides no other.
 export async function open_blank_tab() {
-  const { targetId } = await send("Target.createTarget", { url: "about:blank" })
+  const { targetId } = await send("Target.createTarget", { url: "about:blank", newWindow: true })
   const { sessionId } = await send("Target.attachToTarget", { targetId, flatten: true })
   const tell = (method, params) => send(method, params, sessionId)
   const call = (code, args) => `(${code})(...${JSON.stringify(args)})`
@@ -99,6 +99,7 @@ export async function open_blank_tab() {
     reload: () => navigate("Page.reload"),
     back: () => go(-1),
     forward: () => go(1),
+    close: () => send("Target.closeTarget", { targetId }),
 
     move_mouse: point => tell("Input.dispatchMouseEvent", { type: "mouseMoved", ...point }),
 
