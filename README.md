@@ -15,6 +15,8 @@ It's written in Stet, whose pages are experimental. It has been tried only in Ch
 - **The glow.** A pick lights only the cupboard that was picked, for every role, and the sentence below gives the role's reach. A role's own words and face still change the screen's brightness a little.
 - **Early taps.** For the first half second after a turn opens or is uncovered, cupboards and names take no choice, by touch, mouse or key. That's part of the turn's usual time, and Pause works at once. A vote can be changed, but not withdrawn.
 - **A missed turn shows.** The offer of another go tells the table that a player didn't pick or vote, even if they meant not to. It waits its two seconds again when the next player is put off. A reload keeps it, and who has had theirs. A game that an older version saved makes its first offer after the next turn ends.
+- **Coming back** by Back, Forward or the address shows what a reload would: this tab's latest game, or the setup if that was ended, with the latest count of wins. An earlier visit never overwrites those, or shows a private turn uncovered. If nothing has been played since a visit was left, it carries on as it was, even if the browser has stopped saving. A duplicated tab has its own game from then on.
+- **What's saved.** The game and the count of wins are in the tab's own storage. Chromium can give an earlier visit an old copy of that, so each save is backed up in local storage, under a key that only the tab knows. A backup that's a day old is removed when the page is next opened, which ends no game.
 - **Locks.** A Badger, Mouse or Hound who finds the cupboard locked learns nothing of its visitors. Their cards and "How to play" say so.
 - **"Play again"** deals afresh to the finished game's players, seating, cast, clocks and "Tell us what to say", as they were set, even after a reload. It leaves the remembered setup alone. A game that an older version saved takes the discussion's length from that setup.
 - **Names.** Two names can't differ only in case, extra spaces or unseen characters. "Nobody", "You" and "I" are refused, whatever their case, spacing or unseen characters, and so is "No body". That's so even with "Tell us what to say" off, since it can be switched on later. The reason for a refusal is kept in sight. Colors, snacks and roles are allowed. A setup that's already saved keeps its names.
@@ -70,13 +72,13 @@ An alibi isn't a clue. It never appears among the true ones, and changes no clue
 
 The proofs are about the game's rules, in site/src/rules. What the page passes to the rules, and what it draws and says from their answers, is only tested. So is that the game's clock ticks once a second. Just one proof is about the page: "End game" ends a game only once that's confirmed (app.stet).
 
-The proofs don't cover saving a game and bringing it back, and there's a known bug there. If you leave the page and return by its address, the browser's Back button can later rewind the game to when you left. Players can then pick again after reading clues, and votes can be lost (REVIEWS.md).
+The proofs don't cover saving a game and bringing it back.
 
 **Public prompts and their timing never depend on who holds which role.**
 - Proved: who's called next, for what, and for how long never depends on the deal, or on which cupboard or suspect anyone chose. Nor does the deal affect who's offered another go. Only whether they chose in time does (secrecy.stet).
 - Proved: each time the device goes round, everyone gets one turn, apart from an extra go. Those turns all start with the same time, and only the clock ends them. "Tell us what to say" doubles only clue turns and rereads, and the second page gets the second half. A pause always covers a turn. A new "Pass to Ada" can't open her turn for two ticks of the clock (narrator.stet).
 - Proved: the game gives out a secret only during an unpaused private turn, and only that player's own. It gives out the whole night only after the last ballot (game.stet).
-- Checked by the compiler: only the private turn's screen may read the secret from session.stet, so the clock and the public screens can't. None of them can read the saved game either. That screen can't speak, ring, buzz or switch the sound, and can do nothing to the game but pause it or make a choice (package.stet, and the `uses` list on `PrivateTurn`). This doesn't limit session.stet itself, or when that screen pauses, or how it looks.
+- Checked by the compiler: only the private turn's screen may read the secret from session.stet, so the clock and the public screens can't. None of them can read the saved game either. That screen can't speak, ring, buzz or switch the sound, and can do nothing to the game but pause it or make a choice (package.stet, and the `uses` list on `PrivateTurn`). This doesn't limit session.stet and tab_storage.stet themselves, or when that screen pauses, or how it looks.
 - Tested: what the table sees and hears is the same, second by second, in two six-player deals that have all ten roles between them, and in one from the page's own shuffle. Each is played calmly, and again with every turn put off, paused, reloaded and left, and everyone rereads their clues, with "Tell us what to say" off and on, and once more with an extra go at every pick and vote. A table that never taps differs only by the offers, which are the same in two deals. Every turn has to be silent, and last its time to the millisecond (onlookers.tests). That's why even the missing snack is named in private, and never announced.
 - Tested: a turn and the discussion last their time whenever someone taps or pauses (clock.tests). No role's turn scrolls, on either page, on screens of nine sizes, down to 320 by 480 upright and 640 by 280 sideways, with the widest names and long clues or alibis (layout.tests). The page turns halfway, to the millisecond and in silence (scripts.tests).
 - Measured by hand: the search for an alibi is run on every player's second page, so that it slows nobody more than the others. With eight players it adds about a millisecond to each second in Chromium.
@@ -117,6 +119,10 @@ The proofs don't cover saving a game and bringing it back, and there's a known b
 - Proved: whichever of the game's buttons are pressed, nobody has more than two turns to pick or two to vote. Once anyone has been shown a clue, nobody is called to pick, and no pick changes (extra_goes.stet).
 - Tested: that the last player has time to take the offer, since the night lasts ten seconds and the votes wait for "Count the votes". The button, what a reload keeps, and an older save are tested too (another_go.tests). The button is in sight at 375 by 667 with the widest names (layout.tests).
 
+**Moving through the browser's history never undoes a pick, a vote or a deal, and each game's wins count once.**
+- Tested in Chromium: Back and Forward in the middle of a game and after it, whether the browser wakes the earlier visit or loads it again (test/history.mjs). In games that are played at random, each of 30 returns is compared with a fresh tab (test/any_history.mjs).
+- Tested: a visit that's behind writes nothing, whichever of nine stages it's at (session.tests). A duplicated tab and an old backup are tested too (tab_storage.tests).
+
 **"Play again" keeps the table.**
 - Proved: whatever happened in a game, the setup that's read back from it gives the players, seating, cast, clocks and switch that it began with (setup.stet).
 - Tested: that the button deals from that setup, after a reload too, and leaves the remembered one alone, and what an older save does (ending.tests).
@@ -134,6 +140,7 @@ A saved game is checked at run time, as it's read back, against the rules that t
 ## What isn't covered
 
 - A player who sets out to cheat can.
+- If the browser won't save to local storage, Chromium's Back can still bring back an earlier visit's game. A tab that's duplicated while it's on another site shares its game with the copy.
 - On a screen below 320 by 480 upright or 640 by 280 sideways, or with enlarged text, some roles have to scroll and others don't.
 - The tests compare the public screens' text and controls, and the classes and styles on a private turn's frame. They don't compare pixels.
 - The tests check which lines are sent to the browser's voice, but nobody has listened to it or to the bell. Likewise, they check when the page asks to keep the screen awake, but the browser's own wake lock has only been tried by hand in Chromium.
@@ -142,6 +149,6 @@ A saved game is checked at run time, as it's read back, against the rules that t
 
 ## The code
 
-In site/src, rules/ has the game, with no page in it, and words/ has the narrator's sentences. session.stet holds the game, clock.stet runs its clock, host.stet holds the setup, pointer.stet hides the pointer, and screens/ and parts/ draw them. In the code, what a player is told to say is a *script*. promises.tests, onlookers.tests, scripts.tests, another_go.tests and whole_games.tests play whole games through the page.
+In site/src, rules/ has the game, with no page in it, and words/ has the narrator's sentences. session.stet holds the game, tab_storage.stet saves it, clock.stet runs its clock, host.stet holds the setup, pointer.stet hides the pointer, and screens/ and parts/ draw them. In the code, what a player is told to say is a *script*. promises.tests, onlookers.tests, scripts.tests, another_go.tests and whole_games.tests play whole games through the page.
 
 It uses Stet's look, icons, dialogs and sortable list. It leaves out extra/data_table, since the votes are bars and the recap is a card for each player, with nothing to sort or filter. It leaves out toasts too, since each message belongs beside the field or button that it's about.

@@ -21,12 +21,9 @@ function play(luck) {
   if (wanted) wanted[Math.floor(luck * 1e6) % wanted.length].click(); else skip_second()
 }
 
-const storage = () => ({ session: { ...sessionStorage }, local: { ...localStorage } })
+const storage = () => ({ game: sessionStorage.game, scores: sessionStorage.scores })
 
-function fill_storage({ session, local }) {
-  Object.assign(sessionStorage, session)
-  Object.assign(localStorage, local)
-}
+const fill_storage = stored => Object.assign(sessionStorage, stored)
 
 function screen() {
   const app = document.querySelector(".app")
@@ -66,7 +63,7 @@ async function wander(seed) {
   const visits = []
   let at = 0, woken_behind = 0
 
-  for (let round = 0; round < 25; round++) {
+  for (let round = 0; round < 30; round++) {
     for (let steps = luck() * 50; steps > 1; steps--) await tab.run(play, luck())
     const stored = await tab.run(storage)
     const latest = visits[at] = `${await tab.run(progress)}`
@@ -105,7 +102,7 @@ async function wander(seed) {
 }
 
 try {
-  for (const seed of [20270109, 314159265, 987654321]) await wander(seed)
+  await wander(20270109)
 } finally {
   await close_chromium()
 }

@@ -1,7 +1,7 @@
 #!/usr/bin/env node
 // A browser keeps an earlier visit alive, and Back or Forward brings it back just as it was left.
 import assert from "node:assert/strict"
-import { another_site, close_chromium, game_address } from "./support/chromium.mjs"
+import { another_site, close_chromium, game_address, neighbor } from "./support/chromium.mjs"
 import { expect_heading, names, open_game, press, take_turn, texts } from "./support/playing.mjs"
 
 const saved = (tab, key) => tab.run(it => JSON.parse(sessionStorage.getItem(it)), key)
@@ -79,9 +79,37 @@ async function back_keeps_a_new_deal_and_counts_wins_once(is_ended) {
   assert.deepEqual(await saved(tab, "scores"), { wins: { Ben: 1, Cy: 1 } })
 }
 
+async function a_jump_covers_a_turn_and_drops_an_old_question() {
+  const tab = await play_to_cys_pick()
+  await press(tab, "End game")
+  await leave_and_return_by_address(tab)
+  await press(tab, "I’m Cy")
+  await tab.go(-2)
+  await expect_heading(tab, "Cy’s turn is paused")
+  assert.deepEqual(await texts(tab, "dialog"), [])
+
+  await press(tab, "I’m Cy. Carry on")
+  await tab.go(2)
+  await expect_heading(tab, "Cy’s turn is paused")
+}
+
+// A page of the same site keeps the earlier visit's process alive, with the storage that it last saw.
+async function a_visit_that_is_loaded_again_is_up_to_date() {
+  const tab = await play_to_cys_pick()
+  await tab.run(() => addEventListener("unload", () => {}))
+  await tab.visit(neighbor)
+  await leave_and_return_by_address(tab)
+  await play_on_to_discussion(tab)
+  await tab.go(-3)
+  assert(!await tab.run(() => was_kept))
+  await expect_paused_discussion(tab)
+}
+
 try {
   await back_and_forward_keep_picks_and_votes()
   for (const is_ended of [false, true]) await back_keeps_a_new_deal_and_counts_wins_once(is_ended)
+  await a_jump_covers_a_turn_and_drops_an_old_question()
+  await a_visit_that_is_loaded_again_is_up_to_date()
 } finally {
   await close_chromium()
 }

@@ -17,7 +17,10 @@ with Speaker = BrowserSpeaker {}, Backlight = BrowserBacklight {}
 // No one tap loses a game before its last screen.
 claim before session.abandon() { dialog.confirm returned true }
 
-view Page() {
+// No dialog, page of the reveal or part of a second carries over to a game from another visit.
+view Page() { <App key={session.takeovers}/> }
+
+view App() {
   task start_each_screen_at_the_top {
     restart on session.moment
 

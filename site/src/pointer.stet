@@ -6,6 +6,14 @@ pub var is_hidden = session.table is not none
 
 var position: (F64, F64)? = none
 
+// Back or Forward may also come straight after a turn, in another visit to the page.
+task hide_after_a_takeover {
+  restart on session.takeovers
+
+  @is_hidden = session.table is not none
+  @position = none
+}
+
 task hide_after_each_turn {
   loop {
     await until session.is_private

@@ -10,14 +10,19 @@ import ./rules/round { Choice }
 import ./rules/setup { Setup, setup_of }
 import ./rules/stories { Story }
 import ./rules/verdict { has_won }
-
-// Each tab has its own game, since two tabs would both run the clock and both show the secrets.
-const storage_key = "game"
+import ./tab_storage
 
 // A turn takes no choice until it has shown for this long, or a double tap would make one.
 const settling_time = 500ms
 
-var current: Game? = restore()
+// What the storage held when this visit last read or wrote it.
+var last_save: Text? = tab_storage.latest_game()
+
+// Each tab has its own game, since two tabs would both run the clock and both show the secrets.
+var current: Game? = restore(@last_save)
+
+// This goes up when the game is taken over from another visit, and the page starts afresh.
+pub var takeovers = 0
 
 // When the latest private turn was opened or uncovered.
 var uncovered_at = Clock.monotonic()
@@ -40,7 +45,17 @@ pub live is_private = @secret is not none
 // This changes whenever a new prompt or turn begins.
 pub live moment = @table.map(it => (it.narrator.stage, it.narrator.holder()))
 
+// A browser keeps an earlier visit to the page alive, and Back or Forward wakes it as it was left.
+// The other visit's last save may be heard of a moment later.
+task catch_up_on_return {
+  loop {
+    await Window.wait_for(["pageshow", "storage"])
+    _ = catch_up()
+  }
+}
+
 pub fn start(choices: Setup) {
+  if catch_up() { return }
   var rng = random.new(Random.bytes(8).load_le64(0))
   @current = choices.deal(edit rng)
   save()
@@ -53,6 +68,7 @@ pub fn play_again(spare_minutes: TalkMinutes) {
 }
 
 pub fn leave() {
+  if catch_up() { return }
   @current = none
   save()
 }
@@ -71,14 +87,12 @@ pub fn choose(choice: Choice) {
 pub fn note(seat: Seat, story: Story) { apply(:note(seat, story)) }
 
 fn apply(event: Event) {
+  if catch_up() { return }
   (was_private, was_over) = (@is_private, @night is not none)
-  if edit @current is some(playing) {
-    playing.apply(event)
-    save()
-  }
-
+  if edit @current is some(playing) { playing.apply(event) } else { return }
   if @is_private and not was_private { @uncovered_at = Clock.monotonic() }
   if not was_over { record_wins() }
+  save()
 }
 
 fn record_wins() {
@@ -88,16 +102,27 @@ fn record_wins() {
   @scores.change(it => for name in names { it.wins.get_or_insert(name, 0) += 1 })
 }
 
-// If the browser won't save it, the game still goes on until the page is reloaded. The older save
-// has to go, or it would bring back a time before the players knew what they do now.
+// If the browser won't save it, the game still goes on until the page is reloaded.
 fn save() {
-  is_saved = Storage.set(:tab, storage_key, @current.map(it => json.encode(it)))
-  if not is_saved { _ = Storage.set(:tab, storage_key, none) }
+  tab_storage.save_game(@current.map(it => json.encode(it)))
+  @last_save = tab_storage.latest_game()
 }
 
-// Anyone might be looking after a reload, so a private turn comes back covered.
-fn restore() -> Game? {
-  var saved = try json.try_decode<Game>(try Storage.get(:tab, storage_key))
+// Takes the game over if another visit has played on, and returns whether it did. Every change
+// starts with this, since one that was meant for the old game has to be dropped.
+fn catch_up() -> Bool {
+  latest = tab_storage.latest_game()
+  if latest == @last_save { return false }
+  @current = restore(latest)
+  @last_save = latest
+  @scores.read_again()
+  @takeovers += 1
+  true
+}
+
+// Anyone might be looking after a reload or a return, so a private turn comes back covered.
+fn restore(text: Text?) -> Game? {
+  var saved = try json.try_decode<Game>(try text)
   saved.apply(:cue(:pause))
   saved
 }

@@ -24,7 +24,7 @@ test "whenever the storage fills up or empties, what's saved is the game as it s
   // The same game is played in a browser that always has room.
   tab = open_game([:owl, :raccoon, :mouse])
   roomy = open_tab("/", browser: "roomy")
-  roomy.store(:tab, storage_key, tab.stored(:tab, storage_key))
+  roomy.store(:tab, "game", tab.stored(:tab, "game"))
   roomy.reload()
   while not roomy.is_visible("What really happened?") {
     if rng.chance(0.3) { is_full = not is_full }
@@ -36,8 +36,8 @@ test "whenever the storage fills up or empties, what's saved is the game as it s
       wait(5s)
     }
 
-    saved = tab.stored(:tab, storage_key)
-    expect saved == roomy.stored(:tab, storage_key) or (is_full and saved is none)
+    saved = tab.stored(:tab, "game")
+    expect saved == roomy.stored(:tab, "game") or (is_full and saved is none)
   }
 }
 
@@ -54,10 +54,10 @@ fn open_stage(stage: Stage) -> BrowserTab {
 // A browser might run an earlier visit's timer, or send it a tap, before telling it that it's back.
 test "a visit that missed a later one's save never writes over it, whatever happens first" {
   set_time_limit(2m)
-  later = open_game([:owl, :mouse, :raccoon]).stored(:tab, storage_key)
-  latest = if each(true, false) { later } else { none }
+  is_ended = each(false, true)
+  latest = if is_ended { none } else { open_game([:owl, :mouse, :raccoon]).stored(:tab, "game") }
   tab = open_stage(stages[each(0..stages.size)])
-  tab.store(:tab, storage_key, latest, is_heard: false)
+  tab.store(:tab, "game", latest, is_heard: false)
   match each("wait", "press", "end", "hide") {
     "wait" => wait(3s)
     "press" => if tab.is_visible(css(".primary:enabled")) { tab.click(css(".primary:enabled")) }
@@ -65,7 +65,7 @@ test "a visit that missed a later one's save never writes over it, whatever happ
     else => tab.hide()
   }
 
-  expect tab.stored(:tab, storage_key) == latest and tab.stored(:tab, "scores") is none
+  expect tab.stored(:tab, "game") == latest and tab.stored(:tab, "scores") is none
 }
 
 test "a game that can't be saved still carries on after leaving and coming straight back" {
@@ -75,5 +75,5 @@ test "a game that can't be saved still carries on after leaving and coming strai
   open_turn(tab, "Ada")
   tab.hide()
   tab.show()
-  expect heading(tab) == "Ada’s turn is paused" and tab.stored(:tab, storage_key) is none
+  expect heading(tab) == "Ada’s turn is paused" and tab.stored(:tab, "game") is none
 }

@@ -12,8 +12,8 @@ import { setTimeout as sleep } from "node:timers/promises"
 const { SITE, CHROME, CHROME_PATH } = process.env
 
 const server = createServer((request, response) => {
-  if (request.headers.host.startsWith("localhost")) {
-    return response.writeHead(200, { "content-type": "text/html" }).end("<h1>Another site</h1>")
+  if (request.url === "/other") {
+    return response.writeHead(200, { "content-type": "text/html" }).end("<h1>Another page</h1>")
   }
 
   const file = request.url === "/" ? "index.html" : request.url
@@ -24,7 +24,8 @@ const server = createServer((request, response) => {
 await once(server, "listening")
 
 export const game_address = `http://127.0.0.1:${server.address().port}/`
-export const another_site = `http://localhost:${server.address().port}/`
+export const another_site = `http://localhost:${server.address().port}/other`
+export const neighbor = `${game_address}other`
 
 const profile = mkdtempSync(join(tmpdir(), "pantry-"))
 const chromium = spawn(
@@ -99,6 +100,7 @@ export async function open_blank_tab() {
     reload: () => navigate("Page.reload"),
     back: () => go(-1),
     forward: () => go(1),
+    go,
     close: () => send("Target.closeTarget", { targetId }),
 
     move_mouse: point => tell("Input.dispatchMouseEvent", { type: "mouseMoved", ...point }),

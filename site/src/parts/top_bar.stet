@@ -6,9 +6,11 @@ import ./how_to_play { HowToPlay }
 
 pub view TopBar() {
   var is_help_open = false
+  var is_asking = false
 
-  action ask_to_leave() {
-    skip if running
+  // A task stops with its view, so the question can't be left over for another visit's game.
+  task ask_to_leave {
+    run while @is_asking
 
     is_sure = await dialog.confirm(
       "End this game?",
@@ -23,11 +25,12 @@ pub view TopBar() {
     )
 
     if is_sure { session.abandon() }
+    @is_asking = false
   }
 
   <header class="top-bar">
     if session.table is not none {
-      <button class="ghost leave" on.click={ask_to_leave()}>
+      <button class="ghost leave" on.click={@is_asking = true}>
         <Icon name={icons.x}/>
         "End game"
       </button>

@@ -16,7 +16,7 @@ import ../words/script_words { marking, next_move }
 
 // This is the only screen that has the secret. Its `uses` list lets it time and save a choice, and
 // rules out any sound or buzz, whether from here or from anything that it draws.
-pub view PrivateTurn(table: Table, pass: Pass) uses Storage, Clock.monotonic {
+pub view PrivateTurn(table: Table, pass: Pass) uses Storage, Clock.monotonic, Clock.now {
   live seconds_left = table.narrator.seconds_left
 
   secret = session.secret else return

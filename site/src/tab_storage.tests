@@ -1,0 +1,38 @@
+import test_tabs { BrowserTab, open_blank_tab, open_tab, wait }
+import ./playing { QuietSpeaker, heading, open_game, open_turn }
+import ./voice { Speaker }
+
+with test_tabs, Speaker = QuietSpeaker {}
+
+fn backups(tab: BrowserTab) -> Int {
+  tab.stored_keys(:local).count(key => key.starts_with(backup_prefix))
+}
+
+test "a duplicated tab has its own game from then on" {
+  original = open_game([:raccoon, :owl, :mouse])
+  original.click("Begin the night")
+  twin = open_blank_tab()
+  for key in original.stored_keys(:tab) { twin.store(:tab, key, original.stored(:tab, key)) }
+  twin.visit("/")
+  expect heading(twin) == "Pass to Ada"
+
+  (ended, kept) = each((original, twin), (twin, original))
+  for button in ["End game", "End it"] { ended.click(button) }
+  kept.reload()
+  open_turn(kept, "Ada")
+  expect heading(kept) == "You’re the Raccoon"
+  ended.reload()
+  expect ended.is_visible("Who’s playing?")
+}
+
+test "a tab keeps one backup, which goes after a day without ending its game" {
+  tab = open_game([:raccoon, :owl, :mouse])
+  tab.click("Begin the night")
+  tab.reload()
+  wait(23h)
+  expect backups(open_tab("/")) == 1
+  wait(2h)
+  expect backups(open_tab("/")) == 0
+  tab.reload()
+  expect heading(tab) == "Pass to Ada"
+}
