@@ -1,6 +1,9 @@
 // Where the keyboard's focus is on the public screens, since Enter may open someone's secret.
 import test_tabs { BrowserTab, css, wait }
-import ./playing { QuietSpeaker, heading, open_discussion, open_game }
+import ./playing { QuietSpeaker, everyone, heading, open_at, open_discussion, open_game }
+import ./rules/helpers { deal_of }
+import ./rules/narrator { Stage }
+import ./rules/round { Round }
 import ./voice { Speaker }
 
 with test_tabs, Speaker = QuietSpeaker {}
@@ -37,6 +40,62 @@ test "a focus that's moved to Sound on stays there" {
   tab.click("Begin the night")
   wait(1s)
   tab.focus("Sound on")
+  wait(2s)
+  expect heading(tab) == "Pass to Ada" and tab.is_focused("Sound on")
+}
+
+// A turn is opened paused, which makes it a public screen.
+const public_stages: List<Stage> = [
+  :opening, :handoff(:roles), :turn(:roles), :nightfall, :handoff(:clues), :morning, :discussion,
+  :handoff(:reminder), :handoff(:ballots), :ballots_in, :revealed,
+]
+
+fn open_public(stage: Stage) -> BrowserTab {
+  round = Round(deal_of([:raccoon, :owl, :mouse]))
+  if stage != :handoff(:reminder) {
+    return open_at(round, everyone, stage, if stage is :handoff(_) | :turn(_) { 1 } else { none })
+  }
+
+  tab = open_at(round, everyone, :discussion, none)
+  tab.click("Show Ben’s clues again")
+  tab
+}
+
+test "on every public screen, the focus stays wherever and whenever it's moved" {
+  set_time_limit(2m)
+  tab = open_public(public_stages[each(0..public_stages.size)])
+  wait(each(0s, 1999ms))
+  for _ in 0..each(1..=4) { tab.press("tab") }
+  (screen, focused) = (heading(tab), tab.texts(css(":focus")))
+  if focused.is_empty() { return }
+  for _ in 0..4 {
+    wait(1s)
+    expect (heading(tab), tab.texts(css(":focus"))) == (screen, focused)
+  }
+}
+
+test "a move on one screen doesn't keep the focus from the next one's main button" {
+  tab = open_public(:nightfall)
+  tab.focus("Sound on")
+  wait(12s)
+  expect tab.is_focused("I’m Ada")
+  tab.press_in("Come back to Ada later", "enter")
+  wait(2s)
+  expect tab.is_focused("I’m Ben")
+}
+
+test "nor does a dialog that led to it" {
+  tab = open_public(:discussion)
+  for button in ["Vote now", "Start the vote"] { tab.press_in(button, "enter") }
+  wait(2s)
+  expect tab.is_focused("I’m Ada")
+}
+
+test "a focus that's moved away and back again has still been moved" {
+  tab = open_public(:nightfall)
+  tab.focus("Sound on")
+  wait(11s)
+  for key in ["tab", "shift+tab"] { tab.press(key) }
   wait(2s)
   expect heading(tab) == "Pass to Ada" and tab.is_focused("Sound on")
 }
