@@ -15,6 +15,7 @@ It's written in Stet, whose pages are experimental. It has been tried only in Ch
 - **The glow.** A pick lights only the cupboard that was picked, for every role, and the sentence below gives the role's reach. A role's own words and face still change the screen's brightness a little.
 - **Early taps.** For the first half second after a turn opens or is uncovered, cupboards and names take no choice, by touch, mouse or key. That's part of the turn's usual time, and Pause works at once. A vote can be changed, but not withdrawn.
 - **A missed turn shows.** The offer of another go tells the table that a player didn't pick or vote, even if they meant not to. It waits its two seconds again when the next player is put off. A reload keeps it, and who has had theirs. A game that an older version saved makes its first offer after the next turn ends.
+- **The focus.** Once someone has moved the keyboard's focus on a public screen, it stays where they put it while that screen lasts. If nobody has, the main button takes it when its wait is over.
 - **Coming back** by Back, Forward or the address shows what a reload would: this tab's latest game, or the setup if that was ended, with the latest count of wins. An earlier visit never overwrites those, or shows a private turn uncovered. If nothing has been played since a visit was left, it carries on as it was, even if the browser has stopped saving. A duplicated tab has its own game from then on.
 - **What's saved.** The game and the count of wins are in the tab's own storage. Chromium can give an earlier visit an old copy of that, so each save is backed up in local storage, under a key that only the tab knows. A backup that's a day old is removed when the page is next opened, which ends no game.
 - **Locks.** A Badger, Mouse or Hound who finds the cupboard locked learns nothing of its visitors. Their cards and "How to play" say so.
@@ -87,6 +88,7 @@ The proofs don't cover saving a game and bringing it back.
 **Nothing before the reveal shows one player another's pick or vote, but for their own clues and the crooks' alibi.**
 - Proved: a private turn is given only its holder's role, clues, choices and words to say (game.stet).
 - Proved: all that the public screens are told of a pick or a vote is whether the turn ended without one (game.stet). A mouse can still give a choice away, as "The pointer" says above.
+- Tested: a focus that's been moved stays put on eleven public screens, so Enter can't open a turn that nobody asked for (focus.tests).
 - Tested: the pointer is hidden however a turn ends or is covered (pointer.tests). While it is, no element on thirteen screens and dialogs has a cursor or a hover style in Chromium (test/hidden_pointer.mjs).
 
 **Every private clue is true of the moment it describes.**

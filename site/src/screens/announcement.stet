@@ -11,8 +11,16 @@ import ../words/prompts { holder_name, prompt_for }
 import ../words/role_words { hour_name }
 
 pub view Announcement(table: Table) {
+  // Once someone has moved the focus, the main button leaves it be, or Enter could open a secret.
+  var has_focus_moved = false
+
   live prompt = prompt_for(table)
   live is_held = table.narrator.seconds_left > 0 and not table.narrator.is_paused
+
+  task notice_focus {
+    await Window.wait_for(["focusin"])
+    @has_focus_moved = true
+  }
 
   <Narration line={@prompt.spoken()} rings={not table.narrator.is_paused}/>
   <main class="stage announcement">
@@ -28,7 +36,7 @@ pub view Announcement(table: Table) {
       <button
         class="primary big"
         disabled={@is_held}
-        autofocus={not @is_held and table.narrator.stage != :opening}
+        autofocus={not @is_held and not @has_focus_moved and table.narrator.stage != :opening}
         on.click={session.cue(if table.narrator.is_paused { :resume } else { :proceed })}
       >
         {@prompt.button}
