@@ -230,3 +230,31 @@ test "an older game opens, and makes its first offer after the next turn" {
   take_turn(tab, "Ben", 15s)
   take_offer(tab, "Ben")
 }
+
+// Each second of the prompts that follow Ada's pick and her vote.
+fn prompts_after_ada(color: Text?, suspect: Text?) -> List<Text> {
+  tab = begin_night()
+  take_turn(tab, "Ada", 15s, choice: color)
+  after_pick = watch(tab)
+  for name in ["Ben", "Cy"] { take_turn(tab, name, 15s, choice: "Green cupboard") }
+  _ = clues_after_night(tab)
+  start_vote(tab)
+  take_turn(tab, "Ada", 6s, choice: suspect)
+  after_pick + watch(tab)
+}
+
+fn watch(tab: BrowserTab) -> List<Text> {
+  var looks = List<Text>()
+  for _ in 0..4 {
+    looks.push(tab.screen())
+    wait(1s)
+  }
+
+  looks
+}
+
+test "the next prompt is the same whether or not Ada chose" {
+  looks = prompts_after_ada("Purple cupboard", "Ben")
+  expect looks == prompts_after_ada(none, none)
+  expect looks.all(look => look.contains("Pass to Ben") and look.contains("[Another go for Ada"))
+}
