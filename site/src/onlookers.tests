@@ -1,6 +1,7 @@
-// What the rest of the table sees and hears, which mustn't depend on who holds which role.
+// What the rest of the table sees and hears, which mustn't depend on who holds which role, or on
+// what or whether they chose.
 import test_tabs { BrowserTab, css, open_tab, wait }
-import ./playing { QuietSpeaker, everyone, host_game, open_game, without_offer }
+import ./playing { QuietSpeaker, everyone, host_game, open_game }
 import ./rules/narrator { Pass }
 import ./rules/roles { Role }
 import ./voice { Speaker }
@@ -220,14 +221,7 @@ fn expect_no_deal_to_stand_out(manner: Manner, has_scripts: Bool = false) {
   expect expected.any(look => look.contains("🔔“Pass to Flo. Everyone else, look away."))
   another = open_game(another_deal, has_scripts: has_scripts)
   expect_alike(public_record(another, manner, has_scripts, smooth_picks, tying), expected)
-  idle = public_record(hosted_game(has_scripts), manner, has_scripts, [], [])
-  if manner == :slow { return expect_alike(idle, expected) }
-
-  // Sitting on your hands brings an offer of another go, whatever your role, and nothing else.
-  expect idle.any(look => look.contains("[Flo needs another go]"))
-  expect_alike(idle.map(look => without_offer(look)), expected)
-  one_again = open_game(one_deal, has_scripts: has_scripts)
-  expect_alike(public_record(one_again, manner, has_scripts, [], []), idle)
+  expect_alike(public_record(hosted_game(has_scripts), manner, has_scripts, [], []), expected)
 }
 
 test "a calm table sees and hears the same, whoever holds which role" {

@@ -67,12 +67,6 @@ pub fn open_at(
 
 pub fn heading(tab: BrowserTab) -> Text { tab.texts(css("h1")).join("") }
 
-// The text of a screen, less any button that offers another go.
-pub fn without_offer(screen: Str) -> Text {
-  (before, some(rest)) = screen.cut_text(" needs another go") else return screen
-  "{before.cut_last('[').0.trim()}{rest.cut(']').1 else panic("the offer isn't a button")}"
-}
-
 pub fn open_turn(tab: BrowserTab, name: Str) {
   wait(2s)
   tab.click("I’m {name}")

@@ -43,11 +43,7 @@ test "the table sees and hears the same, second by second, whoever holds which r
   // Three passes of 17, 17 and 8 seconds a player, the night, the morning's hold and the talk.
   expect expected.size == 3 * (17 + 17 + 8) + 10 + 2 + 120
   expect public_record([:tortoise, :raccoon, :owl], 2) == expected
-
-  // Sitting on your hands brings an offer of another go, whatever your role, and nothing else.
-  idle = public_record([:bear, :fox, :raccoon], none)
-  expect idle == public_record([:raccoon, :owl, :tortoise], none)
-  expect idle != expected and idle.map(look => playing.without_offer(look)) == expected
+  expect public_record([:bear, :fox, :raccoon], none) == expected
 }
 
 // Every player picks the same cupboard whatever the order, and the result is all that they're told.

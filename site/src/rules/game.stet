@@ -63,8 +63,8 @@ pub spec fn Game.is_missed_at(self, event: Event) -> Bool {
 pub fn Game.apply(edit self, event: Event) {
   claim never panics
 
-  // A private choice never reaches the table, which learns only that a turn ended without one.
-  claim @table == with_public_event(old @table, event, old @is_missed_at(event))
+  // A private choice never reaches the table, and nor does the lack of one.
+  claim @table == with_public_event(old @table, event)
 
   // Once the night has been played, nothing changes it, so a clue that was true stays true.
   claim @round.deal == old @round.deal
