@@ -14,7 +14,7 @@ It's written in Stet, whose pages are experimental. It has been tried only in Ch
 - **The pointer.** Once a private turn ends or is covered, the pointer is hidden, and nothing lights up under it, until it next moves. The same goes after a reload during a game. Taps, clicks and keys work meanwhile. A page can't move the pointer, so it comes back where the last player left it, and someone who nudges the mouse can see where that was.
 - **The glow.** A pick lights only the cupboard that was picked, for every role, and the sentence below gives the role's reach. A role's own words and face still change the screen's brightness a little.
 - **Early taps.** For the first half second after a turn opens or is uncovered, cupboards and names take no choice, by touch, mouse or key. That's part of the turn's usual time, and Pause works at once. A vote can be changed, but not withdrawn.
-- **A missed turn shows.** The offer of another go tells the table that a player didn't pick or vote, even if they meant not to. It waits its two seconds again when the next player is put off. A reload keeps it, and who has had theirs. A game that an older version saved makes its first offer after the next turn ends.
+- **The offer of another go** is the same whether or not the player tapped. It waits its two seconds again when the next player is put off. A reload keeps it, and who has had theirs. A game that an older version saved keeps the offer that it had, if any, and follows today's rule once the next turn ends.
 - **The focus.** Once someone has moved the keyboard's focus on a public screen, it stays where they put it while that screen lasts. If nobody has, the main button takes it when its wait is over.
 - **Coming back** by Back, Forward or the address shows what a reload would: this tab's latest game, or the setup if that was ended, with the latest count of wins. An earlier visit never overwrites those, or shows a private turn uncovered. If nothing has been played since a visit was left, it carries on as it was, even if the browser has stopped saving. A duplicated tab has its own game from then on.
 - **What's saved.** The game and the count of wins are in the tab's own storage. Chromium can give an earlier visit an old copy of that, so each save is backed up in local storage, under a key that only the tab knows. A backup that's a day old is removed when the page is next opened, which ends no game.
@@ -48,7 +48,7 @@ It's written in Stet, whose pages are experimental. It has been tried only in Ch
 - A lock lasts until dawn, and stops peeks, swaps and the raid.
 - The Raccoon is caught only with more votes than anyone else, so a tie lets it go.
 - Every turn of a pass lasts the same time, and can't be ended early. A player who never taps wanders to a random cupboard, or casts no vote. The next prompt's buttons wait two seconds, so that a late tap can't open someone else's secret.
-- **Another go.** If time runs out before a player has picked or voted, the next screen offers "Ada needs another go", from two seconds after each prompt appears until the next turn opens, the night ends or the votes are counted. Each player can have one at their pick and one at their vote: it's a whole turn, ahead of those who were waiting, and a night that it interrupts starts again.
+- **Another go.** After every turn to pick or vote, whether or not the player tapped, the next screen offers "Another go for Ada", unless that was her extra go. It can be taken from two seconds after each prompt appears until the next turn opens, the night ends or the votes are counted. Each player can have one at their pick and one at their vote: it's a whole turn, ahead of those who were waiting, and a night that it interrupts starts again. It opens with the earlier choice marked, if there was one, and keeps it unless it's changed.
 - Reloading or leaving the page covers a private turn, and pauses it or the discussion. A pause wins no time, though a reload starts its second again. Calling off a reread leaves the discussion paused if it was.
 - The game and the count of wins last as long as the tab, and the browser remembers the setup. If the browser stops saving, the game lasts until a reload. "End game" always asks first.
 - The screen is kept awake during a game.
@@ -75,19 +75,19 @@ The proofs are about the game's rules, in site/src/rules. What the page passes t
 
 The proofs don't cover saving a game and bringing it back.
 
-**Public prompts and their timing never depend on who holds which role.**
-- Proved: who's called next, for what, and for how long never depends on the deal, or on which cupboard or suspect anyone chose. Nor does the deal affect who's offered another go. Only whether they chose in time does (secrecy.stet).
+**Public prompts and their timing never depend on anyone's role, or on what or whether they chose.**
+- Proved: who's called next, for what and for how long, and who's offered another go, never depend on the deal, or on what or whether anyone chose (secrecy.stet).
 - Proved: each time the device goes round, everyone gets one turn, apart from an extra go. Those turns all start with the same time, and only the clock ends them. "Tell us what to say" doubles only clue turns and rereads, and the second page gets the second half. A pause always covers a turn. A new "Pass to Ada" can't open her turn for two ticks of the clock (narrator.stet).
 - Proved: the game gives out a secret only during an unpaused private turn, and only that player's own. It gives out the whole night only after the last ballot (game.stet).
 - Checked by the compiler: only the private turn's screen may read the secret from session.stet, so the clock and the public screens can't. None of them can read the saved game either. That screen can't speak, ring, buzz or switch the sound, and can do nothing to the game but pause it or make a choice (package.stet, and the `uses` list on `PrivateTurn`). This doesn't limit session.stet and tab_storage.stet themselves, or when that screen pauses, or how it looks.
-- Tested: what the table sees and hears is the same, second by second, in two six-player deals that have all ten roles between them, and in one from the page's own shuffle. Each is played calmly, and again with every turn put off, paused, reloaded and left, and everyone rereads their clues, with "Tell us what to say" off and on, and once more with an extra go at every pick and vote. A table that never taps differs only by the offers, which are the same in two deals. Every turn has to be silent, and last its time to the millisecond (onlookers.tests). That's why even the missing snack is named in private, and never announced.
+- Tested: what the table sees and hears is the same, second by second, in two six-player deals that have all ten roles between them, and in one from the page's own shuffle. Each is played calmly, and again with every turn put off, paused, reloaded and left, and everyone rereads their clues, with "Tell us what to say" off and on, and once more with an extra go at every pick and vote. Nobody taps in the shuffled one, and the offers are part of what's compared. Every turn has to be silent, and last its time to the millisecond (onlookers.tests). That's why even the missing snack is named in private, and never announced.
 - Tested: a turn and the discussion last their time whenever someone taps or pauses (clock.tests). No role's turn scrolls, on either page, on screens of nine sizes, down to 320 by 480 upright and 640 by 280 sideways, with the widest names and long clues or alibis (layout.tests). The page turns halfway, to the millisecond and in silence (scripts.tests).
 - Measured by hand: the search for an alibi is run on every player's second page, so that it slows nobody more than the others. With eight players it adds about a millisecond to each second in Chromium.
 - Tested: each pick's pantry is drawn the same for all ten roles, and a turn takes a choice after half a second and no sooner (private_turn.tests).
 
 **Nothing before the reveal shows one player another's pick or vote, but for their own clues and the crooks' alibi.**
 - Proved: a private turn is given only its holder's role, clues, choices and words to say (game.stet).
-- Proved: all that the public screens are told of a pick or a vote is whether the turn ended without one (game.stet). A mouse can still give a choice away, as "The pointer" says above.
+- Proved: the public screens are told nothing of a pick or a vote, not even whether there was one (game.stet). A mouse can still give a choice away, as "The pointer" says above.
 - Tested: a focus that's been moved stays put on eleven public screens, so Enter can't open a turn that nobody asked for (focus.tests).
 - Tested: the pointer is hidden however a turn ends or is covered (pointer.tests). While it is, no element on thirteen screens and dialogs has a cursor or a hover style in Chromium (test/hidden_pointer.mjs).
 
@@ -115,11 +115,11 @@ The proofs don't cover saving a game and bringing it back.
 - Proved: a game starts at its opening, and no pass is skipped, repeated or mixed with another. Only an extra go leads back from the night or "The votes are in", and only into the pass that has just ended. The discussion loses a second for each tick while it's running, and none in a pause or a reread. The vote starts only when that time is up or the table asks (narrator.stet).
 - Tested: that a game can always be finished, and that the page asks to keep the screen awake from the deal until the game is ended.
 
-**A player who runs out of time gets one extra go, and it counts like the first.**
-- Proved: it's offered exactly when a turn ends with no pick or vote and its player hasn't had an extra go in that pass. The offer can't be taken for two ticks of the clock, and stands until the next turn opens, the night ends or the votes are counted. Taking it puts that player ahead of the others, who keep their order, and a night that it interrupts starts again from its first hour (narrator.stet, game.stet).
-- Proved: a pick or a vote is filed the same way in any turn, and the record that decides the game doesn't say who had an extra go (game.stet).
+**Each player can have one extra go at their pick and one at their vote, and it counts like the first.**
+- Proved: it's offered exactly when a turn to pick or vote ends and its player hasn't had an extra go in that pass. The offer can't be taken for two ticks of the clock, and stands until the next turn opens, the night ends or the votes are counted. Taking it puts that player ahead of the others, who keep their order, and a night that it interrupts starts again from its first hour (narrator.stet, game.stet).
+- Proved: a pick or a vote is filed the same way in any turn, and the record that decides the game doesn't say who had an extra go. A turn is given its player's earlier choice, and only a new one replaces it (game.stet).
 - Proved: whichever of the game's buttons are pressed, nobody has more than two turns to pick or two to vote. Once anyone has been shown a clue, nobody is called to pick, and no pick changes (extra_goes.stet).
-- Tested: that the last player has time to take the offer, since the night lasts ten seconds and the votes wait for "Count the votes". The button, what a reload keeps, and an older save are tested too (another_go.tests). The button is in sight at 375 by 667 with the widest names (layout.tests).
+- Tested: that the last player has time to take the offer, since the night lasts ten seconds and the votes wait for "Count the votes". The button, the marked choice, what a reload keeps, and older saves are tested too (another_go.tests). The button is in sight at 375 by 667 with the widest names (layout.tests).
 
 **Moving through the browser's history never undoes a pick, a vote or a deal, and each game's wins count once.**
 - Tested in Chromium: Back and Forward in the middle of a game and after it, whether the browser wakes the earlier visit or loads it again (test/history.mjs). In games that are played at random, each of 30 returns is compared with a fresh tab (test/any_history.mjs).

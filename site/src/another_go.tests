@@ -1,4 +1,4 @@
-// Another go for a player who ran out of time. Ada is the Raccoon, Ben the Owl and Cy the Mouse.
+// Another go at a pick or a vote. Ada is the Raccoon, Ben the Owl and Cy the Mouse.
 import test_tabs { BrowserTab, css, open_tab, wait }
 import ./playing { QuietSpeaker, choose, heading, open_game, open_turn, play_night, read_clues }
 import ./voice { Speaker }
@@ -24,17 +24,17 @@ fn take_turn(tab: BrowserTab, name: Str, length: Duration, choice: Text? = none)
   expect not tab.is_visible(css(".private"))
 }
 
-fn pick(tab: BrowserTab, name: Str, color: Str) {
+fn pick(tab: BrowserTab, name: Str, color: Str, is_extra_go: Bool = false) {
   take_turn(tab, name, 15s, choice: "{color} cupboard")
-  expect offers(tab).is_empty()
+  expect offers(tab) == if is_extra_go { [] } else { ["Another go for {name}"] }
 }
 
 // Takes an offer that has just appeared, as soon as that can be done.
 fn take_offer(tab: BrowserTab, name: Str) {
   wait(1999ms)
-  expect tab.is_disabled("{name} needs another go")
+  expect tab.is_disabled("Another go for {name}")
   wait(1ms)
-  tab.click("{name} needs another go")
+  tab.click("Another go for {name}")
   expect heading(tab) == "Pass to {name}" and tab.is_disabled("I’m {name}")
   expect offers(tab).is_empty()
 }
@@ -75,17 +75,17 @@ fn night_that_cy_missed() -> BrowserTab {
   pick(tab, "Ada", "Yellow")
   pick(tab, "Ben", "Green")
   take_turn(tab, "Cy", 15s)
-  expect heading(tab) == "The night passes" and offers(tab) == ["Cy needs another go"]
+  expect heading(tab) == "The night passes" and offers(tab) == ["Another go for Cy"]
   tab
 }
 
 test "an extra go interrupts the night, which then starts again" {
   tab = night_that_cy_missed()
   wait(1999ms)
-  expect tab.is_disabled("Cy needs another go")
+  expect tab.is_disabled("Another go for Cy")
   wait(each(1ms, 2001ms, 8000ms))
-  tab.click("Cy needs another go")
-  pick(tab, "Cy", "Yellow")
+  tab.click("Another go for Cy")
+  pick(tab, "Cy", "Yellow", is_extra_go: true)
   expect tab.texts(css(".hour")) == ["8 pm"]
   wait(9999ms)
   expect heading(tab) == "The night passes"
@@ -110,7 +110,7 @@ test "a vote in an extra go breaks a tie, unless the votes are counted first" {
   take_turn(tab, "Ada", 6s, choice: "Ben")
   take_turn(tab, "Ben", 6s, choice: "Ada")
   take_turn(tab, "Cy", 6s)
-  expect heading(tab) == "The votes are in" and offers(tab) == ["Cy needs another go"]
+  expect heading(tab) == "The votes are in" and offers(tab) == ["Another go for Cy"]
   is_taken = each(true, false)
   if is_taken {
     take_offer(tab, "Cy")
@@ -154,7 +154,7 @@ fn ada_missed_and_ben_put_off() -> BrowserTab {
   take_turn(tab, "Ada", 15s)
   wait(2s)
   tab.click("Come back to Ben later")
-  expect heading(tab) == "Pass to Cy" and offers(tab) == ["Ada needs another go"]
+  expect heading(tab) == "Pass to Cy" and offers(tab) == ["Another go for Ada"]
   tab
 }
 
@@ -162,7 +162,7 @@ test "an offer outlasts putting off the next player and a reload, and the line k
   tab = ada_missed_and_ben_put_off()
   tab.reload()
   take_offer(tab, "Ada")
-  for name in ["Ada", "Cy", "Ben"] { pick(tab, name, "Purple") }
+  for name in ["Ada", "Cy", "Ben"] { pick(tab, name, "Purple", is_extra_go: name == "Ada") }
   expect heading(tab) == "The night passes"
 }
 
@@ -194,10 +194,10 @@ test "with Tell us what to say on, an extra go isn't doubled, and clues bring no
   tab = begin_night(has_scripts: true)
   take_turn(tab, "Ada", 15s)
   take_offer(tab, "Ada")
-  pick(tab, "Ada", "Purple")
+  pick(tab, "Ada", "Purple", is_extra_go: true)
   pick(tab, "Ben", "Green")
 
-  // Cy has neither picked nor had an extra go, so only the kind of turn keeps an offer from him.
+  // Cy hasn't had an extra go, so only the kind of turn keeps an offer from him.
   take_turn(tab, "Cy", 15s)
   wait(10s)
   for name in ["Ada", "Ben", "Cy"] {
@@ -229,6 +229,56 @@ test "an older game opens, and makes its first offer after the next turn" {
   expect offers(tab).is_empty()
   take_turn(tab, "Ben", 15s)
   take_offer(tab, "Ben")
+}
+
+test "an offer that the last version saved can still be taken" {
+  tab = open_tab("/")
+  saved_offer = `"was_talk_paused":false,"offered_to":0,"had_extra_go":[]`
+  tab.store(:tab, "game", older_game.replace(`"was_talk_paused":false`, saved_offer))
+  tab.reload()
+  take_offer(tab, "Ada")
+}
+
+test "an extra go opens with the earlier pick marked, and keeps it" {
+  tab = begin_night()
+  pick(tab, "Ada", "Purple")
+  take_offer(tab, "Ada")
+  open_turn(tab, "Ada")
+  expect tab.attribute(css("[aria-pressed=true]"), "aria-label") == "Purple cupboard"
+  wait(15s)
+  expect heading(tab) == "Pass to Ben" and offers(tab).is_empty()
+  tab.reload()
+  expect heading(tab) == "Pass to Ben" and offers(tab).is_empty()
+  pick(tab, "Ben", "Green")
+  pick(tab, "Cy", "Red")
+  expect clues_after_night(tab)[0].contains(lollipop_theft)
+}
+
+test "an extra go opens with the earlier vote marked, and keeps it unless it's changed" {
+  tab = open_game([:raccoon, :owl, :mouse])
+  play_night(tab, ["Purple", "Green", "Red"])
+  _ = read_clues(tab, 3)
+  start_vote(tab)
+  for (name, suspect) in [("Ada", "Ben"), ("Ben", "Ada"), ("Cy", "Ben")] {
+    take_turn(tab, name, 6s, choice: suspect)
+  }
+
+  take_offer(tab, "Cy")
+  open_turn(tab, "Cy")
+  expect tab.texts(css("[aria-pressed=true]")) == ["Ben"]
+  is_changed = each(true, false)
+  if is_changed { choose(tab, "Ada") } else { wait(1s) }
+  wait(7s)
+  tab.click("Count the votes")
+  expect tab.texts(css(".votes li"))[..2]
+    == if is_changed {
+      ["Ada 2 votes, from Ben and Cy", "Ben 1 vote, from Ada"]
+    } else {
+      ["Ben 2 votes, from Ada and Cy", "Ada 1 vote, from Ben"]
+    }
+
+  playing.skip_to_ending(tab)
+  expect heading(tab).starts_with(if is_changed { "Ada was caught" } else { "Ada got away" })
 }
 
 // Each second of the prompts that follow Ada's pick and her vote.

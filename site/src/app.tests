@@ -10,6 +10,8 @@ test "the rules can be read before a game" {
   expect tab.texts(css("dialog h3")) == ["Tell us what to say"]
   expect tab.has_text(css("dialog"), "it can’t always fit every witness")
   expect tab.has_text(css("dialog"), "one extra go at your pick, and one at your vote")
+  expect tab.has_text(css("dialog"), "another go, whether or not you tapped")
+  expect tab.has_text(css("dialog"), "keeps that unless you change it")
   tab.click("Got it")
   expect tab.count(css("dialog")) == 0
 }

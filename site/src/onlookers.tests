@@ -92,7 +92,7 @@ fn Onlooker.interrupt(edit self, how: Interruption, button: Str) {
 }
 
 // At a restless table, every turn is put off once, and then interrupted in every way. At a slow
-// one, every pick and vote runs out of time, and has another go.
+// one, every pick and vote takes another go, and a player taps in either turn or both.
 type Manner = calm | restless | slow
 
 // `choice` is what the player taps, if anything.
@@ -134,12 +134,13 @@ fn Onlooker.watch_pass(edit self, manner: Manner, pass: Pass, choices: [Text]) {
   seconds = if pass == :ballots { 6 } else if pass == :clues { @clue_seconds } else { 15 }
   for seat, name in names {
     if manner == :slow and pass != :clues {
-      @watch_turn(manner, name, seconds, none)
+      @watch_turn(manner, name, seconds, if seat % 3 == 0 { none } else { choices.get(seat) })
       @watch(2)
-      @press("{name} needs another go")
+      @press("Another go for {name}")
     }
 
-    @watch_turn(manner, name, seconds, choices.get(seat))
+    is_content = manner == :slow and seat % 3 == 1
+    @watch_turn(manner, name, seconds, if is_content { none } else { choices.get(seat) })
   }
 }
 
@@ -219,6 +220,7 @@ fn expect_no_deal_to_stand_out(manner: Manner, has_scripts: Bool = false) {
   one = open_game(one_deal, has_scripts: has_scripts)
   expected = public_record(one, manner, has_scripts, clashing_picks, catching)
   expect expected.any(look => look.contains("🔔“Pass to Flo. Everyone else, look away."))
+  expect expected.any(look => look.contains("[Another go for Flo]"))
   another = open_game(another_deal, has_scripts: has_scripts)
   expect_alike(public_record(another, manner, has_scripts, smooth_picks, tying), expected)
   expect_alike(public_record(hosted_game(has_scripts), manner, has_scripts, [], []), expected)

@@ -22,8 +22,9 @@ pub view HowToPlay(on.close) {
       </Step>
     </ol>
     <p class="another-go-rule">
-      "If your time runs out before you’ve picked a cupboard or voted, the next screen offers you "
-      "another go. You get one extra go at your pick, and one at your vote."
+      "After your turn to pick a cupboard or vote, the next screen offers you another go, whether or "
+      "not you tapped. You get one extra go at your pick, and one at your vote. It opens with your "
+      "earlier choice marked, and keeps that unless you change it."
     </p>
     <p class="muted">
       <small>

@@ -56,26 +56,12 @@ proof fn each_turn_is_spent(game: Game, events: [Event], seat: Seat, pass: Pass)
   each_turn_is_spent(game, earlier, seat, pass)
   (before, after) = (played(game, earlier), played(game, events))
   if last is :cue(cue) {
-    no_cue_adds_a_turn(
-      before.table.narrator,
-      cue,
-      before.is_missed_at(last),
-      after.table.narrator,
-      seat,
-      pass,
-    )
+    no_cue_adds_a_turn(before.table.narrator, cue, after.table.narrator, seat, pass)
   }
 }
 
-proof fn no_cue_adds_a_turn(
-  before: Narrator,
-  cue: Cue,
-  is_missed: Bool,
-  after: Narrator,
-  seat: Seat,
-  pass: Pass,
-) {
-  require pass != :reminder and with_cue(before, cue, is_missed) == after
+proof fn no_cue_adds_a_turn(before: Narrator, cue: Cue, after: Narrator, seat: Seat, pass: Pass) {
+  require pass != :reminder and with_cue(before, cue) == after
   claim turns_left(after, seat, pass) + (if opens_turn(before, after, seat, pass) { 1 } else { 0 })
     <= turns_left(before, seat, pass)
 
@@ -85,7 +71,7 @@ proof fn no_cue_adds_a_turn(
   }
 }
 
-fn with_cue(take narrator: Narrator, cue: Cue, is_missed: Bool) -> Narrator {
-  narrator.hear(cue, is_undecided: is_missed)
+fn with_cue(take narrator: Narrator, cue: Cue) -> Narrator {
+  narrator.hear(cue)
   narrator
 }

@@ -49,17 +49,6 @@ pub fn Game.new(take table: Table, take round: Round) -> Game {
 // This lets another file's claims speak of the round. No code can call it.
 pub spec fn Game.hidden_round(self) -> Round { @round }
 
-// Whether this event ends a player's time before they've picked a cupboard or voted.
-pub spec fn Game.is_missed_at(self, event: Event) -> Bool {
-  now = @table.narrator
-  if event != :cue(:tick) or now.is_paused or now.seconds_left > 1 { return false }
-  match now.stage {
-    :turn(:roles) => @round.picks[now.waiting[0]] is none
-    :turn(:ballots) => @round.votes[now.waiting[0]] is none
-    else => false
-  }
-}
-
 pub fn Game.apply(edit self, event: Event) {
   claim never panics
 
@@ -96,7 +85,7 @@ pub fn Game.apply(edit self, event: Event) {
   }
 
   match event {
-    :cue(cue) => @table.narrator.hear(cue, is_undecided: @is_reader_undecided())
+    :cue(cue) => @table.narrator.hear(cue)
     :note(seat, story) => if seat < @table.stories.size { @table.stories[seat] = story }
     :choice(choice) => {
       seat = @reader() else return
@@ -125,15 +114,6 @@ spec fn move_made(now: Narrator, event: Event) -> Move? {
 fn Game.reader(self) -> Seat? {
   is_private = @table.narrator.stage is :turn(_) and not @table.narrator.is_paused
   if is_private { @table.narrator.holder() } else { none }
-}
-
-fn Game.is_reader_undecided(self) -> Bool {
-  seat = @reader() else return false
-  match @table.narrator.stage {
-    :turn(:roles) => @round.picks[seat] is none
-    :turn(:ballots) => @round.votes[seat] is none
-    else => false
-  }
 }
 
 pub fn Game.secret(self) -> Secret? {

@@ -54,17 +54,17 @@ test "a pause covers the secret" {
   expect game.secret() == Secret.ballot(2)
 }
 
-test "another go is offered just when this turn's own choice wasn't made" {
+test "another go is offered whether or not a choice was made" {
   (has_picked, has_voted) = (each(true, false), each(true, false))
   var game = new_game()
   game.run_until(:turn(:roles), 1)
   if has_picked { game.apply(:choice(:visit(:green))) }
   game.run_until(:handoff(:roles), 2)
-  expect game.table.narrator.offered_to == if has_picked { none } else { some(1) }
+  expect game.table.narrator.offered_to == 1
   game.run_until(:turn(:ballots), 1)
   if has_voted { game.apply(:choice(:accuse(0))) }
   game.run_until(:handoff(:ballots), 2)
-  expect game.table.narrator.offered_to == if has_voted { none } else { some(1) }
+  expect game.table.narrator.offered_to == 1
 }
 
 test "a saved offer that couldn't have been made isn't read back" {

@@ -1,5 +1,5 @@
 // The public side of a game: whose turn it is, and how long is left. The narrator is never told who
-// holds which role or what anyone chose, only whether they chose, so it has nothing to give away.
+// holds which role, or what or whether anyone chose, so it has nothing to give away.
 import json { Json }
 import ./roles { Seat, dawn }
 
@@ -58,7 +58,7 @@ pub type Narrator {
   pub readonly is_paused: Bool = false,
   // Whether the discussion was paused when the latest reminder was asked for.
   was_talk_paused: Bool = false,
-  // The player who has just run out of time, and is being offered another go.
+  // The player who has just had a turn to pick or vote, and is being offered another go.
   pub readonly offered_to: Seat? = none,
   // The players who have been given their extra go in this pass.
   pub readonly had_extra_go: List<Seat> = [],
@@ -161,8 +161,7 @@ spec fn may_follow(from: Stage, to: Stage) -> Bool {
   }
 }
 
-// `is_undecided` says that the player with the device still has a pick or a vote to make.
-pub fn Narrator.hear(edit self, cue: Cue, is_undecided: Bool = false) {
+pub fn Narrator.hear(edit self, cue: Cue) {
   claim @player_count == old @player_count and @pace == old @pace
   claim @talk_minutes == old @talk_minutes and @has_scripts == old @has_scripts
   claim chapter(@stage) >= chapter(old @stage)
@@ -192,12 +191,12 @@ pub fn Narrator.hear(edit self, cue: Cue, is_undecided: Bool = false) {
 
   claim if cue == :another_go and not is_extra_go { self == old self }
 
-  // It's offered when a pick or a vote runs out of time, unless that was already an extra go. The
+  // It's offered after every turn to pick or vote, unless that was already an extra go. The
   // offer stands until it's taken or the stage changes, however many players are put off.
   claim @offered_to
     == if old @stage is :turn(:roles | :ballots) and @stage != old @stage {
-      slow = (old @waiting)[0]
-      if is_undecided and not (old @had_extra_go).has(slow) { some(slow) } else { none }
+      player = (old @waiting)[0]
+      if (old @had_extra_go).has(player) { none } else { some(player) }
     } else {
       if @stage == old @stage and not is_extra_go { old @offered_to } else { none }
     }
@@ -298,7 +297,7 @@ pub fn Narrator.hear(edit self, cue: Cue, is_undecided: Bool = false) {
   match cue {
     :pause => @is_paused = @stage is :turn(_) | :discussion
     :resume => @is_paused = false
-    :tick => if not @is_paused { @count_down(is_undecided) }
+    :tick => if not @is_paused { @count_down() }
     :proceed => if @seconds_left == 0 { @proceed() }
     :come_back_later => @put_off_turn()
     :another_go => if not @is_offer_held() { @give_extra_go() }
@@ -312,7 +311,7 @@ pub fn Narrator.hear(edit self, cue: Cue, is_undecided: Bool = false) {
   }
 }
 
-fn Narrator.count_down(edit self, is_undecided: Bool) {
+fn Narrator.count_down(edit self) {
   if @stage == :discussion {
     if @talk_seconds_left > 0 { @talk_seconds_left -= 1 }
     if @talk_seconds_left == 0 { @start_pass(:ballots) }
@@ -325,9 +324,7 @@ fn Narrator.count_down(edit self, is_undecided: Bool) {
     :turn(pass) => {
       seat = @waiting[0]
       @end_turn(pass)
-      if is_undecided and pass is :roles | :ballots and not @had_extra_go.has(seat) {
-        @offered_to = seat
-      }
+      if pass is :roles | :ballots and not @had_extra_go.has(seat) { @offered_to = seat }
     }
     :nightfall => @start_pass(:clues)
     else => {}

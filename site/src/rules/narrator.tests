@@ -3,13 +3,13 @@ fn Narrator.wait(edit self, seconds: Int) {
 }
 
 // Takes the next turn, and returns who had it and how many seconds it lasted.
-fn Narrator.take_turn(edit self, is_undecided: Bool = false) -> (Int, Int) {
+fn Narrator.take_turn(edit self) -> (Int, Int) {
   @wait(hold_seconds)
   seat = @holder() else panic("nobody has the device")
   @hear(:proceed)
   var seconds = 0
   while @stage is :turn(_) {
-    @hear(:tick, is_undecided: is_undecided)
+    @hear(:tick)
     seconds += 1
   }
 
@@ -98,29 +98,29 @@ fn at_start_of(pass: Pass) -> Narrator {
   narrator
 }
 
-test "any player who runs out of time can have one more whole turn, ahead of the others" {
+test "any player can have one more whole turn, ahead of the others" {
   (pass, seconds) = each((Pass.roles, 15), (Pass.ballots, 6))
-  slow = each(0..3)
+  seat = each(0..3)
   var narrator = at_start_of(pass)
-  for seat in 0..=slow { _ = narrator.take_turn(is_undecided: seat == slow) }
+  for _ in 0..=seat { _ = narrator.take_turn() }
   for _ in 0..2 {
     narrator.hear(:another_go)
-    expect narrator.offered_to == slow
+    expect narrator.offered_to == seat
     narrator.wait(1)
   }
 
   narrator.hear(:another_go)
   expect narrator.stage == :handoff(pass)
-  expect narrator.take_turn(is_undecided: true) == (slow, seconds)
+  expect narrator.take_turn() == (seat, seconds)
   narrator.wait(2)
   narrator.hear(:another_go)
   expect narrator.offered_to is none
-  expect narrator.take_turns() == [(1, seconds), (2, seconds)][slow..]
+  expect narrator.take_turns() == [(1, seconds), (2, seconds)][seat..]
 }
 
 test "an offer outlasts putting off the next player, but not the next turn" {
   var narrator = at_start_of(each(Pass.roles, Pass.ballots))
-  _ = narrator.take_turn(is_undecided: true)
+  _ = narrator.take_turn()
   narrator.hear(:come_back_later)
   expect narrator.offered_to == 0
   narrator.wait(hold_seconds)
@@ -130,7 +130,7 @@ test "an offer outlasts putting off the next player, but not the next turn" {
 
 test "a turn for clues brings no offer" {
   var narrator = at_start_of(:clues)
-  _ = narrator.take_turn(is_undecided: true)
+  _ = narrator.take_turn()
   expect narrator.offered_to is none
 }
 
@@ -150,7 +150,7 @@ test "the discussion's clock stops for a pause and for a reminder" {
 
 test "a game can be finished after any cues at all" (cues: List<Cue>) {
   var offering = at_start_of(:roles)
-  _ = offering.take_turn(is_undecided: true)
+  _ = offering.take_turn()
   var narrator = each(Narrator(3, :brisk, 1), offering, in_discussion())
   for cue in cues { narrator.hear(cue) }
   narrator.hear(:resume)

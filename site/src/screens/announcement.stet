@@ -48,7 +48,7 @@ pub view Announcement(table: Table) {
         disabled={table.narrator.is_offer_held()}
         on.click={session.cue(:another_go)}
       >
-        "{table.names[seat]} needs another go"
+        "Another go for {table.names[seat]}"
       </button>
     }
     if table.narrator.stage is :handoff(pass) {
