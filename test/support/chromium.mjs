@@ -1,5 +1,5 @@
 // Shows the built site in Chromium, for scripts that need what a page test doesn't have: its
-// styles, and the earlier visits that a browser keeps for Back and Forward.
+// styles, a real host, and the earlier visits that a browser keeps for Back and Forward.
 import assert from "node:assert/strict"
 import { spawn } from "node:child_process"
 import { once } from "node:events"
@@ -11,12 +11,21 @@ import { setTimeout as sleep } from "node:timers/promises"
 
 const { SITE, CHROME, CHROME_PATH } = process.env
 
+let folder = "/"
+
+// From now on, the site is served in this folder and nowhere else. Returns its address.
+export function serve_in(path) {
+  folder = path
+  return new URL(path, game_address).href
+}
+
 const server = createServer((request, response) => {
   if (request.url === "/other") {
     return response.writeHead(200, { "content-type": "text/html" }).end("<h1>Another page</h1>")
   }
 
-  const file = request.url === "/" ? "index.html" : request.url
+  if (!request.url.startsWith(folder)) return response.writeHead(404).end()
+  const file = request.url.slice(folder.length) || "index.html"
   const type = { ".html": "text/html", ".js": "text/javascript", ".css": "text/css" }[extname(file)]
   if (!type) return response.writeHead(404).end()
   response.writeHead(200, { "content-type": type }).end(readFileSync(join(SITE, file)))
