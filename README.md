@@ -1,11 +1,13 @@
 # Who Raided the Pantry?
 
-A family mystery for 3 to 8 players and one phone, tablet or laptop. Everyone sneaks down to the pantry in the night, and one of you steals a snack. The page is the narrator, so nobody has to sit out. It needs no server, and reads its prompts aloud in the browser's own voice.
+A family mystery for 3 to 8 players and one phone, tablet or laptop. Everyone sneaks down to the pantry in the night, and one of you steals a snack. The page is the narrator, so nobody has to sit out. It needs no server of its own, and reads its prompts aloud in the browser's own voice.
 
     stet run --watch    # serves it at http://127.0.0.1:8080
     stet test           # needs Node 22.15 or later, and Chromium. Add --scripts for test/
     stet prove
     stet release        # writes the site to site/dist
+
+Any static host will do. Copy site/dist to the top of a site or to any folder, such as /games/pantry/ (test/any_folder.mjs tries both). It doesn't open straight from a file.
 
 It's written in Stet, whose pages are experimental. It has been tried only in Chromium.
 

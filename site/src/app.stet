@@ -1,3 +1,4 @@
+import site
 import widgets/dialog
 import ./clock { GameClock }
 import ./parts/top_bar { TopBar }
@@ -11,6 +12,9 @@ import ./screens/setup_screen { SetupScreen }
 import ./session
 import ./voice { BrowserSpeaker, Narration, Speaker }
 import ./wakefulness { Backlight, BrowserBacklight, StayAwake }
+
+// The page finds its files next to itself, so it plays in any folder.
+const config = site.Config { base: "./" }
 
 with Speaker = BrowserSpeaker {}, Backlight = BrowserBacklight {}
 
