@@ -183,16 +183,30 @@ test "nor does a full ballot, where scrolling would hint at the vote" {
   expect_turn_to_fit(round, :ballots, 0)
 }
 
-test "the offer of another go is in sight at 375 by 667, with the widest names" {
-  set_time_limit(2m)
+// Opens a screen that has an offer, once its buttons have stopped waiting.
+fn open_offer(names: [Text]) -> BrowserTab {
   stage = each<Stage>(:handoff(:roles), :nightfall, :handoff(:ballots), :ballots_in)
   holder: Seat? = if stage is :handoff(_) { 1 } else { none }
-  tab = open_at(Round(deal_of(Role.all[..8])), widest_names, stage, holder)
-  tab.resize(375, 667)
+  tab = open_at(Round(deal_of(Role.all[..8])), names, stage, holder)
   wait(2s)
-  offer = tab.bounding_box(css(".another-go"))
-  expect tab.bounding_box(css(".app")).y == 0.0 and offer.y + offer.height <= 667.0
-  expect is_narrow_enough(tab)
+  tab
+}
+
+fn expect_buttons_in_sight(tab: BrowserTab, width: Int, height: Int) {
+  tab.resize(width, height)
+  expect tab.bounding_box(css(".app")).y == 0.0 and is_narrow_enough(tab)
+  for box in [tab.bounding_box(css(".another-go"))] + tab.bounding_boxes(css("main .primary")) {
+    expect box.x >= 0.0 and box.x + box.width <= F64(width)
+    expect box.y >= 0.0 and box.y + box.height <= F64(height)
+  }
+}
+
+test "the offer and the main button are in sight on a small or sideways phone" {
+  set_time_limit(2m)
+  tab = open_offer(widest_names)
+  for (width, height) in [(375, 667), (667, 375), (844, 390), (640, 280), (320, 480)] {
+    expect_buttons_in_sight(tab, width, height)
+  }
 }
 
 test "the last screen fits the narrowest phone, with an alibi and the widest names" {
