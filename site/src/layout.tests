@@ -209,6 +209,20 @@ test "the offer and the main button are in sight on a small or sideways phone" {
   }
 }
 
+// Each width is tried from its least promised height up, in steps of 2rem. The style sheet changes
+// the layout at such heights, and each layout is tightest where it starts.
+test "so are they at every size from 320 by 480 upright and 640 by 280 sideways" {
+  set_time_limit(5m)
+  tab = open_offer(each(widest_names, List.filled_by(8, seat => "{"🦄".repeat(13)}{seat}")))
+  for width in [320, 360, 480, 639, 640, 844, 1280] {
+    least = if width < 640 { 480 } else { 280 }
+    expect_buttons_in_sight(tab, width, least)
+    for height in 288..=800 by 32 {
+      if height > least { expect_buttons_in_sight(tab, width, height) }
+    }
+  }
+}
+
 test "the last screen fits the narrowest phone, with an alibi and the widest names" {
   tab = open_at(wordiest_alibi(:hound), widest_names, :revealed, none, has_scripts: true)
   tab.resize(320, 480)
