@@ -121,7 +121,8 @@ The proofs don't cover saving a game and bringing it back.
 - Proved: it's offered exactly when a turn to pick or vote ends and its player hasn't had an extra go in that pass. The offer can't be taken for two ticks of the clock, and stands until the next turn opens, the night ends or the votes are counted. Taking it puts that player ahead of the others, who keep their order, and a night that it interrupts starts again from its first hour (narrator.stet, game.stet).
 - Proved: a pick or a vote is filed the same way in any turn, and the record that decides the game doesn't say who had an extra go. A turn is given its player's earlier choice, and only a new one replaces it (game.stet).
 - Proved: whichever of the game's buttons are pressed, nobody has more than two turns to pick or two to vote. Once anyone has been shown a clue, nobody is called to pick, and no pick changes (extra_goes.stet).
-- Tested: that the last player has time to take the offer, since the night lasts ten seconds and the votes wait for "Count the votes". The button, the marked choice, what a reload keeps, and older saves are tested too (another_go.tests). The button is in sight at 375 by 667 with the widest names (layout.tests).
+- Tested: that the last player has time to take the offer, since the night lasts ten seconds and the votes wait for "Count the votes". The button, the marked choice, what a reload keeps, and older saves are tested too (another_go.tests).
+- Tested: the offer and the screen's main button are wholly in sight without scrolling, at about 100 sizes down to 320 by 480 upright and 640 by 280 sideways, with eight of the widest names (layout.tests).
 
 **Moving through the browser's history never undoes a pick, a vote or a deal, and each game's wins count once.**
 - Tested in Chromium: Back and Forward in the middle of a game and after it, whether the browser wakes the earlier visit or loads it again (test/history.mjs). In games that are played at random, each of 30 returns is compared with a fresh tab (test/any_history.mjs).

@@ -195,7 +195,9 @@ fn open_offer(names: [Text]) -> BrowserTab {
 fn expect_buttons_in_sight(tab: BrowserTab, width: Int, height: Int) {
   tab.resize(width, height)
   expect tab.bounding_box(css(".app")).y == 0.0 and is_narrow_enough(tab)
-  for box in [tab.bounding_box(css(".another-go"))] + tab.bounding_boxes(css("main .primary")) {
+  boxes = tab.bounding_boxes(css(".another-go, main .primary"))
+  expect boxes.size == if tab.is_visible("The night passes") { 1 } else { 2 }
+  for box in boxes {
     expect box.x >= 0.0 and box.x + box.width <= F64(width)
     expect box.y >= 0.0 and box.y + box.height <= F64(height)
   }
