@@ -83,7 +83,7 @@ The proofs don't cover saving a game and bringing it back.
 - Proved: the game gives out a secret only during an unpaused private turn, and only that player's own. It gives out the whole night only after the last ballot (game.stet).
 - Checked by the compiler: only the private turn's screen may read the secret from session.stet, so the clock and the public screens can't. None of them can read the saved game either. That screen can't speak, ring, buzz or switch the sound, and can do nothing to the game but pause it or make a choice (package.stet, and the `uses` list on `PrivateTurn`). This doesn't limit session.stet and tab_storage.stet themselves, or when that screen pauses, or how it looks.
 - Tested: what the table sees and hears is the same, second by second, in two six-player deals that have all ten roles between them, and in one from the page's own shuffle. Each is played calmly, and again with every turn put off, paused, reloaded and left, and everyone rereads their clues, with "Tell us what to say" off and on, and once more with an extra go at every pick and vote. Nobody taps in the shuffled one, and the offers are part of what's compared. Every turn has to be silent, and last its time to the millisecond (onlookers.tests). That's why even the missing snack is named in private, and never announced.
-- Tested: a turn and the discussion last their time whenever someone taps or pauses (clock.tests). No role's turn scrolls, on either page, on screens of nine sizes, down to 320 by 480 upright and 640 by 280 sideways, with the widest names and long clues or alibis (layout.tests). The page turns halfway, to the millisecond and in silence (scripts.tests).
+- Tested: a turn and the discussion last their time whenever someone taps or pauses (clock.tests). No role's turn scrolls, on either page, on screens of nine sizes, down to 320 by 480 upright and 640 by 280 sideways, with the widest names in letters and long clues or alibis (layout.tests). The page turns halfway, to the millisecond and in silence (scripts.tests).
 - Measured by hand: the search for an alibi is run on every player's second page, so that it slows nobody more than the others. With eight players it adds about a millisecond to each second in Chromium.
 - Tested: each pick's pantry is drawn the same for all ten roles, and a turn takes a choice after half a second and no sooner (private_turn.tests).
 
@@ -147,6 +147,7 @@ A saved game is checked at run time, as it's read back, against the rules that t
 - A player who sets out to cheat can.
 - If the browser won't save to local storage, Chromium's Back can still bring back an earlier visit's game. A tab that's duplicated while it's on another site shares its game with the copy.
 - On a screen below 320 by 480 upright or 640 by 280 sideways, or with enlarged text, some roles have to scroll and others don't.
+- A Raccoon whose name is fourteen emoji can make the Fox's second page scroll, and the Braille blank gets past the rules on names. REVIEWS.md has those and the other open findings.
 - The tests compare the public screens' text and controls, and the classes and styles on a private turn's frame. They don't compare pixels.
 - The tests check which lines are sent to the browser's voice, but nobody has listened to it or to the bell. Likewise, they check when the page asks to keep the screen awake, but the browser's own wake lock has only been tried by hand in Chromium.
 - The pages' fit was tested with one set of fonts, and a phone's own may wrap differently.

@@ -1,5 +1,7 @@
 # Reviews
 
+Since these reviews, Back no longer rewinds a game, the focus stays where it's put, the site plays in any folder, and the offer of another go is in sight and gives nothing away. Their other findings still stand.
+
 ## 2027-01-09, at 9713585
 
 All of this was tried on the released site in Chromium, with Ada the Raccoon, Ben the Owl and Cy the Mouse unless it says otherwise.
