@@ -90,7 +90,7 @@ The proofs don't cover saving a game and bringing it back.
 **Nothing before the reveal shows one player another's pick or vote, but for their own clues and the crooks' alibi.**
 - Proved: a private turn is given only its holder's role, clues, choices and words to say (game.stet).
 - Proved: the public screens are told nothing of a pick or a vote, not even whether there was one (game.stet). A mouse can still give a choice away, as "The pointer" says above.
-- Tested: a focus that's been moved stays put on eleven public screens, so Enter can't open a turn that nobody asked for (focus.tests).
+- Tested: a focus that's been moved stays put on eleven public screens, so it can't jump to "I'm Ben" just before Enter is pressed (focus.tests).
 - Tested: the pointer is hidden however a turn ends or is covered (pointer.tests). While it is, no element on thirteen screens and dialogs has a cursor or a hover style in Chromium (test/hidden_pointer.mjs).
 
 **Every private clue is true of the moment it describes.**
@@ -126,7 +126,7 @@ The proofs don't cover saving a game and bringing it back.
 
 **Moving through the browser's history never undoes a pick, a vote or a deal, and each game's wins count once.**
 - Tested in Chromium: Back and Forward in the middle of a game and after it, whether the browser wakes the earlier visit or loads it again (test/history.mjs). In games that are played at random, each of 30 returns is compared with a fresh tab (test/any_history.mjs).
-- Tested: a visit that's behind writes nothing, whichever of nine stages it's at (session.tests). A duplicated tab and an old backup are tested too (tab_storage.tests).
+- Tested: a visit that's behind never writes over a later one's save, whichever of nine stages it's at (session.tests). A duplicated tab and an old backup are tested too (tab_storage.tests).
 
 **"Play again" keeps the table.**
 - Proved: whatever happened in a game, the setup that's read back from it gives the players, seating, cast, clocks and switch that it began with (setup.stet).
