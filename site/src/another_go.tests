@@ -1,6 +1,8 @@
 // Another go at a pick or a vote. Ada is the Raccoon, Ben the Owl and Cy the Mouse.
-import test_tabs { BrowserTab, css, open_tab, wait }
-import ./playing { QuietSpeaker, choose, heading, open_game, open_turn, play_night, read_clues }
+import test_tabs { BrowserTab, css, wait }
+import ./playing {
+  QuietSpeaker, choose, heading, open_game, open_saved, open_turn, play_night, read_clues,
+}
 import ./voice { Speaker }
 
 with test_tabs, Speaker = QuietSpeaker {}
@@ -223,19 +225,15 @@ const older_game =
     + `"alibi_luck":0},"picks":[null,null,null],"votes":[null,null,null]}}`
 
 test "an older game opens, and makes its first offer after the next turn" {
-  tab = open_tab("/")
-  tab.store(:tab, "game", older_game)
-  tab.reload()
+  tab = open_saved(older_game)
   expect offers(tab).is_empty()
   take_turn(tab, "Ben", 15s)
   take_offer(tab, "Ben")
 }
 
 test "an offer that the last version saved can still be taken" {
-  tab = open_tab("/")
   saved_offer = `"was_talk_paused":false,"offered_to":0,"had_extra_go":[]`
-  tab.store(:tab, "game", older_game.replace(`"was_talk_paused":false`, saved_offer))
-  tab.reload()
+  tab = open_saved(older_game.replace(`"was_talk_paused":false`, saved_offer))
   take_offer(tab, "Ada")
 }
 

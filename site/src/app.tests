@@ -1,5 +1,6 @@
 import test_tabs { css, open_tab }
-import ./playing { everyone, heading, host_game, open_game, open_turn }
+import ./playing { heading, host_game, open_game, open_turn }
+import ./rules/helpers { everyone }
 
 with test_tabs
 

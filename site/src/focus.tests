@@ -1,9 +1,7 @@
 // Where the keyboard's focus is on the public screens, since Enter may open someone's secret.
 import test_tabs { BrowserTab, css, wait }
-import ./playing { QuietSpeaker, everyone, heading, open_at, open_discussion, open_game }
-import ./rules/helpers { deal_of }
+import ./playing { QuietSpeaker, heading, open_at, open_discussion, open_game }
 import ./rules/narrator { Stage }
-import ./rules/round { Round }
 import ./voice { Speaker }
 
 with test_tabs, Speaker = QuietSpeaker {}
@@ -50,20 +48,9 @@ const public_stages: List<Stage> = [
   :handoff(:reminder), :handoff(:ballots), :ballots_in, :revealed,
 ]
 
-fn open_public(stage: Stage) -> BrowserTab {
-  round = Round(deal_of([:raccoon, :owl, :mouse]))
-  if stage != :handoff(:reminder) {
-    return open_at(round, everyone, stage, if stage is :handoff(_) | :turn(_) { 1 } else { none })
-  }
-
-  tab = open_at(round, everyone, :discussion, none)
-  tab.click("Show Ben’s clues again")
-  tab
-}
-
 test "on every public screen, the focus stays wherever and whenever it's moved" {
   set_time_limit(2m)
-  tab = open_public(public_stages[each(0..public_stages.size)])
+  tab = open_at(public_stages[each(0..public_stages.size)], holder: 1)
   wait(each(0s, 1999ms))
   for _ in 0..each(1..=4) { tab.press("tab") }
   (screen, focused) = (heading(tab), tab.texts(css(":focus")))
@@ -75,7 +62,7 @@ test "on every public screen, the focus stays wherever and whenever it's moved" 
 }
 
 test "a move on one screen doesn't keep the focus from the next one's main button" {
-  tab = open_public(:nightfall)
+  tab = open_at(:nightfall)
   tab.focus("Sound on")
   wait(12s)
   expect tab.is_focused("I’m Ada")
@@ -85,14 +72,14 @@ test "a move on one screen doesn't keep the focus from the next one's main butto
 }
 
 test "nor does a dialog that led to it" {
-  tab = open_public(:discussion)
+  tab = open_at(:discussion)
   for button in ["Vote now", "Start the vote"] { tab.press_in(button, "enter") }
   wait(2s)
   expect tab.is_focused("I’m Ada")
 }
 
 test "a focus that's moved away and back again has still been moved" {
-  tab = open_public(:nightfall)
+  tab = open_at(:nightfall)
   tab.focus("Sound on")
   wait(11s)
   for key in ["tab", "shift+tab"] { tab.press(key) }

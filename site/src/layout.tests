@@ -116,14 +116,16 @@ const screens: List<(Int, Int)> = [
 
 const widest_names: List<Text> = List.filled_by(8, seat => "WWWWWWWWWWWWW{seat}")
 
+fn round_of_eight() -> Round { Round(deal_of(Role.all[..8])) }
+
 fn expect_turn_to_fit(round: Round, pass: Pass, seat: Seat) {
-  tab = open_at(round, widest_names, :turn(pass), seat)
+  tab = open_at(:turn(pass), holder: seat, round: round, names: widest_names)
   tab.click("I’m {widest_names[seat]}. Carry on")
   expect_to_fit(tab)
 }
 
 fn expect_script_to_fit(round: Round, seat: Seat) {
-  tab = open_at(round, widest_names, :turn(:clues), seat, has_scripts: true)
+  tab = open_at(:turn(:clues), holder: seat, round: round, names: widest_names, has_scripts: true)
   tab.click("I’m {widest_names[seat]}. Carry on")
   wait(15s)
   expect tab.is_visible("What to say")
@@ -178,18 +180,14 @@ test "nor does any alibi, even the Fox's copy, which has the Raccoon's name in m
 
 test "nor does a full ballot, where scrolling would hint at the vote" {
   set_time_limit(2m)
-  var round = Round(deal_of(Role.all[..8]))
+  var round = round_of_eight()
   round.choose(0, :accuse(7))
   expect_turn_to_fit(round, :ballots, 0)
 }
 
-// Opens a screen that has an offer, once its buttons have stopped waiting.
-fn open_offer(names: [Text]) -> BrowserTab {
-  stage = each<Stage>(:handoff(:roles), :nightfall, :handoff(:ballots), :ballots_in)
-  holder: Seat? = if stage is :handoff(_) { 1 } else { none }
-  tab = open_at(Round(deal_of(Role.all[..8])), names, stage, holder)
-  wait(2s)
-  tab
+// The screens that have an offer. Its button and the main one wait two seconds.
+fn each_stage_with_an_offer() -> Stage {
+  each<Stage>(:handoff(:roles), :nightfall, :handoff(:ballots), :ballots_in)
 }
 
 fn expect_buttons_in_sight(tab: BrowserTab, width: Int, height: Int) {
@@ -205,7 +203,8 @@ fn expect_buttons_in_sight(tab: BrowserTab, width: Int, height: Int) {
 
 test "the offer and the main button are in sight on a small or sideways phone" {
   set_time_limit(2m)
-  tab = open_offer(widest_names)
+  tab = open_at(each_stage_with_an_offer(), holder: 1, round: round_of_eight(), names: widest_names)
+  wait(2s)
   for (width, height) in [(375, 667), (667, 375), (844, 390), (640, 280), (320, 480)] {
     expect_buttons_in_sight(tab, width, height)
   }
@@ -215,7 +214,9 @@ test "the offer and the main button are in sight on a small or sideways phone" {
 // the layout at such heights, and each layout is tightest where it starts.
 test "so are they at every size from 320 by 480 upright and 640 by 280 sideways" {
   set_time_limit(5m)
-  tab = open_offer(each(widest_names, List.filled_by(8, seat => "{"🦄".repeat(13)}{seat}")))
+  names = each(widest_names, List.filled_by(8, seat => "{"🦄".repeat(13)}{seat}"))
+  tab = open_at(each_stage_with_an_offer(), holder: 1, round: round_of_eight(), names: names)
+  wait(2s)
   for width in [320, 360, 480, 639, 640, 844, 1280] {
     least = if width < 640 { 480 } else { 280 }
     expect_buttons_in_sight(tab, width, least)
@@ -226,7 +227,7 @@ test "so are they at every size from 320 by 480 upright and 640 by 280 sideways"
 }
 
 test "the last screen fits the narrowest phone, with an alibi and the widest names" {
-  tab = open_at(wordiest_alibi(:hound), widest_names, :revealed, none, has_scripts: true)
+  tab = open_at(:revealed, round: wordiest_alibi(:hound), names: widest_names, has_scripts: true)
   tab.resize(320, 480)
   skip_to_ending(tab)
   expect is_narrow_enough(tab) and not tab.overflows_horizontally(css(".alibi"))
@@ -238,7 +239,7 @@ const long_names: List<Text> = [
 ]
 
 fn open_full_discussion() -> BrowserTab {
-  open_at(Round(deal_of(Role.all[..8])), long_names, :discussion, none)
+  open_at(:discussion, round: round_of_eight(), names: long_names)
 }
 
 fn expect_tags_on(tab: BrowserTab, cupboard: Cupboard) {

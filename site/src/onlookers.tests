@@ -1,7 +1,8 @@
 // What the rest of the table sees and hears, which mustn't depend on who holds which role, or on
 // what or whether they chose.
 import test_tabs { BrowserTab, css, open_tab, wait }
-import ./playing { QuietSpeaker, everyone, host_game, open_game }
+import ./playing { QuietSpeaker, host_game, open_game }
+import ./rules/helpers { everyone }
 import ./rules/narrator { Pass }
 import ./rules/roles { Role }
 import ./voice { Speaker }

@@ -2,9 +2,8 @@
 import json
 import test_tabs { BrowserTab, css, open_tab, wait }
 import ./rules/deal { Deal }
-import ./rules/game { Game, Table }
-import ./rules/helpers { deal_of }
-import ./rules/narrator { Narrator, Pass, Stage }
+import ./rules/helpers { deal_of, everyone, game_of, run_until }
+import ./rules/narrator { Stage }
 import ./rules/roles { Role, Seat }
 import ./rules/round { Round }
 import ./voice { Speaker }
@@ -17,7 +16,17 @@ pub QuietSpeaker is Speaker {
   fn ring(self) {}
 }
 
-pub const everyone: List<Text> = ["Ada", "Ben", "Cy", "Di", "Eve", "Flo", "Gus", "Hal"]
+// Reloads the page with this text as the tab's saved game.
+pub fn reload_with(tab: BrowserTab, saved: Text?) {
+  tab.store(:tab, "game", saved)
+  tab.reload()
+}
+
+pub fn open_saved(saved: Text?) -> BrowserTab {
+  tab = open_tab("/")
+  reload_with(tab, saved)
+  tab
+}
 
 // Opens a game with 15-second turns and a two-minute discussion, in which Ada has the first of
 // these roles, Ben has the second, and so on.
@@ -36,32 +45,24 @@ pub fn open_deal(
   names: [Text] = everyone,
   has_scripts: Bool = false,
 ) -> BrowserTab {
-  narrator = Narrator(deal.hands.size, :brisk, 2, has_scripts: has_scripts)
-  table = Table(names[..deal.hands.size], cast, narrator)
-  tab = open_tab("/")
-  tab.store(:tab, "game", json.encode(Game(table, Round(deal))))
-  tab.reload()
-  tab
+  open_saved(json.encode(game_of(Round(deal), cast: cast, names: names, has_scripts: has_scripts)))
 }
 
-// Opens a game that has been played as far as this stage, and so is paused there.
+// Opens a game that has been played as far as this stage. If a player has the device then, it's
+// `holder`. A turn or the discussion opens paused, as it does after any reload.
 pub fn open_at(
-  round: Round,
-  names: [Text],
   stage: Stage,
-  holder: Seat?,
+  holder: Seat = 0,
+  round: Round = Round(deal_of([:raccoon, :owl, :mouse])),
+  names: [Text] = everyone,
   has_scripts: Bool = false,
 ) -> BrowserTab {
-  count = round.player_count()
-  narrator = Narrator(count, :brisk, 1, has_scripts: has_scripts)
-  var saved = Game(Table(names[..count], Role.all, narrator), round)
-  while saved.table.narrator.stage != stage or saved.table.narrator.holder() != holder {
-    saved.apply(:cue(if saved.table.narrator.seconds_left > 0 { :tick } else { :proceed }))
-  }
-
-  tab = open_tab("/")
-  tab.store(:tab, "game", json.encode(saved))
-  tab.reload()
+  // A game only comes to a reread if someone asks for one.
+  is_reread = stage == :handoff(:reminder)
+  var game = game_of(round, names: names, has_scripts: has_scripts)
+  run_until(edit game, if is_reread { :discussion } else { stage }, holder: holder)
+  tab = open_saved(json.encode(game))
+  if is_reread { tab.click("Show {names[holder]}’s clues again") }
   tab
 }
 
@@ -109,20 +110,6 @@ pub fn open_discussion() -> BrowserTab {
   play_night(tab, ["Red", "Blue", "Green"])
   _ = read_clues(tab, 3)
   tab.click("Start talking")
-  tab
-}
-
-// Opens Ada's turn in this pass.
-pub fn open_turn_of(pass: Pass) -> BrowserTab {
-  round = Round(deal_of([:owl, :raccoon, :mouse]))
-  tab = if pass == :reminder {
-    open_at(round, everyone, :discussion, none)
-  } else {
-    open_at(round, everyone, :handoff(pass), 0)
-  }
-
-  if pass == :reminder { tab.click("Show Ada’s clues again") }
-  open_turn(tab, "Ada")
   tab
 }
 

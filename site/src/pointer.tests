@@ -1,6 +1,7 @@
 // When the pointer is hidden. test/hidden_pointer.mjs checks that nothing shows where it is then.
-import test_tabs { BrowserTab, css, wait }
-import ./playing { QuietSpeaker, heading, open_turn_of }
+import test_tabs { BrowserTab, css, open_tab, wait }
+import ./playing { QuietSpeaker, heading, host_game, open_at, open_turn }
+import ./rules/helpers { everyone }
 import ./rules/narrator { Pass }
 import ./voice { Speaker }
 
@@ -14,7 +15,8 @@ fn move_mouse(tab: BrowserTab) {
 
 test "however any turn ends or is covered, the pointer is hidden until it next moves" {
   set_time_limit(2m)
-  tab = open_turn_of(Pass.all[each(0..Pass.all.size)])
+  tab = open_at(:handoff(Pass.all[each(0..Pass.all.size)]))
+  open_turn(tab, "Ada")
   wait(1s)
   move_mouse(tab)
   choice = css(".private [aria-pressed]:first-of-type")
@@ -41,7 +43,8 @@ test "however any turn ends or is covered, the pointer is hidden until it next m
 }
 
 test "a finger or a still mouse can press a button, and doesn't bring the pointer back" {
-  tab = open_turn_of(:clues)
+  tab = open_at(:handoff(:clues))
+  open_turn(tab, "Ada")
   move_mouse(tab)
   wait(17s)
   tab.hover("I’m Ben")
@@ -61,9 +64,9 @@ test "a finger or a still mouse can press a button, and doesn't bring the pointe
 }
 
 test "the pointer shows until the first turn is over" {
-  tab = test_tabs.open_tab("/")
+  tab = open_tab("/")
   expect not is_pointer_hidden(tab)
-  playing.host_game(tab, playing.everyone[..3])
+  host_game(tab, everyone[..3])
   tab.press_in("Begin the night", "enter")
   expect not is_pointer_hidden(tab)
 }

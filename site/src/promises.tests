@@ -1,6 +1,7 @@
 // The page's main promises, tried from the table's side of the screen.
 import test_tabs { BrowserTab, css, wait }
-import ./playing { QuietSpeaker, everyone, open_game, open_turn, read_clues, skip_to_ending, vote }
+import ./playing { QuietSpeaker, open_game, open_turn, read_clues, skip_to_ending, vote }
+import ./rules/helpers { everyone }
 import ./rules/roles { Role }
 import ./voice { Speaker }
 

@@ -1,10 +1,10 @@
 // "Tell us what to say", played through the page.
 import test_tabs { BrowserTab, css, open_tab, wait }
 import ./playing {
-  QuietSpeaker, choose, everyone, heading, host_game, open_deal, open_turn, play_night,
+  QuietSpeaker, choose, heading, host_game, open_deal, open_turn, play_night, reload_with,
   skip_to_ending, vote,
 }
-import ./rules/helpers { round_with_spare }
+import ./rules/helpers { everyone, round_with_spare }
 import ./rules/pantry { Cupboard }
 import ./rules/roles { Role }
 import ./voice { Speaker }
@@ -275,8 +275,7 @@ test "an older setup and an older game both open with the switch off" {
 
   // The remembered setup has no say in a game that has begun.
   tab.click("Tell us what to say")
-  tab.store(:tab, "game", older_game)
-  tab.reload()
+  reload_with(tab, older_game)
   expect tab.has_text(css(".lead"), "Ben has 15 seconds")
   open_turn(tab, "Ben")
   wait(14999ms)

@@ -1,9 +1,8 @@
 import test_tabs { BrowserTab, css, open_tab, wait }
-import ./playing { QuietSpeaker, everyone, heading, open_at, open_game, open_turn, play_night }
-import ./playing { read_clues }
-import ./rules/helpers { deal_of }
+import ./playing {
+  QuietSpeaker, heading, open_at, open_game, open_turn, play_night, read_clues, reload_with,
+}
 import ./rules/narrator { Stage }
-import ./rules/round { Round }
 import ./voice { Speaker }
 
 with test_tabs, Speaker = QuietSpeaker {}
@@ -24,8 +23,7 @@ test "whenever the storage fills up or empties, what's saved is the game as it s
   // The same game is played in a browser that always has room.
   tab = open_game([:owl, :raccoon, :mouse])
   roomy = open_tab("/", browser: "roomy")
-  roomy.store(:tab, "game", tab.stored(:tab, "game"))
-  roomy.reload()
+  reload_with(roomy, tab.stored(:tab, "game"))
   while not roomy.is_visible("What really happened?") {
     if rng.chance(0.3) { is_full = not is_full }
     tab.set_storage_full(is_full)
@@ -46,17 +44,12 @@ const stages: List<Stage> = [
   :turn(:ballots), :ballots_in, :revealed,
 ]
 
-fn open_stage(stage: Stage) -> BrowserTab {
-  holder: Seat? = if stage is :handoff(_) | :turn(_) { 1 } else { none }
-  open_at(Round(deal_of([:raccoon, :owl, :mouse])), everyone, stage, holder)
-}
-
 // A browser might run an earlier visit's timer, or send it a tap, before telling it that it's back.
 test "a visit that missed a later one's save never writes over it, whatever happens first" {
   set_time_limit(2m)
   is_ended = each(false, true)
   latest = if is_ended { none } else { open_game([:owl, :mouse, :raccoon]).stored(:tab, "game") }
-  tab = open_stage(stages[each(0..stages.size)])
+  tab = open_at(stages[each(0..stages.size)], holder: 1)
   tab.store(:tab, "game", latest, is_heard: false)
   match each("wait", "press", "end", "hide") {
     "wait" => wait(3s)

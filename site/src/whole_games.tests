@@ -2,10 +2,11 @@
 // did, and draws what the rules answer, at every size of table and in any order of passing.
 import random
 import test_tabs { BrowserTab, css, wait }
-import ./playing { QuietSpeaker, choose, drawn_pantry, everyone, heading, open_deal, open_turn }
+import ./playing { QuietSpeaker, choose, drawn_pantry, heading, open_deal, open_turn }
 import ./rules/alibi { alibi_for }
 import ./rules/clues { Clue, clues_for, whisper_to }
 import ./rules/deal { Deal }
+import ./rules/helpers { everyone }
 import ./rules/night { Night }
 import ./rules/pantry { Cupboard, Pantry }
 import ./rules/roles { Role, Seat, dawn, max_players, min_players, min_players_for_fox }

@@ -1,32 +1,20 @@
 import json
-import ./helpers { deal_of }
+import ./helpers { deal_of, game_of, run_until }
 import ./narrator { Stage }
 import ./pantry { Snack }
 
-fn new_game() -> Game {
-  names: List<Text> = ["Ada", "Ben", "Cy"]
-  Game(
-    Table(names, [:owl, :raccoon, :mouse, :rooster], Narrator(3, :brisk, 1)),
-    Round(deal_of([:owl, :raccoon, :mouse])),
-  )
-}
-
-fn Game.run_until(edit self, stage: Stage, seat: Seat?) {
-  while @table.narrator.stage != stage or @table.narrator.holder() != seat {
-    @apply(:cue(if @table.narrator.seconds_left > 0 { :tick } else { :proceed }))
-  }
-}
+fn new_game() -> Game { game_of(Round(deal_of([:owl, :raccoon, :mouse]))) }
 
 test "a pick is filed under the player who has the device" {
   var game = new_game()
-  game.run_until(:turn(:roles), 1)
+  run_until(edit game, :turn(:roles), holder: 1)
   game.apply(:choice(:visit(:green)))
   expect game.secret() == Secret.briefing(:raccoon, :nobody_is(:rooster), :green)
-  game.run_until(:turn(:roles), 2)
+  run_until(edit game, :turn(:roles), holder: 2)
   expect game.secret() == Secret.briefing(:mouse, none, none)
-  game.run_until(:ballots_in, none)
+  run_until(edit game, :ballots_in)
   expect game.revealed() is none
-  game.run_until(:revealed, none)
+  run_until(edit game, :revealed)
   expect game.revealed()?.loot() == Snack.pear
 }
 
@@ -38,14 +26,14 @@ test "a choice at the wrong time does nothing" {
     (Stage.turn(:clues), Choice.visit(:red)),
     (Stage.turn(:ballots), Choice.visit(:red)),
   )
-  game.run_until(stage, 1)
+  run_until(edit game, stage, holder: 1)
   game.apply(:choice(choice))
   expect game.round == new_game().round
 }
 
 test "a pause covers the secret" {
   var game = new_game()
-  game.run_until(:turn(:ballots), 0)
+  run_until(edit game, :turn(:ballots), holder: 0)
   game.apply(:choice(:accuse(2)))
   game.apply(:cue(:pause))
   game.apply(:choice(:accuse(1)))
@@ -57,19 +45,19 @@ test "a pause covers the secret" {
 test "another go is offered whether or not a choice was made" {
   (has_picked, has_voted) = (each(true, false), each(true, false))
   var game = new_game()
-  game.run_until(:turn(:roles), 1)
+  run_until(edit game, :turn(:roles), holder: 1)
   if has_picked { game.apply(:choice(:visit(:green))) }
-  game.run_until(:handoff(:roles), 2)
+  run_until(edit game, :handoff(:roles), holder: 2)
   expect game.table.narrator.offered_to == 1
-  game.run_until(:turn(:ballots), 1)
+  run_until(edit game, :turn(:ballots), holder: 1)
   if has_voted { game.apply(:choice(:accuse(0))) }
-  game.run_until(:handoff(:ballots), 2)
+  run_until(edit game, :handoff(:ballots), holder: 2)
   expect game.table.narrator.offered_to == 1
 }
 
 test "a saved offer that couldn't have been made isn't read back" {
   var game = new_game()
-  game.run_until(:handoff(:roles), 1)
+  run_until(edit game, :handoff(:roles), holder: 1)
   saved = json.encode(game)
   expect json.try_decode<Game>(saved) == game
 
@@ -85,7 +73,7 @@ test "a saved offer that couldn't have been made isn't read back" {
 // The proofs take every Game to keep its types' claims, so reading one back has to check them.
 test "a saved game that breaks a rule isn't read back" {
   var game = new_game()
-  game.run_until(:turn(:ballots), 0)
+  run_until(edit game, :turn(:ballots), holder: 0)
   game.apply(:choice(:accuse(2)))
   saved = json.encode(game)
   expect json.try_decode<Game>(saved) == game

@@ -1,8 +1,13 @@
+// Deals, rounds and games that the tests share.
 import random
 import ./deal { Deal, Hand }
-import ./pantry { Cupboard }
-import ./roles { Role, max_players, min_players, min_players_for_fox }
+import ./game { Game, Table }
+import ./narrator { Cue, Narrator, Stage }
+import ./pantry { Cupboard, Pantry }
+import ./roles { Role, Seat, max_players, min_players, min_players_for_fox }
 import ./round { Round }
+
+pub const everyone: List<Text> = ["Ada", "Ben", "Cy", "Di", "Eve", "Flo", "Gus", "Hal"]
 
 // A deal in which each player tracks the next, and wanders to the pink cupboard.
 pub fn deal_of(roles: [Role]) -> Deal {
@@ -39,4 +44,33 @@ pub fn random_round(seed: Int) -> Round {
   }
 
   round
+}
+
+// A game at its opening, with 15-second turns and a two-minute discussion.
+pub fn game_of(
+  round: Round,
+  cast: [Role] = Role.all,
+  names: [Text] = everyone,
+  has_scripts: Bool = false,
+) -> Game {
+  count = round.player_count()
+  Game(Table(names[..count], cast, Narrator(count, :brisk, 2, has_scripts: has_scripts)), round)
+}
+
+// Waits if there's anything to wait for, and otherwise presses the main button.
+pub fn next_cue(narrator: Narrator) -> Cue {
+  if narrator.seconds_left > 0 { :tick } else { :proceed }
+}
+
+// Plays on to this stage. If it's one in which a player has the device, that's `holder`.
+pub fn run_until(edit game: Game, stage: Stage, holder: Seat = 0) {
+  while game.table.narrator.stage != stage
+      or (game.table.narrator.holder() is some(seat) and seat != holder) {
+    game.apply(:cue(next_cue(game.table.narrator)))
+  }
+}
+
+// The snacks clockwise from the red cupboard.
+pub fn layout(pantry: Pantry) -> Text {
+  Cupboard.all.map(cupboard => pantry.snack_in(cupboard)?.emoji else "-").join("")
 }

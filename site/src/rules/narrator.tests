@@ -1,3 +1,6 @@
+import ./helpers { deal_of, game_of, next_cue, run_until }
+import ./round { Round }
+
 fn Narrator.wait(edit self, seconds: Int) {
   for _ in 0..seconds { @hear(:tick) }
 }
@@ -22,14 +25,11 @@ fn Narrator.take_turns(edit self) -> List<(Int, Int)> {
   turns
 }
 
-fn in_discussion() -> Narrator {
-  var narrator = Narrator(3, :brisk, 2)
-  while narrator.stage != :discussion {
-    narrator.hear(:tick)
-    narrator.hear(:proceed)
-  }
-
-  narrator
+// The narrator of a game of three, as it first reaches this stage.
+fn narrator_at(stage: Stage) -> Narrator {
+  var game = game_of(Round(deal_of([:raccoon, :owl, :mouse])))
+  run_until(edit game, stage)
+  game.table.narrator
 }
 
 test "a game goes round three times, with equal turns" {
@@ -64,7 +64,7 @@ test "with scripts, only the turns for clues are doubled, and their page turns h
     }
 
     if not turn.is_empty() { pages.push(turn) }
-    narrator.hear(if narrator.seconds_left > 0 { :tick } else { :proceed })
+    narrator.hear(next_cue(narrator))
   }
 
   first = "1".repeat(pace.turn_seconds)
@@ -88,20 +88,10 @@ test "a tap just after a turn doesn't open the next one" {
   expect narrator.stage == :handoff(:roles)
 }
 
-// Nobody has had a turn in this pass yet.
-fn at_start_of(pass: Pass) -> Narrator {
-  var narrator = Narrator(3, :brisk, 1)
-  while narrator.stage != :handoff(pass) {
-    narrator.hear(if narrator.seconds_left > 0 { :tick } else { :proceed })
-  }
-
-  narrator
-}
-
 test "any player can have one more whole turn, ahead of the others" {
   (pass, seconds) = each((Pass.roles, 15), (Pass.ballots, 6))
   seat = each(0..3)
-  var narrator = at_start_of(pass)
+  var narrator = narrator_at(:handoff(pass))
   for _ in 0..=seat { _ = narrator.take_turn() }
   for _ in 0..2 {
     narrator.hear(:another_go)
@@ -119,7 +109,7 @@ test "any player can have one more whole turn, ahead of the others" {
 }
 
 test "an offer outlasts putting off the next player, but not the next turn" {
-  var narrator = at_start_of(each(Pass.roles, Pass.ballots))
+  var narrator = narrator_at(:handoff(each(Pass.roles, Pass.ballots)))
   _ = narrator.take_turn()
   narrator.hear(:come_back_later)
   expect narrator.offered_to == 0
@@ -129,13 +119,13 @@ test "an offer outlasts putting off the next player, but not the next turn" {
 }
 
 test "a turn for clues brings no offer" {
-  var narrator = at_start_of(:clues)
+  var narrator = narrator_at(:handoff(:clues))
   _ = narrator.take_turn()
   expect narrator.offered_to is none
 }
 
 test "the discussion's clock stops for a pause and for a reminder" {
-  var narrator = in_discussion()
+  var narrator = narrator_at(:discussion)
   narrator.wait(10)
   narrator.hear(:pause)
   narrator.wait(30)
@@ -149,9 +139,9 @@ test "the discussion's clock stops for a pause and for a reminder" {
 }
 
 test "a game can be finished after any cues at all" (cues: List<Cue>) {
-  var offering = at_start_of(:roles)
+  var offering = narrator_at(:handoff(:roles))
   _ = offering.take_turn()
-  var narrator = each(Narrator(3, :brisk, 1), offering, in_discussion())
+  var narrator = each(Narrator(3, :brisk, 1), offering, narrator_at(:discussion))
   for cue in cues { narrator.hear(cue) }
   narrator.hear(:resume)
   for _ in 0..200 {

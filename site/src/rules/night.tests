@@ -1,9 +1,4 @@
-import ./helpers { deal_of, random_round, round_of }
-
-// The snacks clockwise from the red cupboard.
-fn layout(pantry: Pantry) -> Text {
-  Cupboard.all.map(cupboard => pantry.snack_in(cupboard)?.emoji else "-").join("")
-}
+import ./helpers { deal_of, layout, random_round, round_of }
 
 test "roles act by the clock, and not by their seats" {
   night = Night(round_of([(:bear, :yellow), (:raccoon, :yellow), (:squirrel, :red)]))

@@ -1,6 +1,4 @@
-fn layout(pantry: Pantry) -> Text {
-  Cupboard.all.map(cupboard => pantry.snack_in(cupboard)?.emoji else "-").join("")
-}
+import ./helpers { layout }
 
 test "a swap trades two snacks, and a theft empties a cupboard" {
   var pantry = Pantry.at_dusk()

@@ -1,3 +1,4 @@
+import ./helpers { run_until }
 import ./pantry { Cupboard, Snack }
 
 test "a game gets the host's names, cast and clocks" {
@@ -26,10 +27,7 @@ test "the roles that are dealt, and the Raccoon's cover, are ones that the table
   }
 
   var dealt = choices.deal(edit rng) else panic("the game wasn't dealt")
-  while dealt.revealed() is none {
-    dealt.apply(:cue(if dealt.table.narrator.seconds_left > 0 { :tick } else { :proceed }))
-  }
-
+  run_until(edit dealt, :revealed)
   night = dealt.revealed() else panic("the game isn't over")
   deal = night.round.deal
   expect Role.all.filter(role => role == deal.cover or deal.holder_of(role) is not none)

@@ -2,10 +2,11 @@ import json
 import random
 import test_tabs { BrowserTab, css, open_tab, wait }
 import ../playing {
-  QuietSpeaker, drawn_pantry, everyone, heading, host_game, open_game, play_night, play_to_reveal,
-  read_clues, skip_to_ending, vote,
+  QuietSpeaker, drawn_pantry, heading, host_game, open_game, play_night, play_to_reveal, read_clues,
+  reload_with, skip_to_ending, vote,
 }
 import ../rules/game { Game }
+import ../rules/helpers { everyone }
 import ../rules/narrator { Cue, Pace }
 import ../rules/roles { Role }
 import ../rules/setup { Names, Setup }
@@ -151,8 +152,7 @@ test "any game's table starts again just as it first did, with a fresh deal each
     play_out(edit game, edit rng)
     remembered = json.encode(if rng.chance(0.8) { drawn_setup(edit rng) } else { Setup {} })
     tab.store(:local, "setup", remembered)
-    tab.store(:tab, "game", json.encode(game))
-    tab.reload()
+    reload_with(tab, json.encode(game))
     skip_to_ending(tab)
     tab.click("Play again")
     saved = tab.stored(:tab, "game") else panic("no game was dealt")
@@ -178,8 +178,7 @@ const older_save =
 test "an older save opens, and takes only the discussion's length from the remembered setup" {
   tab = open_tab("/")
   tab.store(:local, "setup", json.encode(Setup { names: ["Di"], pace: :gentle, talk_minutes: 6 }))
-  tab.store(:tab, "game", older_save)
-  tab.reload()
+  reload_with(tab, older_save)
   skip_to_ending(tab)
   tab.click("Play again")
   expect_first_table(tab, ["Owl", "Raccoon", "Mouse", "Rooster"], "6:00")

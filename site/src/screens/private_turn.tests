@@ -1,7 +1,7 @@
-import test_tabs { BrowserTab, css, open_tab, wait }
+import test_tabs { BrowserTab, css, wait }
 import ../playing {
-  QuietSpeaker, choose, cupboard_under, everyone, heading, open_at, open_game, open_turn,
-  open_turn_of, play_night, read_clues,
+  QuietSpeaker, choose, cupboard_under, heading, open_at, open_game, open_saved, open_turn,
+  play_night, read_clues,
 }
 import ../rules/deal { Deal }
 import ../rules/helpers { deal_of }
@@ -92,7 +92,7 @@ test "whichever cupboard is picked, the pantry looks the same for every role" {
   for role in Role.all {
     var round = Round(deal_with(role))
     round.choose(0, :visit(pick))
-    tab = open_at(round, everyone, :turn(:roles), 0)
+    tab = open_at(:turn(:roles), round: round)
     tab.click("I’m Ada. Carry on")
     expect tab.texts(css(".cupboard:not(.dim)")) == [pick.label]
     pantries.add(pantry_markup(tab))
@@ -140,10 +140,9 @@ test "pausing just before each second is up doesn't make a turn last for ever" {
 // An ordinary reload hides the page first, which pauses the turn before it's saved. A crash
 // doesn't.
 test "a turn that was saved while it was open comes back covered" {
-  tab = open_turn_of(Pass.all[each(0..Pass.all.size)])
-  restored = open_tab("/")
-  restored.store(:tab, "game", tab.stored(:tab, "game"))
-  restored.reload()
+  tab = open_at(:handoff(Pass.all[each(0..Pass.all.size)]))
+  open_turn(tab, "Ada")
+  restored = open_saved(tab.stored(:tab, "game"))
   expect heading(restored) == "Ada’s turn is paused"
   restored.click("I’m Ada. Carry on")
   expect heading(restored) == heading(tab)
@@ -254,7 +253,8 @@ test "the night strikes every hour, even those in which nobody wakes" {
 }
 
 test "a second tap that comes with the one that opened a turn picks nothing" {
-  tab = open_turn_of(:roles)
+  tab = open_at(:handoff(:roles))
+  open_turn(tab, "Ada")
   wait(200ms)
   tab.click("Purple cupboard")
   expect tab.is_visible("Tap a cupboard to sneak to.")
@@ -267,7 +267,8 @@ test "a second tap that comes with the one that opened a turn picks nothing" {
 }
 
 test "nor does one change a vote when the ballot is uncovered" {
-  tab = open_turn_of(:ballots)
+  tab = open_at(:handoff(:ballots))
+  open_turn(tab, "Ada")
   wait(1s)
   for button in ["Ben", "Pause", "I’m Ada. Carry on"] { tab.click(button) }
   wait(200ms)
@@ -311,7 +312,8 @@ test "however a turn opens or is uncovered, it takes a choice after half a secon
   (pass, buttons) =
     each((Pass.roles, ["Purple cupboard", "Red cupboard"]), (Pass.ballots, ["Cy", "Ben"]))
   input = Input.all[each(0..Input.all.size)]
-  tab = open_turn_of(pass)
+  tab = open_at(:handoff(pass))
+  open_turn(tab, "Ada")
   expect_to_take_no_choice_for_half_a_second(tab, input, buttons[0])
   for at, cover in ["pause", "reload", "hide", "pause twice"] {
     match cover {

@@ -1,4 +1,5 @@
 import test_tabs { BrowserTab, css, open_tab, role }
+import ../playing { open_saved }
 
 with test_tabs
 
@@ -143,8 +144,6 @@ test "a game doesn't start with an unfair cast, or with a name that was refused"
 }
 
 test "a saved game that's damaged is dropped" {
-  tab = open_tab("/")
-  tab.store(:tab, "game", `{"table":{"names":["Ada"]}}`)
-  tab.reload()
+  tab = open_saved(`{"table":{"names":["Ada"]}}`)
   expect tab.is_visible("Who’s playing?")
 }
