@@ -1,7 +1,8 @@
 // Another go at a pick or a vote. Ada is the Raccoon, Ben the Owl and Cy the Mouse.
 import test_tabs { BrowserTab, css, wait }
 import ./playing {
-  QuietSpeaker, choose, heading, open_game, open_saved, open_turn, play_night, read_clues,
+  QuietSpeaker, ask_to_reread, choose, heading, open_game, open_saved, open_turn, play_night,
+  put_off, read_clues, skip_discussion, skip_to_ending,
 }
 import ./voice { Speaker }
 
@@ -45,10 +46,6 @@ fn clues_after_night(tab: BrowserTab) -> List<Text> {
   expect heading(tab) == "The night passes"
   wait(10s)
   read_clues(tab, 3).map(page => page.join(" "))
-}
-
-fn start_vote(tab: BrowserTab) {
-  for button in ["Start talking", "Vote now", "Start the vote"] { tab.click(button) }
 }
 
 const lollipop_theft = "You stole the 🍭 lollipop from the purple cupboard."
@@ -108,7 +105,7 @@ test "a vote in an extra go breaks a tie, unless the votes are counted first" {
   tab = open_game([:raccoon, :owl, :mouse])
   play_night(tab, ["Purple", "Green", "Blue"])
   _ = read_clues(tab, 3)
-  start_vote(tab)
+  skip_discussion(tab)
   take_turn(tab, "Ada", 6s, choice: "Ben")
   take_turn(tab, "Ben", 6s, choice: "Ada")
   take_turn(tab, "Cy", 6s)
@@ -126,7 +123,7 @@ test "a vote in an extra go breaks a tie, unless the votes are counted first" {
   votes = tab.texts(css(".votes li"))
   expect votes.any(row => row.starts_with(if is_taken { "Ada 2 votes" } else { "Ada 1 vote" }))
   expect votes.any(row => row.starts_with("Ben 1 vote"))
-  playing.skip_to_ending(tab)
+  skip_to_ending(tab)
   expect heading(tab).starts_with(if is_taken { "Ada was caught" } else { "Ada got away" })
 }
 
@@ -144,7 +141,7 @@ test "there's one extra go at a pick and one at a vote, and a reload wins no mor
 
   // In this deal, everyone wanders to the pink cupboard.
   expect clues_after_night(tab)[0].contains("You stole the 🍩 doughnut from the pink cupboard.")
-  start_vote(tab)
+  skip_discussion(tab)
   take_turn(tab, "Ada", 6s)
   take_offer(tab, "Ada")
   take_turn(tab, "Ada", 6s)
@@ -154,8 +151,7 @@ test "there's one extra go at a pick and one at a vote, and a reload wins no mor
 fn ada_missed_and_ben_put_off() -> BrowserTab {
   tab = begin_night()
   take_turn(tab, "Ada", 15s)
-  wait(2s)
-  tab.click("Come back to Ben later")
+  put_off(tab, "Ben")
   expect heading(tab) == "Pass to Cy" and offers(tab) == ["Another go for Ada"]
   tab
 }
@@ -179,8 +175,7 @@ test "an extra go can be put off and paused like any other turn" {
   tab = begin_night()
   take_turn(tab, "Ada", 15s)
   take_offer(tab, "Ada")
-  wait(2s)
-  tab.click("Come back to Ada later")
+  put_off(tab, "Ada")
   pick(tab, "Ben", "Green")
   pick(tab, "Cy", "Blue")
   open_turn(tab, "Ada")
@@ -207,8 +202,7 @@ test "with Tell us what to say on, an extra go isn't doubled, and clues bring no
     expect offers(tab).is_empty()
   }
 
-  wait(2s)
-  for button in ["Start talking", "Show Cy’s clues again"] { tab.click(button) }
+  ask_to_reread(tab, "Cy")
   take_turn(tab, "Cy", 30s)
   expect tab.is_visible("Start talking") and offers(tab).is_empty()
 }
@@ -256,7 +250,7 @@ test "an extra go opens with the earlier vote marked, and keeps it unless it's c
   tab = open_game([:raccoon, :owl, :mouse])
   play_night(tab, ["Purple", "Green", "Red"])
   _ = read_clues(tab, 3)
-  start_vote(tab)
+  skip_discussion(tab)
   for (name, suspect) in [("Ada", "Ben"), ("Ben", "Ada"), ("Cy", "Ben")] {
     take_turn(tab, name, 6s, choice: suspect)
   }
@@ -275,7 +269,7 @@ test "an extra go opens with the earlier vote marked, and keeps it unless it's c
       ["Ben 2 votes, from Ada and Cy", "Ada 1 vote, from Ben"]
     }
 
-  playing.skip_to_ending(tab)
+  skip_to_ending(tab)
   expect heading(tab).starts_with(if is_changed { "Ada was caught" } else { "Ada got away" })
 }
 
@@ -286,7 +280,7 @@ fn prompts_after_ada(color: Text?, suspect: Text?) -> List<Text> {
   after_pick = watch(tab)
   for name in ["Ben", "Cy"] { take_turn(tab, name, 15s, choice: "Green cupboard") }
   _ = clues_after_night(tab)
-  start_vote(tab)
+  skip_discussion(tab)
   take_turn(tab, "Ada", 6s, choice: suspect)
   after_pick + watch(tab)
 }

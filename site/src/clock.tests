@@ -2,7 +2,7 @@
 // second someone taps or pauses.
 import random
 import test_tabs { BrowserTab, css, wait }
-import ./playing { QuietSpeaker, open_discussion, open_game, open_turn }
+import ./playing { QuietSpeaker, open_discussion, open_game, open_turn, vote_early }
 import ./voice { Speaker }
 
 with test_tabs, Speaker = QuietSpeaker {}
@@ -57,7 +57,7 @@ test "a discussion that ends partway through a second doesn't shorten the next p
   tab = open_discussion()
   wait(700ms)
   if each(true, false) { tab.click("Pause") }
-  for button in ["Vote now", "Start the vote"] { tab.click(button) }
+  vote_early(tab)
   wait(1999ms)
   expect tab.is_disabled("I’m Ada")
   wait(1ms)

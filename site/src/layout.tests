@@ -1,5 +1,5 @@
 import test_tabs { BrowserTab, css, open_tab, wait }
-import ./playing { QuietSpeaker, choose, open_at, open_game, open_turn, play_night, skip_to_ending }
+import ./playing { QuietSpeaker, choose, open_at, open_game, open_turn, play_night, skip_to_ending, vote_early }
 import ./rules/alibi { alibi_for }
 import ./rules/clues { clues_for }
 import ./rules/helpers { deal_of, random_round }
@@ -66,8 +66,7 @@ test "with eight long names, no private turn scrolls on a phone, and no screen i
     if pass == "clues" {
       tab.click("Start talking")
       expect is_narrow_enough(tab)
-      tab.click("Vote now")
-      tab.click("Start the vote")
+      vote_early(tab)
     }
   }
 

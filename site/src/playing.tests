@@ -73,6 +73,21 @@ pub fn open_turn(tab: BrowserTab, name: Str) {
   tab.click("I’m {name}")
 }
 
+pub fn put_off(tab: BrowserTab, name: Str) {
+  wait(2s)
+  tab.click("Come back to {name} later")
+}
+
+// Puts off the others' turns until the device is passed to this player.
+pub fn call_up(tab: BrowserTab, name: Str) {
+  for _ in everyone {
+    if heading(tab) == "Pass to {name}" { return }
+    put_off(tab, tab.texts(css(".queue [aria-current=true]"))[0])
+  }
+
+  panic("{name} was never called")
+}
+
 // Spends a turn's first second, and then picks a cupboard or votes.
 pub fn choose(tab: BrowserTab, button: Str) {
   wait(1s)
@@ -80,15 +95,17 @@ pub fn choose(tab: BrowserTab, button: Str) {
   expect tab.attribute(button, "aria-pressed") == "true"
 }
 
+// Plays a whole turn of the first pass.
+pub fn sneak(tab: BrowserTab, name: Str, color: Str) {
+  open_turn(tab, name)
+  choose(tab, "{color} cupboard")
+  wait(14s)
+}
+
 // Plays the first pass, in which the players pick these cupboards, and then waits out the night.
 pub fn play_night(tab: BrowserTab, picks: [Str]) {
   tab.click("Begin the night")
-  for seat, pick in picks {
-    open_turn(tab, everyone[seat])
-    choose(tab, "{pick} cupboard")
-    wait(14s)
-  }
-
+  for seat, pick in picks { sneak(tab, everyone[seat], pick) }
   wait(10s)
 }
 
@@ -111,6 +128,23 @@ pub fn open_discussion() -> BrowserTab {
   _ = read_clues(tab, 3)
   tab.click("Start talking")
   tab
+}
+
+// Goes from the breakfast table to the prompt for this player's reread.
+pub fn ask_to_reread(tab: BrowserTab, name: Str) {
+  wait(2s)
+  tab.click("Start talking")
+  tab.click("Show {name}’s clues again")
+}
+
+pub fn vote_early(tab: BrowserTab) {
+  for button in ["Vote now", "Start the vote"] { tab.click(button) }
+}
+
+// Goes from the breakfast table straight to the first ballot's prompt.
+pub fn skip_discussion(tab: BrowserTab) {
+  tab.click("Start talking")
+  vote_early(tab)
 }
 
 // Lets the discussion run out, and casts these votes. An empty name is a player who doesn't vote.

@@ -1,6 +1,8 @@
 // The page's main promises, tried from the table's side of the screen.
 import test_tabs { BrowserTab, css, wait }
-import ./playing { QuietSpeaker, open_game, open_turn, read_clues, skip_to_ending, vote }
+import ./playing {
+  QuietSpeaker, call_up, open_game, play_night, read_clues, skip_to_ending, sneak, vote,
+}
 import ./rules/helpers { everyone }
 import ./rules/roles { Role }
 import ./voice { Speaker }
@@ -53,14 +55,8 @@ fn outcome_in_order(order: [Int]) -> (List<List<Text>>, Text) {
   tab = open_game([:bear, :raccoon, :squirrel, :tortoise])
   tab.click("Begin the night")
   for seat in order {
-    while not tab.is_visible("Pass to {everyone[seat]}") {
-      wait(2s)
-      tab.click(css(".announcement .ghost"))
-    }
-
-    open_turn(tab, everyone[seat])
-    playing.choose(tab, "{picks[seat]} cupboard")
-    wait(14s)
+    call_up(tab, everyone[seat])
+    sneak(tab, everyone[seat], picks[seat])
   }
 
   wait(10s)
@@ -82,7 +78,7 @@ test "the order of passing changes neither the clues nor the ending" {
 test "random taps, waits and reloads never break a game" {
   set_time_limit(2m)
   tab = open_game([:owl, :raccoon, :mouse])
-  playing.play_night(tab, ["Red", "Red", "Blue"])
+  play_night(tab, ["Red", "Red", "Blue"])
   for _ in 0..12 {
     tab.run_random_steps(4)
     wait(20s)

@@ -1,8 +1,8 @@
 // "Tell us what to say", played through the page.
 import test_tabs { BrowserTab, css, open_tab, wait }
 import ./playing {
-  QuietSpeaker, choose, heading, host_game, open_deal, open_turn, play_night, reload_with,
-  skip_to_ending, vote,
+  QuietSpeaker, ask_to_reread, heading, host_game, open_deal, open_turn, play_night, put_off,
+  reload_with, skip_discussion, skip_to_ending, sneak, vote,
 }
 import ./rules/helpers { everyone, round_with_spare }
 import ./rules/pantry { Cupboard }
@@ -30,12 +30,6 @@ fn read_pages(tab: BrowserTab, name: Str) -> (List<Text>, List<Text>) {
   second = page(tab)
   wait(15s)
   (first, second)
-}
-
-fn ask_to_reread(tab: BrowserTab, name: Str) {
-  wait(2s)
-  tab.click("Start talking")
-  tab.click("Show {name}’s clues again")
 }
 
 const three_plans: List<(Role, Cupboard)> = [(:raccoon, :yellow), (:owl, :green), (:mouse, :blue)]
@@ -99,7 +93,7 @@ test "clues and rereads take 30 seconds and turn the page at 15, and the other t
   ask_to_reread(tab, "Ada")
   expect_two_silent_pages(tab, "Ada")
   wait(2s)
-  for button in ["Start talking", "Vote now", "Start the vote"] { tab.click(button) }
+  skip_discussion(tab)
   open_turn(tab, "Ada")
   expect tab.texts(css(".seconds")) == ["6 s"]
 }
@@ -159,11 +153,6 @@ test "the Fox gets its own true clues, and then the alibi under the Raccoon's na
   }
 }
 
-fn put_off(tab: BrowserTab, name: Str) {
-  wait(2s)
-  tab.click("Come back to {name} later")
-}
-
 test "a tie is settled once for the game, whatever the rereads, reloads and order of passing" {
   (luck, last_there) = each(
     (u32(0), "Ben was the last to have stood at the yellow cupboard."),
@@ -181,9 +170,7 @@ test "a tie is settled once for the game, whatever the rereads, reloads and orde
   late.click("Begin the night")
   put_off(late, "Ada")
   for (name, pick) in [("Ben", "Green"), ("Cy", "Blue"), ("Ada", "Yellow")] {
-    open_turn(late, name)
-    choose(late, "{pick} cupboard")
-    wait(14s)
+    sneak(late, name, pick)
   }
 
   wait(10s)

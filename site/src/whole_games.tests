@@ -2,7 +2,10 @@
 // did, and draws what the rules answer, at every size of table and in any order of passing.
 import random
 import test_tabs { BrowserTab, css, wait }
-import ./playing { QuietSpeaker, choose, drawn_pantry, heading, open_deal, open_turn }
+import ./playing {
+  QuietSpeaker, ask_to_reread, call_up, choose, drawn_pantry, heading, open_deal, open_turn,
+  skip_discussion,
+}
 import ./rules/alibi { alibi_for }
 import ./rules/clues { Clue, clues_for, whisper_to }
 import ./rules/deal { Deal }
@@ -37,17 +40,6 @@ fn shuffled_seats(night: Night, edit rng: random.Rng) -> List<Seat> {
   var seats = night.seats()
   rng.shuffle(edit seats)
   seats
-}
-
-// Puts off the others' turns until it's this player's.
-fn call_up(tab: BrowserTab, name: Str) {
-  for _ in everyone {
-    if heading(tab) == "Pass to {name}" { break }
-    wait(2s)
-    tab.click(css(".announcement .ghost"))
-  }
-
-  open_turn(tab, name)
 }
 
 fn expect_role_card(tab: BrowserTab, night: Night, seat: Seat) {
@@ -118,6 +110,7 @@ fn play_picks(tab: BrowserTab, night: Night, order: [Seat]) {
   tab.click("Begin the night")
   for seat in order {
     call_up(tab, everyone[seat])
+    open_turn(tab, everyone[seat])
     expect_role_card(tab, night, seat)
 
     // Nothing that an earlier player did shows.
@@ -138,25 +131,25 @@ fn play_picks(tab: BrowserTab, night: Night, order: [Seat]) {
 fn play_clues(tab: BrowserTab, night: Night, order: [Seat], has_scripts: Bool) {
   for seat in order {
     call_up(tab, everyone[seat])
+    open_turn(tab, everyone[seat])
     expect_notebook(tab, night, seat, has_scripts)
   }
 
   tab.reload()
   for seat in order {
-    wait(2s)
-    tab.click("Start talking")
-    tab.click("Show {everyone[seat]}’s clues again")
+    ask_to_reread(tab, everyone[seat])
     open_turn(tab, everyone[seat])
     expect_notebook(tab, night, seat, has_scripts)
   }
 
   wait(2s)
-  for button in ["Start talking", "Vote now", "Start the vote"] { tab.click(button) }
+  skip_discussion(tab)
 }
 
 fn play_ballots(tab: BrowserTab, night: Night, order: [Seat]) {
   for seat in order {
     call_up(tab, everyone[seat])
+    open_turn(tab, everyone[seat])
     expect tab.count(css("[aria-pressed=true]")) == 0
     if night.round.votes[seat] is some(suspect) { choose(tab, everyone[suspect]) } else { wait(1s) }
     wait(5s)

@@ -3,7 +3,7 @@ import random
 import test_tabs { BrowserTab, css, open_tab, wait }
 import ../playing {
   QuietSpeaker, drawn_pantry, heading, host_game, open_game, play_night, play_to_reveal, read_clues,
-  reload_with, skip_to_ending, vote,
+  reload_with, skip_to_ending, vote, vote_early,
 }
 import ../rules/game { Game }
 import ../rules/helpers { everyone }
@@ -84,7 +84,7 @@ fn finish_by_voting_early(tab: BrowserTab) {
   _ = read_clues(tab, 3)
   for button in ["Start talking", "+1 min"] { tab.click(button) }
   wait(7s)
-  for button in ["Vote now", "Start the vote"] { tab.click(button) }
+  vote_early(tab)
   vote(tab, ["", "", ""])
 }
 

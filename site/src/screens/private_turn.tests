@@ -1,7 +1,7 @@
 import test_tabs { BrowserTab, css, wait }
 import ../playing {
   QuietSpeaker, choose, cupboard_under, heading, open_at, open_game, open_saved, open_turn,
-  play_night, read_clues,
+  play_night, put_off, read_clues,
 }
 import ../rules/deal { Deal }
 import ../rules/helpers { deal_of }
@@ -151,8 +151,7 @@ test "a turn that was saved while it was open comes back covered" {
 test "a player who has stepped out gets their turn last" {
   tab = open_game([:owl, :raccoon, :mouse])
   tab.click("Begin the night")
-  wait(2s)
-  tab.click("Come back to Ada later")
+  put_off(tab, "Ada")
   for name in ["Ben", "Cy"] {
     open_turn(tab, name)
     wait(15s)
