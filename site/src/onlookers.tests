@@ -9,14 +9,12 @@ import ./voice { Speaker }
 
 with test_tabs, Speaker = QuietSpeaker {}
 
-const names: List<Text> = everyone[..6]
-
 const one_deal: List<Role> = [:raccoon, :owl, :tortoise, :fox, :rooster, :bear]
 const another_deal: List<Role> = [:hound, :squirrel, :raccoon, :mouse, :badger, :owl]
 
 test "the two deals have every role, and give each player a different kind of deed" {
   expect Role.all.all(role => one_deal.has(role) or another_deal.has(role))
-  for seat, _ in names { expect one_deal[seat].deed != another_deal[seat].deed }
+  for seat, role in one_deal { expect role.deed != another_deal[seat].deed }
 }
 
 // In the first deal, the Tortoise's lock stops the Raccoon, the Fox and the Rooster.
@@ -28,6 +26,7 @@ const smooth_picks: List<Text> = ["Blue", "Green", "Blue", "Blue", "Purple", "Pi
 // Someone who watches a whole game, and looks away only from a private turn.
 type Onlooker {
   tab: BrowserTab,
+  names: List<Text>,
   clue_seconds: Int,
   lines_heard: Size,
   rings_heard: Size,
@@ -75,6 +74,14 @@ fn Onlooker.press(edit self, button: Str) {
   @look()
 }
 
+// Presses a button that has just appeared, as soon as its two seconds are up.
+fn Onlooker.press_after_hold(edit self, button: Str) {
+  @watch(1)
+  expect @tab.is_disabled(button)
+  @watch(1)
+  @press(button)
+}
+
 type Interruption = pause | reload | leave_page
 
 // Stops the clock for a second, and starts it again with this button.
@@ -98,8 +105,7 @@ type Manner = calm | restless | slow
 
 // `choice` is what the player taps, if anything.
 fn Onlooker.watch_turn(edit self, manner: Manner, name: Str, seconds: Int, choice: Text?) {
-  @watch(2)
-  @press("I’m {name}")
+  @press_after_hold("I’m {name}")
   @watch(1)
   if choice is some(button) { @tab.click(button) }
   @look()
@@ -125,19 +131,16 @@ fn Onlooker.watch_turn(edit self, manner: Manner, name: Str, seconds: Int, choic
 }
 
 fn Onlooker.watch_pass(edit self, manner: Manner, pass: Pass, choices: [Text]) {
+  names = copy @names
   if manner == :restless {
-    for name in names {
-      @watch(2)
-      @press("Come back to {name} later")
-    }
+    for name in names { @press_after_hold("Come back to {name} later") }
   }
 
   seconds = if pass == :ballots { 6 } else if pass == :clues { @clue_seconds } else { 15 }
   for seat, name in names {
     if manner == :slow and pass != :clues {
       @watch_turn(manner, name, seconds, if seat % 3 == 0 { none } else { choices.get(seat) })
-      @watch(2)
-      @press("Another go for {name}")
+      @press_after_hold("Another go for {name}")
     }
 
     is_content = manner == :slow and seat % 3 == 1
@@ -147,8 +150,8 @@ fn Onlooker.watch_pass(edit self, manner: Manner, pass: Pass, choices: [Text]) {
 
 // Everyone rereads their clues. A restless table also fills in the board, and votes early.
 fn Onlooker.watch_discussion(edit self, manner: Manner) {
-  @watch(2)
-  @press("Start talking")
+  names = copy @names
+  @press_after_hold("Start talking")
   for name in names {
     if manner == :restless {
       @tab.type("{name}’s role", "🦉 Owl")
@@ -160,8 +163,7 @@ fn Onlooker.watch_discussion(edit self, manner: Manner) {
     @watch(1)
     @press("Show {name}’s clues again")
     @watch_turn(manner, name, @clue_seconds, none)
-    @watch(2)
-    @press("Start talking")
+    @press_after_hold("Start talking")
   }
 
   if manner != :restless { return @watch(120 - names.size) }
@@ -173,6 +175,7 @@ fn Onlooker.watch_discussion(edit self, manner: Manner) {
 // are no picks or no votes, the players sit on their hands.
 fn public_record(
   tab: BrowserTab,
+  player_count: Size,
   manner: Manner,
   has_scripts: Bool,
   picks: [Text],
@@ -180,6 +183,7 @@ fn public_record(
 ) -> List<Text> {
   var onlooker = Onlooker {
     tab,
+    names: everyone[..player_count],
     clue_seconds: if has_scripts { 30 } else { 15 },
     lines_heard: Speaker.say.calls.size,
     rings_heard: Speaker.ring.calls.size,
@@ -205,7 +209,7 @@ fn hosted_game(has_scripts: Bool) -> BrowserTab {
   tab = open_tab("/")
   if has_scripts { tab.click("Tell us what to say") }
   for role in [Role.fox, :badger, :bear, :hound, :rooster] { tab.click(role.title) }
-  host_game(tab, names)
+  host_game(tab, everyone[..6])
   tab
 }
 
@@ -219,12 +223,12 @@ fn expect_no_deal_to_stand_out(manner: Manner, has_scripts: Bool = false) {
   catching: List<Text> = ["Ben", "Ada", "Ada", "Ada", "Ada", "Ada"]
   tying: List<Text> = ["Cy", "Cy", "Ada", "Ada", "Flo", "Eve"]
   one = open_game(one_deal, has_scripts: has_scripts)
-  expected = public_record(one, manner, has_scripts, clashing_picks, catching)
+  expected = public_record(one, 6, manner, has_scripts, clashing_picks, catching)
   expect expected.any(look => look.contains("🔔“Pass to Flo. Everyone else, look away."))
   expect expected.any(look => look.contains("[Another go for Flo]"))
   another = open_game(another_deal, has_scripts: has_scripts)
-  expect_alike(public_record(another, manner, has_scripts, smooth_picks, tying), expected)
-  expect_alike(public_record(hosted_game(has_scripts), manner, has_scripts, [], []), expected)
+  expect_alike(public_record(another, 6, manner, has_scripts, smooth_picks, tying), expected)
+  expect_alike(public_record(hosted_game(has_scripts), 6, manner, has_scripts, [], []), expected)
 }
 
 test "a calm table sees and hears the same, whoever holds which role" {
@@ -245,4 +249,19 @@ test "so does one where every pick and vote takes another go" {
 test "and so does a calm or a restless table when it's told what to say" {
   set_time_limit(10m)
   expect_no_deal_to_stand_out(each(Manner.calm, Manner.restless), has_scripts: true)
+}
+
+fn record_of_three(roles: [Role], picks: [Text], votes: [Text]) -> List<Text> {
+  public_record(open_game(roles), 3, :calm, false, picks, votes)
+}
+
+test "and so does the smallest table" {
+  set_time_limit(2m)
+  (all_red, all_yellow) = (List.filled(3, Text("Red")), List.filled(3, Text("Yellow")))
+  expected = record_of_three([:raccoon, :owl, :tortoise], all_red, ["Ben", "Ada", "Ada"])
+  expect_alike(
+    record_of_three([:tortoise, :raccoon, :owl], all_yellow, ["Cy", "Cy", "Ben"]),
+    expected,
+  )
+  expect_alike(record_of_three([:bear, :fox, :raccoon], [], []), expected)
 }
