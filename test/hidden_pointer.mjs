@@ -2,31 +2,19 @@
 // A mouse that's left where a player chose mustn't show the next player where that was.
 import assert from "node:assert/strict"
 import { setTimeout as sleep } from "node:timers/promises"
-import { close_chromium, open_tab } from "./support/chromium.mjs"
+import { close_chromium } from "./support/chromium.mjs"
+import { open_game, press } from "./support/playing.mjs"
 
-const names = ["Ada", "Ben", "Cy"]
-const cast = ["owl", "raccoon", "mouse", "rooster"]
-
-// Opens a game that was saved at this stage. If that's a turn, it's Ada's, and is paused. Once the
+// How far a game has got at this stage. If that's a turn, it's Ada's, and opens paused. Once the
 // votes are in, Cy is offered another go.
-function open_game(stage, seconds_left) {
-  const waiting = typeof stage === "string" ? [] : [0, 1, 2]
-  const narrator = {
-    player_count: 3, pace: "gentle", stage, waiting, seconds_left, talk_seconds_left: 120,
+const progress_at = (stage, seconds_left) => ({
+  narrator: {
+    pace: "gentle", stage, seconds_left,
+    waiting: typeof stage === "string" ? [] : [0, 1, 2],
     offered_to: stage === "ballots_in" ? 2 : null,
-  }
-
-  const hands = names.map((_, seat) => (
-    { role: cast[seat], wanders_to: "pink", tracks: (seat + 1) % 3, smudge: 2 }
-  ))
-
-  const game = {
-    table: { names, cast, narrator, stories: [{}, {}, {}] },
-    round: { deal: { hands, cover: "rooster" }, picks: ["red", null, null], votes: [1, null, null] },
-  }
-
-  return open_tab(game, { names, chosen_cast: cast })
-}
+  },
+  round: { picks: ["red", null, null], votes: [1, null, null] },
+})
 
 // These functions run in the page.
 
@@ -42,12 +30,6 @@ const cursor_at = ({ x, y }) => getComputedStyle(document.elementFromPoint(x, y)
 const looks_of = selector => [...document.querySelectorAll(selector)]
   .map(it => getComputedStyle(it))
   .map(style => `${style.boxShadow} ${style.backgroundColor}`)
-
-function press(label) {
-  const button = [...document.querySelectorAll("button")].find(it => it.innerText.trim() === label)
-  button?.click()
-  return !!button
-}
 
 // Lists every element that would have a cursor, or look different, with the pointer over it.
 function signs_of_pointer() {
@@ -85,7 +67,7 @@ async function open_turn_with_enter(tab) {
 
 // Ada clicks a choice and lets go of the mouse, and Ben opens his turn with Enter.
 async function expect_no_trace_of(pass, choice) {
-  const tab = await open_game({ turn: pass }, 8)
+  const tab = await open_game({ ...progress_at({ turn: pass }, 8), has_real_clock: true })
   await open_turn_with_enter(tab)
   const point = await tab.run(middle_of, choice)
   await tab.move_mouse(point)
@@ -124,8 +106,8 @@ const screens = [
 
 // Wherever a still mouse was left, the screen is the same. Once it moves, it shows as usual.
 async function expect_no_sign_on([stage, ...buttons]) {
-  const tab = await open_game(stage, stage.turn || stage.handoff ? 45 : 0)
-  for (const label of buttons) await tab.until(press, label)
+  const tab = await open_game(progress_at(stage, stage.turn || stage.handoff ? 45 : 0))
+  await press(tab, ...buttons)
   await sleep(100)
   assert.deepEqual(await tab.run(signs_of_pointer), [])
   for (const x of [600, 601]) await tab.move_mouse({ x, y: 300 })

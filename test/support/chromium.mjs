@@ -149,18 +149,3 @@ export async function open_blank_tab() {
 
   return tab
 }
-
-// Opens the page with this game and this setup saved.
-export async function open_tab(game, setup) {
-  const save = (game, setup) => {
-    if (sessionStorage.is_prepared) return
-    sessionStorage.is_prepared = true
-    sessionStorage.game = JSON.stringify(game)
-    localStorage.setup = JSON.stringify(setup)
-  }
-
-  const tab = await open_blank_tab()
-  await tab.prepare(save, game, setup)
-  await tab.visit(game_address)
-  return tab
-}

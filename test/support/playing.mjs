@@ -1,6 +1,6 @@
 // Steps that play a game in Chromium, on a clock that the test moves.
 import assert from "node:assert/strict"
-import { open_tab } from "./chromium.mjs"
+import { game_address, open_blank_tab } from "./chromium.mjs"
 
 export const names = ["Ada", "Ben", "Cy"]
 
@@ -27,21 +27,32 @@ export function stop_clock() {
   }
 }
 
-// Ada is the Raccoon, Ben the Owl and Cy the Mouse. Turns are 15 seconds, and ballots 6.
-export async function open_game() {
-  const narrator = { player_count: 3, pace: "brisk", talk_minutes: 2, talk_seconds_left: 120 }
+// This runs in the page, and saves only ahead of the tab's first visit.
+function save_once(game, setup) {
+  if (sessionStorage.is_prepared) return
+  sessionStorage.is_prepared = true
+  sessionStorage.game = JSON.stringify(game)
+  localStorage.setup = JSON.stringify(setup)
+}
+
+// Ada is the Raccoon, Ben the Owl and Cy the Mouse. Turns are 15 seconds, and ballots 6. The game
+// is at its opening, unless `narrator` and `round` have saved fields that say how far it has got.
+export async function open_game({ narrator, round, has_real_clock } = {}) {
   const hands = names.map((_, seat) => (
     { role: cast[seat], wanders_to: "pink", tracks: (seat + 1) % 3, smudge: 2 }
   ))
 
+  const nothing = names.map(() => null)
+  const clocks = { pace: "brisk", talk_minutes: 2, talk_seconds_left: 120 }
   const game = {
-    table: { names, cast, narrator, stories: [{}, {}, {}] },
-    round: { deal: { hands, cover: "rooster" }, picks: [null, null, null], votes: [null, null, null] },
+    table: { names, cast, narrator: { player_count: 3, ...clocks, ...narrator }, stories: [{}, {}, {}] },
+    round: { deal: { hands, cover: "rooster" }, picks: nothing, votes: nothing, ...round },
   }
 
-  const tab = await open_tab(game, { names, chosen_cast: cast })
-  await tab.prepare(stop_clock)
-  await tab.reload()
+  const tab = await open_blank_tab()
+  if (!has_real_clock) await tab.prepare(stop_clock)
+  await tab.prepare(save_once, game, { names, chosen_cast: cast })
+  await tab.visit(game_address)
   return tab
 }
 
