@@ -101,6 +101,33 @@ test "an offer that isn't taken ends with the night" {
   expect offers(tab).is_empty()
 }
 
+fn four_seconds_into_the_night() -> BrowserTab {
+  tab = begin_night()
+  for (name, color) in [("Ada", "Purple"), ("Ben", "Green"), ("Cy", "Red")] {
+    pick(tab, name, color)
+  }
+
+  wait(4s)
+  tab
+}
+
+test "a reload keeps the night's hour and its offer" {
+  tab = four_seconds_into_the_night()
+  tab.reload()
+  expect heading(tab) == "The night passes" and tab.texts(css(".hour")) == ["Midnight"]
+  tab.click("Another go for Cy")
+  expect heading(tab) == "Pass to Cy"
+}
+
+test "the night runs on behind How to play, and the offer ends with it" {
+  tab = four_seconds_into_the_night()
+  tab.click("How to play")
+  wait(6s)
+  tab.click("Got it")
+  expect heading(tab) == "Pass to Ada" and tab.has_text(css(".lead"), "secret clues")
+  expect offers(tab).is_empty()
+}
+
 test "a vote in an extra go breaks a tie, unless the votes are counted first" {
   tab = open_game([:raccoon, :owl, :mouse])
   play_night(tab, ["Purple", "Green", "Blue"])

@@ -1,5 +1,7 @@
 import test_tabs { BrowserTab, css, open_tab, wait }
-import ./playing { QuietSpeaker, choose, open_at, open_game, open_turn, play_night, skip_to_ending, vote_early }
+import ./playing {
+  QuietSpeaker, choose, open_at, open_game, open_turn, play_night, skip_to_ending, vote_early,
+}
 import ./rules/alibi { alibi_for }
 import ./rules/clues { clues_for }
 import ./rules/helpers { deal_of, random_round }

@@ -39,6 +39,11 @@ pub fn open_game(
   open_deal(deal_of(roles), cast: cast, names: names, has_scripts: has_scripts)
 }
 
+// Ada is the Raccoon, Ben the Owl and Cy the Mouse, and the Rooster is the one spare role.
+pub fn open_small_game() -> BrowserTab {
+  open_game([:raccoon, :owl, :mouse], cast: [:owl, :raccoon, :mouse, :rooster])
+}
+
 pub fn open_deal(
   deal: Deal,
   cast: [Role] = Role.all,
@@ -103,16 +108,16 @@ pub fn sneak(tab: BrowserTab, name: Str, color: Str) {
 }
 
 // Plays the first pass, in which the players pick these cupboards, and then waits out the night.
-pub fn play_night(tab: BrowserTab, picks: [Str]) {
+pub fn play_night(tab: BrowserTab, picks: [Str], names: [Text] = everyone) {
   tab.click("Begin the night")
-  for seat, pick in picks { sneak(tab, everyone[seat], pick) }
+  for seat, pick in picks { sneak(tab, names[seat], pick) }
   wait(10s)
 }
 
 // Gives everyone their clues, and returns what each of them read.
-pub fn read_clues(tab: BrowserTab, count: Size) -> List<List<Text>> {
+pub fn read_clues(tab: BrowserTab, count: Size, names: [Text] = everyone) -> List<List<Text>> {
   var pages = List<List<Text>>()
-  for name in everyone[..count] {
+  for name in names[..count] {
     open_turn(tab, name)
     pages.push(tab.texts(css(".clues li")))
     wait(15s)
@@ -148,10 +153,10 @@ pub fn skip_discussion(tab: BrowserTab) {
 }
 
 // Lets the discussion run out, and casts these votes. An empty name is a player who doesn't vote.
-pub fn vote(tab: BrowserTab, suspects: [Str]) {
+pub fn vote(tab: BrowserTab, suspects: [Str], names: [Text] = everyone) {
   wait(2m)
   for seat, suspect in suspects {
-    open_turn(tab, everyone[seat])
+    open_turn(tab, names[seat])
     if suspect.is_empty() { wait(1s) } else { choose(tab, suspect) }
     wait(5s)
   }
@@ -160,11 +165,11 @@ pub fn vote(tab: BrowserTab, suspects: [Str]) {
   tab.click("Count the votes")
 }
 
-pub fn play_to_reveal(tab: BrowserTab, picks: [Str], suspects: [Str]) {
-  play_night(tab, picks)
-  _ = read_clues(tab, picks.size)
+pub fn play_to_reveal(tab: BrowserTab, picks: [Str], suspects: [Str], names: [Text] = everyone) {
+  play_night(tab, picks, names: names)
+  _ = read_clues(tab, picks.size, names: names)
   tab.click("Start talking")
-  vote(tab, suspects)
+  vote(tab, suspects, names: names)
 }
 
 // What the picture of the pantry shows, going by where each snack and lock is drawn. The top shelf

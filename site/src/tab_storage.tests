@@ -1,5 +1,7 @@
 import test_tabs { BrowserTab, open_blank_tab, open_tab, wait }
-import ./playing { QuietSpeaker, heading, open_game, open_turn }
+import ./playing {
+  QuietSpeaker, heading, open_game, open_small_game, open_turn, play_night, read_clues, vote,
+}
 import ./voice { Speaker }
 
 with test_tabs, Speaker = QuietSpeaker {}
@@ -35,4 +37,28 @@ test "a tab keeps one backup, which goes after a day without ending its game" {
   expect backups(open_tab("/")) == 0
   tab.reload()
   expect heading(tab) == "Pass to Ada"
+}
+
+fn backed_up(tab: BrowserTab) -> Backup {
+  key = tab.stored(:tab, "backup_key") else panic("the tab has no key")
+  json.decode<Backup>(tab.stored(:local, key) else panic("there's no backup"))
+}
+
+test "End game says what would be lost, and leaves a backup with the wins and no game" {
+  tab = open_small_game()
+  play_night(tab, ["Purple", "Green", "Red"])
+  tab.click("End game")
+  expect tab.is_visible("Nobody will find out who raided the pantry.")
+  tab.click("Keep playing")
+  _ = read_clues(tab, 3)
+  tab.click("Start talking")
+  vote(tab, ["Ben", "Ada", "Ada"])
+
+  // The save that counts the votes already has the wins.
+  wins = `{"wins":{"Ben":1,"Cy":1}}`
+  expect backed_up(tab).scores == wins and backed_up(tab).game == tab.stored(:tab, "game")
+  tab.click("End game")
+  expect tab.is_visible("You won’t be able to come back to what happened in the night.")
+  tab.click("End it")
+  expect backed_up(tab).scores == wins and backed_up(tab).game is none
 }

@@ -1,5 +1,7 @@
 import test_tabs { wait }
-import ./playing { QuietSpeaker, choose, open_game, open_turn, play_to_reveal }
+import ./playing {
+  QuietSpeaker, choose, open_discussion, open_game, open_small_game, open_turn, play_to_reveal,
+}
 
 with test_tabs, Speaker = QuietSpeaker {}
 
@@ -40,4 +42,32 @@ test "the sound stays off once it's turned off" {
   tab.click("Begin the night")
   expect tab.is_visible("Sound off")
   expect (lines_said().size, Speaker.ring.calls.size) == heard
+}
+
+test "a pause is announced with no bell" {
+  tab = open_small_game()
+  tab.click("Begin the night")
+  open_turn(tab, "Ada")
+  rings = Speaker.ring.calls.size
+  tab.click("Pause")
+  expect Speaker.ring.calls.size == rings
+  expect lines_said().last()
+    == "Ada’s turn is paused. The secret is covered, and the clock has stopped."
+}
+
+// Waits for the warning, which has to come with the bell, after just this long.
+fn expect_warning_after(time: Duration) {
+  (rings, lines) = (Speaker.ring.calls.size, lines_said().size)
+  wait(time - 1ms)
+  expect (Speaker.ring.calls.size, lines_said().size) == (rings, lines)
+  wait(1ms)
+  expect Speaker.ring.calls.size == rings + 1 and lines_said()[lines..] == ["30 seconds left."]
+}
+
+test "the discussion's warning comes each time that 30 seconds are left" {
+  tab = open_discussion()
+  expect_warning_after(90s)
+  wait(2s)
+  tab.click("+1 min")
+  expect_warning_after(58s)
 }

@@ -1,5 +1,5 @@
 import test_tabs { BrowserTab, css, wait }
-import ../playing { QuietSpeaker, cupboard_under, heading, open_discussion, open_turn }
+import ../playing { QuietSpeaker, cupboard_under, heading, open_discussion, open_saved, open_turn }
 import ../voice { Speaker }
 
 with test_tabs, Speaker = QuietSpeaker {}
@@ -68,4 +68,40 @@ test "a paused discussion is still paused after a reread is called off" {
   for button in ["Pause", "Show Ada’s clues again", "Never mind"] { tab.click(button) }
   wait(3m)
   expect heading(tab) == "Who raided the pantry?" and time_left(tab) == "2:00"
+}
+
+test "minutes can be added up to 59:59" {
+  tab = open_discussion()
+  tab.click("Pause")
+  for _ in 0..57 { tab.click("+1 min") }
+  expect time_left(tab) == "59:00"
+  for _ in 0..2 {
+    tab.click("+1 min")
+    expect time_left(tab) == "59:59"
+  }
+
+  tab.click("Resume")
+  wait(1s)
+  expect time_left(tab) == "59:58"
+}
+
+// The page saved this during Ben's reread.
+const older_game =
+  `{"table":{"names":["Ada","Ben","Cy"],"cast":["owl","raccoon","mouse","rooster"],`
+    + `"narrator":{"player_count":3,"pace":"brisk","talk_minutes":2,"has_scripts":false,`
+    + `"stage":{"turn":"reminder"},"waiting":[1],"seconds_left":9,"talk_seconds_left":100,`
+    + `"is_paused":true,"was_talk_paused":false,"had_extra_go":[]},"stories":[{},{},{}]},`
+    + `"round":{"deal":{"hands":[{"role":"raccoon","wanders_to":"pink","tracks":1,"smudge":2},`
+    + `{"role":"owl","wanders_to":"pink","tracks":2,"smudge":2},`
+    + `{"role":"mouse","wanders_to":"pink","tracks":0,"smudge":2}],"cover":"rooster",`
+    + `"alibi_luck":0},"picks":["purple","green","red"],"votes":[null,null,null]}}`
+
+test "an older save of a reread opens, and is saved again in the same words" {
+  tab = open_saved(older_game)
+  tab.click("I’m Ben. Carry on")
+  expect heading(tab) == "You’re the Owl"
+  expect tab.stored(:tab, "game") == older_game.replace(`"is_paused":true`, `"is_paused":false`)
+  wait(11s)
+  tab.click("Start talking")
+  expect time_left(tab) == "1:40"
 }

@@ -2,8 +2,8 @@ import json
 import random
 import test_tabs { BrowserTab, css, open_tab, wait }
 import ../playing {
-  QuietSpeaker, drawn_pantry, heading, host_game, open_game, play_night, play_to_reveal, read_clues,
-  reload_with, skip_to_ending, vote, vote_early,
+  QuietSpeaker, drawn_pantry, heading, host_game, open_game, open_small_game, play_night,
+  play_to_reveal, read_clues, reload_with, skip_to_ending, vote, vote_early,
 }
 import ../rules/game { Game }
 import ../rules/helpers { everyone }
@@ -77,6 +77,53 @@ test "a real deal can be played twice, and then the host gets the setup back" {
 
   tab.reload()
   expect tab.texts(css(".players .name")) == ["Ada", "Ben", "Cy"]
+}
+
+test "wins follow a player's name to another seat and another table" {
+  tab = open_small_game()
+  play_to_reveal(tab, ["Purple", "Green", "Red"], ["Ben", "Ada", "Ada"])
+  skip_to_ending(tab)
+  tab.click("Change players or roles")
+  names: List<Text> = ["Cy", "Ben", "Di"]
+  host_game(tab, names)
+  play_to_reveal(tab, ["Purple", "Green", "Red"], ["", "", ""], names: names)
+  skip_to_ending(tab)
+  (players, wins) = (tab.texts(css(".player h2")), tab.texts(css(".wins")))
+  expect players.size == 3 and players.count(player => player.ends_with("Raccoon")) == 1
+  for at, player in players {
+    before = if player.starts_with("Di") { 0 } else { 1 }
+    expect wins[at]
+      == if player.ends_with("Raccoon") {
+        "⭐ Won · {(before + 1).with_noun("win", "wins")} tonight"
+      } else {
+        "Lost · {before.with_noun("win", "wins")} tonight"
+      }
+  }
+}
+
+fn play_to_discussion(tab: BrowserTab) {
+  play_night(tab, ["Purple", "Green", "Red"])
+  _ = read_clues(tab, 3)
+  tab.click("Start talking")
+}
+
+test "only the stories on the board are marked, and the next game's board is empty" {
+  tab = open_small_game()
+  play_to_discussion(tab)
+  tab.type("Ada’s role", "🐓 Rooster")
+  tab.type("Ben’s cupboard", "Green")
+  vote(tab, ["", "", ""])
+  skip_to_ending(tab)
+  expect tab.texts(css(".player h2, .said .badge"))
+    == ["Ben, the Owl", "Told the truth", "Ada, the Raccoon", "Fibbed", "Cy, the Mouse"]
+
+  tab.click("Play again")
+  play_to_discussion(tab)
+  for name in everyone[..3] {
+    expect tab.value("{name}’s role") == "" and tab.value("{name}’s cupboard") == ""
+    expect tab.texts(css("[aria-label='{name}’s role'] option"))
+      == ["Which role?", "🦉 Owl", "🐭 Mouse", "🐓 Rooster"]
+  }
 }
 
 fn finish_by_voting_early(tab: BrowserTab) {

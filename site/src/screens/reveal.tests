@@ -1,5 +1,8 @@
 import test_tabs { BrowserTab, css, wait }
-import ../playing { QuietSpeaker, cupboard_under, drawn_pantry, heading, open_game, play_to_reveal }
+import ../playing {
+  QuietSpeaker, cupboard_under, drawn_pantry, heading, open_game, open_small_game, play_to_reveal,
+  skip_to_ending,
+}
 import ../voice { Speaker }
 
 with test_tabs, Speaker = QuietSpeaker {}
@@ -68,4 +71,18 @@ test "a stray tap on End game doesn't lose the night before it's been retold" {
   expect heading(tab) == "The house accuses Ben"
   for button in ["End game", "End it"] { tab.click(button) }
   expect tab.is_visible("Who’s playing?")
+}
+
+test "one vote can accuse, and a reload goes back to the count without adding a win" {
+  tab = open_small_game()
+  play_to_reveal(tab, ["Purple", "Green", "Red"], ["", "Ada", ""])
+  expect heading(tab) == "The house accuses Ada" and tab.is_visible("Ada and Cy didn’t vote.")
+  for button in ["What really happened?", "And then?"] { tab.click(button) }
+  expect heading(tab) == "Midnight: Ada was the Raccoon"
+  tab.reload()
+  expect heading(tab) == "The house accuses Ada"
+  skip_to_ending(tab)
+  expect tab.texts(css(".player h2")) == ["Ben, the Owl", "Ada, the Raccoon", "Cy, the Mouse"]
+  expect tab.texts(css(".wins"))
+    == ["⭐ Won · 1 win tonight", "Lost · 0 wins tonight", "⭐ Won · 1 win tonight"]
 }

@@ -90,6 +90,20 @@ test "a cast that isn't fair is explained, and the suggested one can be put back
   expect cast(tab) == ["Tortoise", "Squirrel", "Owl", "Raccoon", "Mouse"]
 }
 
+test "a cast that the host has changed no longer follows the number of players" {
+  tab = open_tab("/")
+  add(tab, ["Ada", "Ben", "Cy", "Di", "Eve", "Flo"])
+  suggested = cast(tab)
+  expect suggested == ["Tortoise", "Squirrel", "Fox", "Owl", "Raccoon", "Bear", "Mouse", "Hound"]
+  for button in ["Rooster", "Remove Eve", "Remove Flo"] { tab.click(button) }
+  expect cast(tab) == suggested + ["Rooster"]
+  expect status(tab) == "The Fox needs at least 5 players."
+  tab.click("Deal the roles")
+  expect tab.is_visible("Who’s playing?") and tab.stored(:tab, "game") is none
+  tab.click("Fox")
+  expect status(tab) == "4 players and 8 roles, with 4 spare."
+}
+
 test "the host's choices are still there after a reload" {
   tab = open_tab("/")
   add(tab, ["Ada", "Ben", "Cy"])
