@@ -9,8 +9,8 @@ limits site
   only site/src/session may use site/src/rules/game.Game.secret, site/src/rules/game.Game.revealed
 
   // The saved game has every secret in it, so no screen may read or write the storage itself.
-  only site/src/host, site/src/session, site/src/tab_storage, site/src/voice may use Storage
-  only site/src/session may use site/src/tab_storage.latest_game, site/src/tab_storage.save_game
+  only site/src/host, site/src/tab_storage, site/src/voice may use Storage
+  only site/src/session may use site/src/tab_storage.stet
 
   // The private turn can pause the game or make a choice, and nothing else.
   only site/src/screens/private_turn may use site/src/session.choose

@@ -1,8 +1,6 @@
 // The game that's being played. The game itself is private to this file, so a screen can only draw
-// `table`, or a secret that the rules allow at that moment.
-import json { Json }
+// `table`, or a secret that the rules allow at that moment. tab_storage.stet saves it.
 import random
-import storage
 import ./rules/game { Event, Game }
 import ./rules/narrator { Cue, TalkMinutes }
 import ./rules/roles { Seat }
@@ -15,11 +13,7 @@ import ./tab_storage
 // A turn takes no choice until it has shown for this long, or a double tap would make one.
 const settling_time = 500ms
 
-// What the storage held when this visit last read or wrote it.
-var last_save: Text? = tab_storage.latest_game()
-
-// Each tab has its own game, since two tabs would both run the clock and both show the secrets.
-var current: Game? = restore(@last_save)
+var current: Game? = restored_game()
 
 // This goes up when the game is taken over from another visit, and the page starts afresh.
 pub var takeovers = 0
@@ -31,13 +25,7 @@ pub live table = @current?.table
 pub live secret = @current?.secret()
 pub live night = @current?.revealed()
 
-data Scores { wins: Map<Text, Int> = Map() }
-Scores is Json
-
-live scores = storage.slot("scores", Scores {}, area: :tab, shows_notice: false)
-
-// How many games each name has won in this tab.
-pub live wins = @scores.value.wins
+pub live wins = tab_storage.wins
 
 // The table can see that someone is having a turn, so any module may know it.
 pub live is_private = @secret is not none
@@ -58,7 +46,7 @@ pub fn start(choices: Setup) {
   if catch_up() { return }
   var rng = random.new(Random.bytes(8).load_le64(0))
   @current = choices.deal(edit rng)
-  save()
+  tab_storage.save(@current)
 }
 
 // Deals afresh to this game's own table, since another tab may have changed the remembered setup.
@@ -70,7 +58,7 @@ pub fn play_again(spare_minutes: TalkMinutes) {
 pub fn leave() {
   if catch_up() { return }
   @current = none
-  save()
+  tab_storage.save(@current)
 }
 
 // This is for a game that may not have been told to its end. app.stet claims that it's asked about.
@@ -91,38 +79,27 @@ fn apply(event: Event) {
   (was_private, was_over) = (@is_private, @night is not none)
   if edit @current is some(playing) { playing.apply(event) } else { return }
   if @is_private and not was_private { @uncovered_at = Clock.monotonic() }
-  if not was_over { record_wins() }
-  save()
+  tab_storage.save(@current, new_winners: if was_over { [] } else { winners() })
 }
 
-fn record_wins() {
-  (some(finished), some(played)) = (@night, @table) else return
-  names =
-    finished.seats().filter(seat => has_won(finished.round, seat)).map(seat => played.names[seat])
-  @scores.change(it => for name in names { it.wins.get_or_insert(name, 0) += 1 })
-}
-
-// If the browser won't save it, the game still goes on until the page is reloaded.
-fn save() {
-  tab_storage.save_game(@current.map(it => json.encode(it)))
-  @last_save = tab_storage.latest_game()
+// Nobody has won until the votes are counted.
+fn winners() -> List<Text> {
+  (some(finished), some(played)) = (@night, @table) else return []
+  finished.seats().filter(seat => has_won(finished.round, seat)).map(seat => played.names[seat])
 }
 
 // Takes the game over if another visit has played on, and returns whether it did. Every change
 // starts with this, since one that was meant for the old game has to be dropped.
 fn catch_up() -> Bool {
-  latest = tab_storage.latest_game()
-  if latest == @last_save { return false }
-  @current = restore(latest)
-  @last_save = latest
-  @scores.read_again()
+  if not tab_storage.catch_up() { return false }
+  @current = restored_game()
   @takeovers += 1
   true
 }
 
 // Anyone might be looking after a reload or a return, so a private turn comes back covered.
-fn restore(text: Text?) -> Game? {
-  var saved = try json.try_decode<Game>(try text)
+fn restored_game() -> Game? {
+  var saved = try tab_storage.saved_game()
   saved.apply(:cue(:pause))
   saved
 }

@@ -1,6 +1,7 @@
-import test_tabs { BrowserTab, open_blank_tab, open_tab, wait }
+import test_tabs { BrowserTab, css, open_blank_tab, open_tab, wait }
 import ./playing {
-  QuietSpeaker, heading, open_game, open_small_game, open_turn, play_night, read_clues, vote,
+  QuietSpeaker, heading, open_at, open_game, open_small_game, open_turn, play_night, read_clues,
+  skip_to_ending, vote,
 }
 import ./voice { Speaker }
 
@@ -55,10 +56,31 @@ test "End game says what would be lost, and leaves a backup with the wins and no
   vote(tab, ["Ben", "Ada", "Ada"])
 
   // The save that counts the votes already has the wins.
-  wins = `{"wins":{"Ben":1,"Cy":1}}`
-  expect backed_up(tab).scores == wins and backed_up(tab).game == tab.stored(:tab, "game")
+  tally = `{"wins":{"Ben":1,"Cy":1}}`
+  expect backed_up(tab).scores == tally and backed_up(tab).game == tab.stored(:tab, "game")
   tab.click("End game")
   expect tab.is_visible("You won’t be able to come back to what happened in the night.")
   tab.click("End it")
-  expect backed_up(tab).scores == wins and backed_up(tab).game is none
+  expect backed_up(tab).scores == tally and backed_up(tab).game is none
+}
+
+test "the tab's copy of the game and the wins counts, unless the backup is newer" {
+  tab = open_at(:ballots_in)
+  wait(2s)
+  old_copy = tab.stored_keys(:tab).map(key => (key, tab.stored(:tab, key)))
+  tab.click("Count the votes")
+  tab.close()
+
+  // This is what Chromium can give to an earlier visit that it loads again.
+  is_newer = each(true, false)
+  visit = open_blank_tab()
+  for (key, text) in old_copy.filter(it => it.0 != "is_open") { visit.store(:tab, key, text) }
+  if not is_newer { visit.store(:tab, "serial", "{backed_up(visit).serial}") }
+  visit.visit("/")
+  if is_newer {
+    skip_to_ending(visit)
+    expect visit.texts(css(".winner .wins")) == ["⭐ Won · 1 win tonight"]
+  } else {
+    expect heading(visit) == "The votes are in" and visit.stored(:tab, "scores") is none
+  }
 }
