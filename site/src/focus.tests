@@ -45,7 +45,7 @@ test "a focus that's moved to Sound on stays there" {
 // A turn is opened paused, which makes it a public screen.
 const public_stages: List<Stage> = [
   :opening, :handoff(:roles), :turn(:roles), :nightfall, :handoff(:clues), :morning, :discussion,
-  :handoff(:reminder), :handoff(:ballots), :ballots_in, :revealed,
+  :handoff(:reread), :handoff(:ballots), :ballots_in, :revealed,
 ]
 
 test "on every public screen, the focus stays wherever and whenever it's moved" {

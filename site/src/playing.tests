@@ -63,7 +63,7 @@ pub fn open_at(
   has_scripts: Bool = false,
 ) -> BrowserTab {
   // A game only comes to a reread if someone asks for one.
-  is_reread = stage == :handoff(:reminder)
+  is_reread = stage == :handoff(:reread)
   var game = game_of(round, names: names, has_scripts: has_scripts)
   run_until(edit game, if is_reread { :discussion } else { stage }, holder: holder)
   tab = open_saved(json.encode(game))

@@ -7,7 +7,7 @@ import ./secrecy { played }
 // In a whole game, nobody has more than two turns to pick, two to vote, or one in the pass for
 // clues.
 pub proof fn nobody_has_a_third_go(game: Game, events: [Event], seat: Seat, pass: Pass) {
-  require game.table.narrator.stage == :opening and pass != :reminder
+  require game.table.narrator.stage == :opening and pass != :reread
   claim turns_opened(game, events, seat, pass) <= if pass == :clues { 1 } else { 2 }
 
   each_turn_is_spent(game, events, seat, pass)
@@ -46,7 +46,7 @@ spec fn turns_left(now: Narrator, seat: Seat, pass: Pass) -> Int {
 }
 
 proof fn each_turn_is_spent(game: Game, events: [Event], seat: Seat, pass: Pass) {
-  require pass != :reminder
+  require pass != :reread
   claim turns_opened(game, events, seat, pass)
       + turns_left(played(game, events).table.narrator, seat, pass)
     <= turns_left(game.table.narrator, seat, pass)
@@ -61,7 +61,7 @@ proof fn each_turn_is_spent(game: Game, events: [Event], seat: Seat, pass: Pass)
 }
 
 proof fn no_cue_adds_a_turn(before: Narrator, cue: Cue, after: Narrator, seat: Seat, pass: Pass) {
-  require pass != :reminder and with_cue(before, cue) == after
+  require pass != :reread and with_cue(before, cue) == after
   claim turns_left(after, seat, pass) + (if opens_turn(before, after, seat, pass) { 1 } else { 0 })
     <= turns_left(before, seat, pass)
 

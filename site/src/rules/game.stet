@@ -130,7 +130,7 @@ pub fn Game.secret(self) -> Secret? {
     match shown {
       :briefing(..) => now.stage == :turn(:roles)
         and shown == :briefing(own_role, own_whisper, @round.picks[holder])
-      :notebook(told_role, told_whisper, clues) => now.stage is :turn(:clues | :reminder)
+      :notebook(told_role, told_whisper, clues) => now.stage is :turn(:clues | :reread)
         and not now.is_on_second_page()
         and (told_role, told_whisper) == (own_role, own_whisper)
         and clues.size >= 4

@@ -18,8 +18,11 @@ const longest_talk_seconds = 59 * 60 + 59
 // player's turn could open the next player's secret.
 pub const hold_seconds = 2
 
-// The device goes round three times. A reminder is one more look, for one player.
-pub type Pass = roles | clues | reminder | ballots
+// The device goes round three times. A reread is one more look, for one player.
+pub type Pass = roles | clues | reread | ballots
+
+// Saved games have always called a reread this.
+pub Pass is Json { reread as "reminder" }
 
 pub type Stage =
   | opening
@@ -39,7 +42,7 @@ pub type Cue =
   | resume
   | come_back_later
   | another_go
-  | remind(Seat)
+  | reread(Seat)
   | add_minute
 
 pub type Narrator {
@@ -56,7 +59,7 @@ pub type Narrator {
   pub readonly seconds_left: Size = 0,
   pub readonly talk_seconds_left: Size,
   pub readonly is_paused: Bool = false,
-  // Whether the discussion was paused when the latest reminder was asked for.
+  // Whether the discussion was paused when the latest reread was asked for.
   was_talk_paused: Bool = false,
   // The player who has just had a turn to pick or vote, and is being offered another go.
   pub readonly offered_to: Seat? = none,
@@ -65,7 +68,7 @@ pub type Narrator {
 }
   claim @player_count > 0 and @waiting.all(seat => seat < @player_count)
   claim (@stage is :handoff(_) | :turn(_)) == (@waiting.size > 0)
-  claim if @stage is :handoff(:reminder) | :turn(:reminder) { @waiting.size == 1 }
+  claim if @stage is :handoff(:reread) | :turn(:reread) { @waiting.size == 1 }
   claim @waiting.size <= @player_count and @had_extra_go.size <= @player_count
   // allow(slow-guard): a table has at most eight players.
   claim every at, seat in @had_extra_go {
@@ -104,7 +107,7 @@ pub fn Narrator.turn_seconds(self, pass: Pass) -> Size {
 
   match pass {
     :ballots => @pace.ballot_seconds
-    :clues | :reminder if @has_scripts => 2 * @pace.turn_seconds
+    :clues | :reread if @has_scripts => 2 * @pace.turn_seconds
     else => @pace.turn_seconds
   }
 }
@@ -115,10 +118,10 @@ pub fn Narrator.is_on_second_page(self) -> Bool {
   claim result
     == (@has_scripts
       and @stage is :turn(pass)
-      and pass is :clues | :reminder
+      and pass is :clues | :reread
       and 2 * @seconds_left <= @turn_seconds(pass))
 
-  @has_scripts and @stage is :turn(:clues | :reminder) and @seconds_left <= @pace.turn_seconds
+  @has_scripts and @stage is :turn(:clues | :reread) and @seconds_left <= @pace.turn_seconds
 }
 
 // The player who has the device, or who should be given it.
@@ -139,7 +142,7 @@ pub table chapter(stage: Stage) -> Int {
   :opening                                        => 0
   :handoff(:roles) or :turn(:roles) or :nightfall => 1
   :handoff(:clues) or :turn(:clues)               => 2
-  :morning or :discussion or :handoff(:reminder) or :turn(:reminder) => 3
+  :morning or :discussion or :handoff(:reread) or :turn(:reread) => 3
   :handoff(:ballots) or :turn(:ballots) or :ballots_in => 4
   :revealed                                       => 5
 }
@@ -151,9 +154,9 @@ spec fn may_follow(from: Stage, to: Stage) -> Bool {
     :handoff(:roles) => from is :opening | :turn(:roles)
     :nightfall => from == :turn(:roles)
     :handoff(:clues) => from is :nightfall | :turn(:clues)
-    :morning => from is :turn(:clues | :reminder)
-    :discussion => from is :morning | :handoff(:reminder)
-    :handoff(:reminder) => from == :discussion
+    :morning => from is :turn(:clues | :reread)
+    :discussion => from is :morning | :handoff(:reread)
+    :handoff(:reread) => from == :discussion
     :handoff(:ballots) => from is :discussion | :turn(:ballots)
     :ballots_in => from == :turn(:ballots)
     :revealed => from == :ballots_in
@@ -224,13 +227,13 @@ pub fn Narrator.hear(edit self, cue: Cue) {
   }
 
   // Nobody is left out: a pass starts with everyone waiting, and only their own turn ends that.
-  claim if @stage is :handoff(pass) and pass != :reminder and (old @waiting).is_empty() {
+  claim if @stage is :handoff(pass) and pass != :reread and (old @waiting).is_empty() {
     is_extra_go
       or (@waiting.size == @player_count
         and every seat in 0..@player_count { @waiting[seat] == seat })
   }
 
-  claim if old @stage != :handoff(:reminder) {
+  claim if old @stage != :handoff(:reread) {
     every seat in old @waiting {
       @waiting.has(seat) or (old @stage is :turn(_) and seat == old @holder())
     }
@@ -283,8 +286,8 @@ pub fn Narrator.hear(edit self, cue: Cue) {
   }
 
   // A reread is for the player who asked, and nobody else.
-  claim if was_talking and @stage == :handoff(:reminder) {
-    cue is :remind(seat) and @waiting == [seat]
+  claim if was_talking and @stage == :handoff(:reread) {
+    cue is :reread(seat) and @waiting == [seat]
   }
 
   // No pass is skipped, repeated or mixed with another. So no clue is read until every pick is in,
@@ -301,9 +304,9 @@ pub fn Narrator.hear(edit self, cue: Cue) {
     :proceed => if @seconds_left == 0 { @proceed() }
     :come_back_later => @put_off_turn()
     :another_go => if not @is_offer_held() { @give_extra_go() }
-    :remind(seat) => if @stage == :discussion and seat < @player_count {
+    :reread(seat) => if @stage == :discussion and seat < @player_count {
       @was_talk_paused = @is_paused
-      @call(:reminder, [seat])
+      @call(:reread, [seat])
     }
     :add_minute => if @stage == :discussion {
       @talk_seconds_left = min(@talk_seconds_left + 60, longest_talk_seconds)
@@ -342,10 +345,10 @@ fn Narrator.proceed(edit self) {
   }
 }
 
-// Sends the next player to the back of the line, or calls off a reminder.
+// Sends the next player to the back of the line, or calls off a reread.
 fn Narrator.put_off_turn(edit self) {
   :handoff(pass) = @stage else return
-  if pass != :reminder { return @call(pass, @waiting[1..] + [@waiting[0]]) }
+  if pass != :reread { return @call(pass, @waiting[1..] + [@waiting[0]]) }
   @enter(:discussion, 0)
   @is_paused = @was_talk_paused
 }
@@ -367,13 +370,13 @@ fn Narrator.end_turn(edit self, pass: Pass) {
   match pass {
     // The night takes a second for every hour, whether or not anyone wakes in it.
     :roles => @enter(:nightfall, dawn)
-    :clues | :reminder => @enter(:morning, hold_seconds)
+    :clues | :reread => @enter(:morning, hold_seconds)
     :ballots => @enter(:ballots_in, hold_seconds)
   }
 }
 
 fn Narrator.start_pass(edit self, pass: Pass) {
-  proved require pass != :reminder
+  proved require pass != :reread
 
   @offered_to = none
   @had_extra_go = []
@@ -388,7 +391,7 @@ spec fn Narrator.has_room_for(self, waiting: [Seat]) -> Bool {
 fn Narrator.call(edit self, pass: Pass, take waiting: List<Seat>) {
   proved require waiting.size > 0 and waiting.all(seat => seat < @player_count)
   proved require @has_room_for(waiting)
-  proved require if pass == :reminder { waiting.size == 1 }
+  proved require if pass == :reread { waiting.size == 1 }
 
   @enter(:handoff(pass), hold_seconds, waiting)
 }
@@ -396,7 +399,7 @@ fn Narrator.call(edit self, pass: Pass, take waiting: List<Seat>) {
 fn Narrator.enter(edit self, stage: Stage, seconds: Size, take waiting: List<Seat> = []) {
   proved require waiting.all(seat => seat < @player_count) and @has_room_for(waiting)
   proved require (stage is :handoff(_) | :turn(_)) == (waiting.size > 0)
-  proved require if stage is :handoff(:reminder) | :turn(:reminder) { waiting.size == 1 }
+  proved require if stage is :handoff(:reread) | :turn(:reread) { waiting.size == 1 }
 
   // Putting off the next player leaves the stage as it is, and so keeps the offer.
   if stage != @stage { @offered_to = none }
@@ -412,9 +415,9 @@ pub proof fn never_mind_changes_nothing(talking: Narrator, seat: Seat, meanwhile
   require talking.stage == :discussion and seat < talking.player_count
   require meanwhile.all(cue => cue is not :proceed | :come_back_later)
 
-  spec asking = with_cues(with_cue(talking, :remind(seat)), meanwhile)
+  spec asking = with_cues(with_cue(talking, :reread(seat)), meanwhile)
   spec back = with_cue(asking, :come_back_later)
-  claim asking.stage == :handoff(:reminder) and back.stage == :discussion
+  claim asking.stage == :handoff(:reread) and back.stage == :discussion
   claim back.is_paused == talking.is_paused and back.talk_seconds_left == talking.talk_seconds_left
 
   if meanwhile.size > 0 {

@@ -56,7 +56,7 @@ test "with scripts, only the turns for clues are doubled, and their page turns h
   has_scripts = each(true, false)
   var narrator = Narrator(1, pace, 1, has_scripts: has_scripts), pages = List<Text>()
   while narrator.stage != :revealed {
-    if narrator.stage == :discussion and pages.size == 2 { narrator.hear(:remind(0)) }
+    if narrator.stage == :discussion and pages.size == 2 { narrator.hear(:reread(0)) }
     var turn = ""
     while narrator.stage is :turn(_) {
       turn.add(if narrator.is_on_second_page() { "2" } else { "1" })
@@ -124,12 +124,12 @@ test "a turn for clues brings no offer" {
   expect narrator.offered_to is none
 }
 
-test "the discussion's clock stops for a pause and for a reminder" {
+test "the discussion's clock stops for a pause and for a reread" {
   var narrator = narrator_at(:discussion)
   narrator.wait(10)
   narrator.hear(:pause)
   narrator.wait(30)
-  narrator.hear(:remind(2))
+  narrator.hear(:reread(2))
   expect narrator.take_turns() == [(2, 15)]
   narrator.wait(hold_seconds)
   narrator.hear(:proceed)

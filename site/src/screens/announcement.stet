@@ -82,7 +82,7 @@ view NightClock(seconds_left: Size) {
 view Queue(table: Table, pass: Pass, is_held: Bool) {
   live waiting = table.narrator.waiting
 
-  if pass == :reminder {
+  if pass == :reread {
     <button class="ghost" on.click={session.cue(:come_back_later)}>"Never mind"</button>
     return
   }

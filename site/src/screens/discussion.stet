@@ -98,7 +98,7 @@ view StoryRow(table: Table, seat: Seat) {
     <button
       class="link"
       aria-label="Show {@name}’s clues again"
-      on.click={session.cue(:remind(seat))}
+      on.click={session.cue(:reread(seat))}
     >
       "Reread clues"
     </button>

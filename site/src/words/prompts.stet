@@ -66,14 +66,14 @@ fn handoff(table: Table, pass: Pass) -> Prompt {
 }
 
 table pass_emoji(pass: Pass) -> Str {
-  :roles              => "🕯️"
-  :clues or :reminder => "🐾"
-  :ballots            => "🗳️"
+  :roles            => "🕯️"
+  :clues or :reread => "🐾"
+  :ballots          => "🗳️"
 }
 
 table errand(pass: Pass) -> Str {
-  :roles    => "learn a secret role and pick a cupboard"
-  :clues    => "read some secret clues"
-  :reminder => "read those clues again"
-  :ballots  => "cast a secret vote"
+  :roles   => "learn a secret role and pick a cupboard"
+  :clues   => "read some secret clues"
+  :reread  => "read those clues again"
+  :ballots => "cast a secret vote"
 }
