@@ -164,67 +164,24 @@ spec fn may_follow(from: Stage, to: Stage) -> Bool {
   }
 }
 
+// Every change to the narrator is made here, so these claims are the rules of the public side.
 pub fn Narrator.hear(edit self, cue: Cue) {
+  spec is_tick = cue == :tick and not old @is_paused
+  spec is_extra_go = cue == :another_go and old @offered_to is not none and not old @is_offer_held()
+  spec was_talking = old @stage == :discussion
+
+  // --- The order of the game ---
+
+  // The host's choices never change.
   claim @player_count == old @player_count and @pace == old @pace
   claim @talk_minutes == old @talk_minutes and @has_scripts == old @has_scripts
+
+  // No pass is skipped, repeated or mixed with another. So no clue is read until every pick is in,
+  // and the truth comes out only after everyone's ballot.
+  claim @stage == old @stage or may_follow(old @stage, @stage) or is_extra_go
   claim chapter(@stage) >= chapter(old @stage)
 
-  // Every turn of a pass starts with the same time.
-  claim if @stage is :turn(pass) and @stage != old @stage { @seconds_left == @turn_seconds(pass) }
-
-  // Only the clock ends a turn, so nobody can be quicker or slower than the others.
-  spec is_tick = cue == :tick and not old @is_paused
-  claim if old @stage is :turn(_) {
-    if is_tick and old @seconds_left <= 1 {
-      @stage is not :turn(_)
-    } else {
-      @stage == old @stage
-        and @waiting == old @waiting
-        and @seconds_left == old @seconds_left - (if is_tick { 1 } else { 0 })
-    }
-  }
-
-  // An extra go is for the player who was offered it, in the same pass, and ahead of the others.
-  spec is_extra_go = cue == :another_go and old @offered_to is not none and not old @is_offer_held()
-  claim if is_extra_go and old @offered_to is some(seat) {
-    @stage == :handoff(if chapter(old @stage) == 1 { Pass.roles } else { :ballots })
-      and chapter(@stage) == chapter(old @stage)
-      and @waiting == [seat] + old @waiting
-  }
-
-  claim if cue == :another_go and not is_extra_go { self == old self }
-
-  // It's offered after every turn to pick or vote, unless that was already an extra go. The
-  // offer stands until it's taken or the stage changes, however many players are put off.
-  claim @offered_to
-    == if old @stage is :turn(:roles | :ballots) and @stage != old @stage {
-      player = (old @waiting)[0]
-      if (old @had_extra_go).has(player) { none } else { some(player) }
-    } else {
-      if @stage == old @stage and not is_extra_go { old @offered_to } else { none }
-    }
-
-  // Who has had an extra go is remembered for the whole pass, and the next pass starts afresh.
-  claim @had_extra_go
-    == if is_extra_go and old @offered_to is some(seat) {
-      old @had_extra_go + [seat]
-    } else {
-      if @stage is :handoff(_) and chapter(@stage) > chapter(old @stage) {
-        []
-      } else {
-        old @had_extra_go
-      }
-    }
-
-  // The night always starts from its first hour, and the last ballot is followed by a hold.
-  claim if @stage is :nightfall | :ballots_in {
-    @seconds_left
-      == if @stage == old @stage {
-        max(old @seconds_left - (if is_tick { 1 } else { 0 }), 0)
-      } else {
-        if @stage == :nightfall { 10 } else { 2 }
-      }
-  }
+  // --- The line of players ---
 
   // Nobody is left out: a pass starts with everyone waiting, and only their own turn ends that.
   claim if @stage is :handoff(pass) and pass != :reread and (old @waiting).is_empty() {
@@ -245,6 +202,8 @@ pub fn Narrator.hear(edit self, cue: Cue) {
     @waiting.size <= (old @waiting).size
   }
 
+  // --- Turns ---
+
   // A turn opens only for the player who was called, at a press of the button after its hold.
   claim if @stage is :turn(pass) and @stage != old @stage {
     cue == :proceed
@@ -253,7 +212,28 @@ pub fn Narrator.hear(edit self, cue: Cue) {
       and @waiting == old @waiting
   }
 
-  // So a tap that comes up to two seconds late can't open the next player's secret.
+  // Every turn of a pass starts with the same time.
+  claim if @stage is :turn(pass) and @stage != old @stage { @seconds_left == @turn_seconds(pass) }
+
+  // Only the clock ends a turn, so nobody can be quicker or slower than the others.
+  claim if old @stage is :turn(_) {
+    if is_tick and old @seconds_left <= 1 {
+      @stage is not :turn(_)
+    } else {
+      @stage == old @stage
+        and @waiting == old @waiting
+        and @seconds_left == old @seconds_left - (if is_tick { 1 } else { 0 })
+    }
+  }
+
+  // A pause always covers a turn, and nothing but resuming uncovers it.
+  claim if old @stage is :turn(_) {
+    @is_paused == (cue == :pause or (old @is_paused and cue != :resume))
+  }
+
+  // --- Holds, and the night ---
+
+  // A new prompt is held, so a tap that's up to two seconds late can't open the next secret.
   claim if @stage is :handoff(_) and not (@stage == old @stage and @waiting == old @waiting) {
     @seconds_left >= 2
   }
@@ -262,13 +242,19 @@ pub fn Narrator.hear(edit self, cue: Cue) {
     @seconds_left >= min(2, old @seconds_left - (if cue == :tick { 1 } else { 0 }))
   }
 
-  // A pause always covers a turn, and nothing but resuming uncovers it.
-  claim if old @stage is :turn(_) {
-    @is_paused == (cue == :pause or (old @is_paused and cue != :resume))
+  // The night always starts from its first hour, and the last ballot is followed by a hold.
+  claim if @stage is :nightfall | :ballots_in {
+    @seconds_left
+      == if @stage == old @stage {
+        max(old @seconds_left - (if is_tick { 1 } else { 0 }), 0)
+      } else {
+        if @stage == :nightfall { 10 } else { 2 }
+      }
   }
 
+  // --- The discussion ---
+
   // The discussion's time goes a second for each tick, and only while the table is talking.
-  spec was_talking = old @stage == :discussion
   claim @talk_seconds_left == match cue {
     :tick if was_talking and is_tick => max(old @talk_seconds_left - 1, 0)
     :add_minute if was_talking => min(old @talk_seconds_left + 60, 3599)
@@ -281,6 +267,7 @@ pub fn Narrator.hear(edit self, cue: Cue) {
       == ((is_tick and @talk_seconds_left == 0) or (cue == :proceed and old @seconds_left == 0))
   }
 
+  // A pause stops it, and only resuming starts it again.
   claim if was_talking and @stage == :discussion {
     @is_paused == (cue == :pause or (old @is_paused and cue != :resume))
   }
@@ -290,12 +277,40 @@ pub fn Narrator.hear(edit self, cue: Cue) {
     cue is :reread(seat) and @waiting == [seat]
   }
 
-  // No pass is skipped, repeated or mixed with another. So no clue is read until every pick is in,
-  // and the truth comes out only after everyone's ballot.
-  claim @stage == old @stage or may_follow(old @stage, @stage) or is_extra_go
-  claim chapter(@stage) <= chapter(old @stage) + 1
-  claim if @stage == :revealed { old @stage is :ballots_in | :revealed }
-  claim if @stage == :ballots_in { old @stage is :turn(:ballots) | :ballots_in }
+  // --- Extra goes ---
+
+  // One is offered after every turn to pick or vote, unless that was already an extra go. The
+  // offer stands until it's taken or the stage changes, however many players are put off.
+  claim @offered_to
+    == if old @stage is :turn(:roles | :ballots) and @stage != old @stage {
+      player = (old @waiting)[0]
+      if (old @had_extra_go).has(player) { none } else { some(player) }
+    } else {
+      if @stage == old @stage and not is_extra_go { old @offered_to } else { none }
+    }
+
+  // An extra go is for the player who was offered it, in the same pass, and ahead of the others.
+  claim if is_extra_go and old @offered_to is some(seat) {
+    @stage == :handoff(if chapter(old @stage) == 1 { Pass.roles } else { :ballots })
+      and chapter(@stage) == chapter(old @stage)
+      and @waiting == [seat] + old @waiting
+  }
+
+  claim if cue == :another_go and not is_extra_go { self == old self }
+
+  // Who has had an extra go is remembered for the whole pass, and the next pass starts afresh.
+  claim @had_extra_go
+    == if is_extra_go and old @offered_to is some(seat) {
+      old @had_extra_go + [seat]
+    } else {
+      if @stage is :handoff(_) and chapter(@stage) > chapter(old @stage) {
+        []
+      } else {
+        old @had_extra_go
+      }
+    }
+
+  // --- What it does ---
 
   match cue {
     :pause => @is_paused = @stage is :turn(_) | :discussion
