@@ -62,6 +62,7 @@ pub type Narrator {
   // Whether the discussion was paused when the latest reread was asked for.
   was_talk_paused: Bool = false,
   // The player who has just had a turn to pick or vote, and is being offered another go.
+  // Only `end_turn` makes an offer, and only `enter` takes one away.
   pub readonly offered_to: Seat? = none,
   // The players who have been given their extra go in this pass.
   pub readonly had_extra_go: List<Seat> = [],
@@ -339,11 +340,7 @@ fn Narrator.count_down(edit self) {
   if @seconds_left > 0 { @seconds_left -= 1 }
   if @seconds_left > 0 { return }
   match @stage {
-    :turn(pass) => {
-      seat = @waiting[0]
-      @end_turn(pass)
-      if pass is :roles | :ballots and not @had_extra_go.has(seat) { @offered_to = seat }
-    }
+    :turn(pass) => @end_turn(pass)
     :nightfall => @start_pass(:clues)
     else => {}
   }
@@ -363,65 +360,68 @@ fn Narrator.proceed(edit self) {
 // Sends the next player to the back of the line, or calls off a reread.
 fn Narrator.put_off_turn(edit self) {
   :handoff(pass) = @stage else return
-  if pass != :reread { return @call(pass, @waiting[1..] + [@waiting[0]]) }
-  @enter(:discussion, 0)
-  @is_paused = @was_talk_paused
+  if pass == :reread {
+    @enter(:discussion, 0)
+    @is_paused = @was_talk_paused
+  } else {
+    // The stage isn't entered again, so any offer stands.
+    @waiting = @waiting[1..] + [@waiting[0]]
+    @seconds_left = hold_seconds
+  }
 }
 
 fn Narrator.give_extra_go(edit self) {
-  seat = @offered_to.take() else return
+  seat = copy @offered_to else return
+  pass = if @stage is :handoff(:roles) | :nightfall { Pass.roles } else { :ballots }
+  @call(pass, [seat] + @waiting)
   @had_extra_go.push(seat)
 
   // Nobody is listed twice, so the list can't outgrow the table.
   proof pigeonhole_in_range(@had_extra_go, it => it, 0, @player_count)
-  pass = if @stage is :handoff(:roles) | :nightfall { Pass.roles } else { :ballots }
-  @call(pass, [seat] + @waiting)
 }
 
+// Moves on to the next prompt, which may offer this player another go.
 fn Narrator.end_turn(edit self, pass: Pass) {
   proved require @stage == :turn(pass)
 
-  if @waiting.size > 1 { return @call(pass, @waiting[1..]) }
+  seat = @waiting[0]
+  has_go_left = pass is :roles | :ballots and not @had_extra_go.has(seat)
   match pass {
+    _ if @waiting.size > 1 => @call(pass, @waiting[1..])
     // The night takes a second for every hour, whether or not anyone wakes in it.
     :roles => @enter(:nightfall, dawn)
     :clues | :reread => @enter(:morning, hold_seconds)
     :ballots => @enter(:ballots_in, hold_seconds)
   }
+
+  if has_go_left { @offered_to = seat }
 }
 
 fn Narrator.start_pass(edit self, pass: Pass) {
   proved require pass != :reread
 
-  @offered_to = none
   @had_extra_go = []
   @call(pass, List.filled_by(@player_count, seat => seat))
 }
 
-// A player who's offered another go has a place kept in the line.
-spec fn Narrator.has_room_for(self, waiting: [Seat]) -> Bool {
-  waiting.size + (if @offered_to is none { 0 } else { 1 }) <= @player_count
-}
-
 fn Narrator.call(edit self, pass: Pass, take waiting: List<Seat>) {
-  proved require waiting.size > 0 and waiting.all(seat => seat < @player_count)
-  proved require @has_room_for(waiting)
+  proved require 0 < waiting.size <= @player_count and waiting.all(seat => seat < @player_count)
   proved require if pass == :reread { waiting.size == 1 }
 
   @enter(:handoff(pass), hold_seconds, waiting)
 }
 
+// Starts a stage afresh, with no pause and no offer.
 fn Narrator.enter(edit self, stage: Stage, seconds: Size, take waiting: List<Seat> = []) {
-  proved require waiting.all(seat => seat < @player_count) and @has_room_for(waiting)
+  proved require waiting.size <= @player_count and waiting.all(seat => seat < @player_count)
   proved require (stage is :handoff(_) | :turn(_)) == (waiting.size > 0)
   proved require if stage is :handoff(:reread) | :turn(:reread) { waiting.size == 1 }
 
-  // Putting off the next player leaves the stage as it is, and so keeps the offer.
-  if stage != @stage { @offered_to = none }
   @stage = stage
   @waiting = waiting
   @seconds_left = seconds
   @is_paused = false
+  @offered_to = none
 }
 
 // A reread that's called off leaves the discussion as it was, paused or not, even if time has
