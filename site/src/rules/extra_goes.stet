@@ -1,8 +1,8 @@
 // The proofs that extra goes can't be used to cheat, whatever is pressed and whenever.
 import ./game { Event, Game }
 import ./narrator { Cue, Narrator, Pass, chapter }
+import ./replay { played, with_cue }
 import ./roles { Seat }
-import ./secrecy { played }
 
 // In a whole game, nobody has more than two turns to pick, two to vote, or one in the pass for
 // clues.
@@ -69,9 +69,4 @@ proof fn no_cue_adds_a_turn(before: Narrator, cue: Cue, after: Narrator, seat: S
       <= turns_left(before, seat, pass) by {
     cases cue
   }
-}
-
-fn with_cue(take narrator: Narrator, cue: Cue) -> Narrator {
-  narrator.hear(cue)
-  narrator
 }

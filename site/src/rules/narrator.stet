@@ -1,6 +1,7 @@
 // The public side of a game: whose turn it is, and how long is left. The narrator is never told who
 // holds which role, or what or whether anyone chose, so it has nothing to give away.
 import json { Json }
+import ./replay { with_cue, with_cues }
 import ./roles { Seat, dawn }
 
 pub table Pace | label: Str | turn_seconds: Size | ballot_seconds: Size {
@@ -438,14 +439,4 @@ pub proof fn never_mind_changes_nothing(talking: Narrator, seat: Seat, meanwhile
   if meanwhile.size > 0 {
     never_mind_changes_nothing(talking, seat, meanwhile[..meanwhile.size - 1])
   }
-}
-
-spec fn with_cues(narrator: Narrator, cues: [Cue]) -> Narrator {
-  last = cues.last() else return narrator
-  with_cue(with_cues(narrator, cues[..cues.size - 1]), last)
-}
-
-fn with_cue(take narrator: Narrator, cue: Cue) -> Narrator {
-  narrator.hear(cue)
-  narrator
 }

@@ -12,21 +12,21 @@ pub proof fn order_changes_nothing(start: Round, one_way: [Move], another: [Move
     moves_by(one_way, seat) == moves_by(another, seat)
   }
 
-  claim played(start, one_way) == played(start, another)
+  claim with_moves(start, one_way) == with_moves(start, another)
 
   prove every seat in 0..start.player_count() {
-    is_same_for(seat, played(start, one_way), played(start, another))
+    is_same_for(seat, with_moves(start, one_way), with_moves(start, another))
   } by {
     only_own_moves_count(start, one_way, seat)
     only_own_moves_count(start, another, seat)
   }
 }
 
-spec fn played(start: Round, moves: [Move]) -> Round {
+spec fn with_moves(start: Round, moves: [Move]) -> Round {
   claim result.deal == start.deal
 
   last = moves.last() else return start
-  with_move(played(start, moves[..moves.size - 1]), last)
+  with_move(with_moves(start, moves[..moves.size - 1]), last)
 }
 
 pub fn with_move(take round: Round, move: Move) -> Round {
@@ -42,7 +42,7 @@ spec fn is_same_for(seat: Int, a: Round, b: Round) -> Bool {
 
 proof fn only_own_moves_count(start: Round, moves: [Move], seat: Int) {
   require 0 <= seat < start.player_count()
-  claim is_same_for(seat, played(start, moves), played(start, moves_by(moves, seat)))
+  claim is_same_for(seat, with_moves(start, moves), with_moves(start, moves_by(moves, seat)))
 
   if moves.size > 0 { only_own_moves_count(start, moves[..moves.size - 1], seat) }
 }

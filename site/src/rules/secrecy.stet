@@ -1,6 +1,7 @@
 // The proof that the public prompts and their timing never depend on who holds which role, or on
 // what or whether they chose.
 import ./game { Event, Game, Table }
+import ./replay { played }
 
 // Two games at the same table stay alike in public, however the roles were dealt, and whatever was
 // chosen in private, if anything. The table includes the offer of another go. Each second is a cue,
@@ -26,19 +27,9 @@ proof fn choices_never_reach_the_table(game: Game, events: [Event]) {
 
 spec fn public_part(events: [Event]) -> [Event] { events.filter(event => event is not :choice(_)) }
 
-pub spec fn played(game: Game, events: [Event]) -> Game {
-  last = events.last() else return game
-  with_event(played(game, events[..events.size - 1]), last)
-}
-
 spec fn told(table: Table, events: [Event]) -> Table {
   last = events.last() else return table
   with_public_event(told(table, events[..events.size - 1]), last)
-}
-
-fn with_event(take game: Game, event: Event) -> Game {
-  game.apply(event)
-  game
 }
 
 // The table after an event, worked out with no sight of the round.

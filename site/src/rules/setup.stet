@@ -5,9 +5,9 @@ import unicode
 import ./deal { Deal }
 import ./game { Event, Game, Table }
 import ./narrator { Narrator, Pace, TalkMinutes }
+import ./replay { played }
 import ./roles { Role, cast_problem, max_players, suggested_cast }
 import ./round { Round }
-import ./secrecy { played }
 
 pub const longest_name = 14
 

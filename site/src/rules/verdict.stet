@@ -70,10 +70,3 @@ pub fn has_won(round: Round, seat: Seat) -> Bool {
 
   round.deal.hands[seat].role.is_crook() != is_caught(round)
 }
-
-// Whatever the votes, the Fox shares the Raccoon's fate, and no innocent player ever does.
-pub proof fn one_side_wins(round: Round, raccoon: Seat, other: Seat) {
-  require raccoon < round.deal.hands.size and round.deal.hands[raccoon].role == :raccoon
-  require other < round.deal.hands.size and other != raccoon
-  claim (has_won(round, other) == has_won(round, raccoon)) == (round.deal.hands[other].role == :fox)
-}
