@@ -131,9 +131,9 @@ pub fn Narrator.holder(self) -> Seat? { @waiting.first() }
 
 pub fn Narrator.has_clock(self) -> Bool { @seconds_left > 0 or @stage == :discussion }
 
-// An offer waits out the same hold as a prompt's other buttons. The night has no hold of its own,
-// so there it goes by the night's clock.
-pub fn Narrator.is_offer_held(self) -> Bool {
+// Whether a prompt's buttons, the offer among them, are still waiting out its hold. The night has
+// no hold of its own, so there it goes by the night's clock.
+pub fn Narrator.is_held(self) -> Bool {
   claim result == if @stage == :nightfall { 10 - @seconds_left < 2 } else { @seconds_left != 0 }
 
   @seconds_left > if @stage == :nightfall { dawn - hold_seconds } else { 0 }
@@ -169,7 +169,7 @@ spec fn may_follow(from: Stage, to: Stage) -> Bool {
 // Every change to the narrator is made here, so these claims are the rules of the public side.
 pub fn Narrator.hear(edit self, cue: Cue) {
   spec is_tick = cue == :tick and not old @is_paused
-  spec is_extra_go = cue == :another_go and old @offered_to is not none and not old @is_offer_held()
+  spec is_extra_go = cue == :another_go and old @offered_to is not none and not old @is_held()
   spec was_talking = old @stage == :discussion
 
   // --- The order of the game ---
@@ -318,9 +318,9 @@ pub fn Narrator.hear(edit self, cue: Cue) {
     :pause => @is_paused = @stage is :turn(_) | :discussion
     :resume => @is_paused = false
     :tick => if not @is_paused { @count_down() }
-    :proceed => if @seconds_left == 0 { @proceed() }
+    :proceed => if not @is_held() { @proceed() }
     :come_back_later => @put_off_turn()
-    :another_go => if not @is_offer_held() { @give_extra_go() }
+    :another_go => if not @is_held() { @give_extra_go() }
     :reread(seat) => if @stage == :discussion and seat < @player_count {
       @was_talk_paused = @is_paused
       @call(:reread, [seat])

@@ -1,8 +1,9 @@
-// The public screens that have a prompt and one thing to press. These are given only the Table.
+// The public screens between the private turns: a prompt, and the buttons that go with it. These are
+// given only the Table.
 import ../parts/cabinet { Cabinet }
 import ../parts/cast_list { CastList }
 import ../rules/game { Table }
-import ../rules/narrator { Pass }
+import ../rules/narrator { Cue }
 import ../rules/pantry { Pantry }
 import ../rules/roles { dawn }
 import ../session
@@ -11,16 +12,8 @@ import ../words/prompts { holder_name, prompt_for }
 import ../words/role_words { hour_name }
 
 pub view Announcement(table: Table) {
-  // Once someone has moved the focus, the main button leaves it be, or Enter could open a secret.
-  var has_focus_moved = false
-
   live prompt = prompt_for(table)
-  live is_held = table.narrator.seconds_left > 0 and not table.narrator.is_paused
-
-  task notice_focus {
-    await Window.wait_for(["focusin"])
-    @has_focus_moved = true
-  }
+  live is_held = table.narrator.is_held()
 
   <Narration line={@prompt.spoken()} rings={not table.narrator.is_paused}/>
   <main class="stage announcement">
@@ -28,33 +21,61 @@ pub view Announcement(table: Table) {
     <h1>{@prompt.title}</h1>
     <p class="lead">{@prompt.text}</p>
     match table.narrator.stage {
-      :opening => <Opening table={table}/>
-      :nightfall => <NightClock seconds_left={table.narrator.seconds_left}/>
-      else => {}
-    }
-    if not @prompt.button.is_empty() {
-      <button
-        class="primary big"
-        disabled={@is_held}
-        autofocus={not @is_held and not @has_focus_moved and table.narrator.stage != :opening}
-        on.click={session.cue(if table.narrator.is_paused { :resume } else { :proceed })}
-      >
-        {@prompt.button}
-      </button>
-    }
-    if table.narrator.offered_to is some(seat) {
-      <button
-        class="another-go"
-        disabled={table.narrator.is_offer_held()}
-        on.click={session.cue(:another_go)}
-      >
-        "Another go for {table.names[seat]}"
-      </button>
-    }
-    if table.narrator.stage is :handoff(pass) {
-      <Queue table={table} pass={pass} is_held={@is_held}/>
+      :opening => {
+        <Opening table={table}/>
+        <MainButton label={@prompt.button} is_held={@is_held} takes_focus={false}/>
+      }
+      :handoff(:reread) => {
+        <MainButton label={@prompt.button} is_held={@is_held}/>
+        <button class="ghost" on.click={session.cue(:come_back_later)}>"Never mind"</button>
+      }
+      :handoff(_) => {
+        <MainButton label={@prompt.button} is_held={@is_held}/>
+        <Offer table={table} is_held={@is_held}/>
+        <Queue table={table} is_held={@is_held}/>
+      }
+      // A turn is drawn here only while it's paused.
+      :turn(_) => <MainButton label={@prompt.button} is_held={false} cue={:resume}/>
+      :nightfall => {
+        <NightClock seconds_left={table.narrator.seconds_left}/>
+        <Offer table={table} is_held={@is_held}/>
+      }
+      :morning => <MainButton label={@prompt.button} is_held={@is_held}/>
+      :ballots_in => {
+        <MainButton label={@prompt.button} is_held={@is_held}/>
+        <Offer table={table} is_held={@is_held}/>
+      }
+      // These have screens of their own.
+      :discussion | :revealed => {}
     }
   </main>
+}
+
+view MainButton(label: Str, is_held: Bool, cue: Cue = :proceed, takes_focus: Bool = true) {
+  // Once someone has moved the focus, this button leaves it be, or Enter could open a secret.
+  var has_focus_moved = false
+
+  task notice_focus {
+    await Window.wait_for(["focusin"])
+    @has_focus_moved = true
+  }
+
+  <button
+    class="primary big"
+    disabled={is_held}
+    autofocus={takes_focus and not is_held and not @has_focus_moved}
+    on.click={session.cue(cue)}
+  >
+    {label}
+  </button>
+}
+
+view Offer(table: Table, is_held: Bool) {
+  seat = table.narrator.offered_to else return
+
+  <button class="another-go" disabled={is_held} on.click={session.cue(:another_go)}>
+    "Another go for {table.names[seat]}"
+  </button>
 }
 
 view Opening(table: Table) {
@@ -79,13 +100,8 @@ view NightClock(seconds_left: Size) {
   </div>
 }
 
-view Queue(table: Table, pass: Pass, is_held: Bool) {
+view Queue(table: Table, is_held: Bool) {
   live waiting = table.narrator.waiting
-
-  if pass == :reread {
-    <button class="ghost" on.click={session.cue(:come_back_later)}>"Never mind"</button>
-    return
-  }
 
   <ul class="queue" aria-label="Turns">
     for seat, name in table.names key seat {
