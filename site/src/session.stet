@@ -3,9 +3,11 @@
 import random
 import ./rules/game { Event, Game }
 import ./rules/narrator { Cue, TalkMinutes }
+import ./rules/new_game { deal_game }
+import ./rules/playing_again { setup_of }
 import ./rules/roles { Seat }
 import ./rules/round { Choice }
-import ./rules/setup { Setup, setup_of }
+import ./rules/setup { Setup }
 import ./rules/stories { Story }
 import ./rules/verdict { has_won }
 import ./tab_storage
@@ -45,14 +47,14 @@ task catch_up_on_return {
 pub fn start(choices: Setup) {
   if catch_up() { return }
   var rng = random.new(Random.bytes(8).load_le64(0))
-  @current = choices.deal(edit rng)
+  @current = deal_game(choices, edit rng)
   tab_storage.save(@current)
 }
 
 // Deals afresh to this game's own table, since another tab may have changed the remembered setup.
-pub fn play_again(spare_minutes: TalkMinutes) {
+pub fn play_again(fallback_minutes: TalkMinutes) {
   finished = @table else return
-  if setup_of(finished, spare_minutes) is some(choices) { start(choices) } else { leave() }
+  if setup_of(finished, fallback_minutes) is some(choices) { start(choices) } else { leave() }
 }
 
 pub fn leave() {

@@ -1,5 +1,5 @@
-// The public screens between the private turns: a prompt, and the buttons that go with it. These are
-// given only the Table.
+// The public screens between the private turns: a prompt, and the buttons that go with it. These
+// are given only the Table.
 import ../parts/cabinet { Cabinet }
 import ../parts/cast_list { CastList }
 import ../rules/game { Table }

@@ -7,9 +7,11 @@ import ../playing {
 }
 import ../rules/game { Game }
 import ../rules/helpers { everyone }
+import ../rules/names { Names }
 import ../rules/narrator { Cue, Pace }
+import ../rules/new_game { deal_game }
 import ../rules/roles { Role }
-import ../rules/setup { Names, Setup }
+import ../rules/setup { Setup }
 import ../rules/stories { Story }
 import ../voice { Speaker }
 
@@ -192,7 +194,8 @@ fn play_out(edit game: Game, edit rng: random.Rng) {
 test "any game's table starts again just as it first did, with a fresh deal each time" {
   set_time_limit(2m)
   var rng = random.new(each(0..8)), deals = Set<Text>()
-  var game = drawn_setup(edit rng).deal(edit rng) else panic("the game wasn't dealt")
+  choices = drawn_setup(edit rng)
+  var game = deal_game(choices, edit rng) else panic("the game wasn't dealt")
   first_table = game.table
   for _ in 0..3 {
     tab = open_tab("/")

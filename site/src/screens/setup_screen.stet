@@ -3,10 +3,11 @@ import icons { Icon }
 import extra/sortable { Sortable }
 import ../host
 import ../parts/cabinet { Cabinet }
+import ../rules/names { NameProblem, longest_name }
 import ../rules/narrator { Pace, TalkMinutes }
 import ../rules/pantry { Pantry }
 import ../rules/roles { Role, cast_problem, max_players, min_players, min_players_for_fox }
-import ../rules/setup { NameProblem, Setup, longest_name }
+import ../rules/setup { Setup }
 import ../session
 import ../words/role_words { hour_name, power }
 
