@@ -76,10 +76,9 @@
 .role:has(:checked) { border: 1px solid #f6c45380; background: #f6c45314; }
 .role:has(:disabled) { cursor: default; opacity: 1; }
 .role input { grid-area: 1 / 3; margin: 0; }
-.role .face { font-size: 2.2rem; line-height: 1; transition: filter .2s; }
-.role:not(:has(:checked)) .face { filter: grayscale(1) opacity(.55); }
-.role .hour { margin-left: .3rem; color: var(--honey); font-size: .8rem; }
-.role small { display: block; color: var(--muted-foreground); font-weight: 400; line-height: 1.3; }
+.role :global(.face) { font-size: 2.2rem; transition: filter .2s; }
+.role:not(:has(:checked)) :global(.face) { filter: grayscale(1) opacity(.55); }
+.role :global(small) { font-weight: 400; line-height: 1.3; }
 
 .setup > footer {
   grid-area: start;

@@ -3,13 +3,13 @@ import icons { Icon }
 import extra/sortable { Sortable }
 import ../host
 import ../parts/cabinet { Cabinet }
+import ../parts/role_summary { RoleSummary }
 import ../rules/names { NameProblem, longest_name }
 import ../rules/narrator { Pace, TalkMinutes }
 import ../rules/pantry { Pantry }
 import ../rules/roles { Role, cast_problem, max_players, min_players, min_players_for_fox }
 import ../rules/setup { Setup }
 import ../session
-import ../words/role_words { hour_name, power }
 
 const talk_choices: List<TalkMinutes> = [2, 4, 6, 10]
 
@@ -123,12 +123,7 @@ view CastPicker() {
     <div class="roles">
       for role in Role.all key role {
         <label class="role">
-          <span class="face" aria-hidden="true">{role.emoji}</span>
-          <span>
-            <strong>{role.title}</strong>
-            <span class="hour">" {hour_name(role.hour())}"</span>
-            <small>{power(role)}</small>
-          </span>
+          <RoleSummary role={role}/>
           <input
             type="checkbox"
             aria-label={role.title}
