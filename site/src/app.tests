@@ -1,5 +1,7 @@
 import test_tabs { css, open_tab }
-import ./playing { heading, host_game, open_game, open_turn }
+import ./playing {
+  heading, host_game, open_game, open_turn, play_night, read_clues, skip_discussion, vote,
+}
 import ./rules/helpers { everyone }
 
 with test_tabs
@@ -73,4 +75,19 @@ test "the screen is kept awake from the deal until the game is ended"
   expect is_kept_on()
   tab.click("End it")
   expect times_asked() == 2 and not is_kept_on()
+}
+
+test "README.md's first game plays as it says" {
+  tab = open_tab("/")
+  host_game(tab, everyone[..3], clocks: ["15 sec"])
+  play_night(tab, ["Purple", "Green", "Red"])
+  _ = read_clues(tab, 3)
+  skip_discussion(tab)
+  vote(tab, ["Ben", "Ada", "Ada"])
+  expect heading(tab) == "The house accuses Ada"
+  for button in ["What really happened?", "And then?", "And then?", "So who won?"] {
+    tab.click(button)
+  }
+
+  expect tab.is_visible("Ben and Cy win.") == tab.is_visible("Ada, the Raccoon")
 }

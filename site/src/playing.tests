@@ -195,14 +195,15 @@ pub fn skip_to_ending(tab: BrowserTab) {
   tab.click("So who won?")
 }
 
-// Starts a game as a host would, with 15-second turns and a two-minute discussion.
-pub fn host_game(tab: BrowserTab, names: [Text]) {
+// Starts a game as a host would, by pressing these buttons for the clocks.
+pub fn host_game(tab: BrowserTab, names: [Text], clocks: [Text] = ["15 sec", "2 min"]) {
   for name in names {
     tab.type("Player’s name", name)
     tab.click("Add")
   }
 
-  for choice in ["15 sec", "2 min", "Deal the roles"] { tab.click(choice) }
+  for choice in clocks { tab.click(choice) }
+  tab.click("Deal the roles")
 }
 
 // The cupboard that this element is drawn over.
